@@ -1,0 +1,71 @@
+// These tests run the real main on a simulated network and clock.
+import tasks
+import server/scenarios { checkpoint, close, send_sigterm, wait, write_bytes }
+import ./help
+
+fn with_server(scenario: fn()) {
+  scenarios.run(main, settings: ["--listen", "127.0.0.1:8090"], scenario)
+}
+
+// Sends text on the named connection, which stays open, and returns what arrives within a second.
+fn send(connection: Str, text: Str) -> Text {
+  write_bytes(connection, text, 1s).bytes().utf8_lossy()
+}
+
+fn receive(connection: Str) -> Text { send(connection, "") }
+
+// Connects each player, seats them in the ring, and reads all that they've been sent.
+fn gather(ring_name: Str, names: [Str]) {
+  for name in names {
+    expect send(name, "join {ring_name} {name}\n").contains("{name} arrives")
+  }
+
+  for name in names { _ = receive(name) }
+}
+
+test "players in a ring hear who comes and goes, and other rings don't" with scenarios {
+  with_server(() => {
+    gather("park", ["ann"])
+    gather("barn", ["cy"])
+    expect receive("bob") == "{help.welcome}\n"
+    expect send("bob", "join park bob\r\n").starts_with("bob arrives with Moss.")
+    expect receive("ann").starts_with("bob arrives with Moss. In the ring: ann, bob.")
+    close("bob")
+    expect receive("ann") == "bob leaves with Moss.\n"
+    expect send("ann", "leave\n") == "You leave the ring park.\n"
+    expect receive("cy") == ""
+  })
+}
+
+test "a bad line is refused, and the connection carries on" with scenarios {
+  with_server(() => {
+    gather("park", ["ann"])
+    expect send("ann", "sit\n\n") == "No. That isn't a command. Type help for the list.\n"
+    expect send("ann", "{"x".repeat(5000)}\n") == "No. A line can't be longer than 256 bytes.\n"
+    expect send("ann", "join barn ann\n") == "No. You're in the ring park. Leave it first.\n"
+    expect send("other", "join park ANN\n").ends_with("is already called ann.\n")
+
+    reply = write_bytes("ann", "quit\n", 1s)
+    expect reply.bytes() == "Goodbye.\n" and reply.is_closed()
+  })
+}
+
+test "of six players who join at once, four get in" with scenarios {
+  with_server(() => {
+    replies = simulate(only: [], () => tasks.map_index(6, i => send("p{i}", "join park p{i}\n")))
+    expect replies.count(reply => reply.contains("arrives")) == 4
+    expect replies.count(reply => reply.contains("No. That ring is full.")) == 2
+  })
+}
+
+test "a player can wait for hours, and a shutdown doesn't wait for them" with scenarios {
+  with_server(() => {
+    gather("park", ["ann"])
+    wait(3h)
+    since = checkpoint()
+    send_sigterm()
+    expect receive("ann") == "The server is shutting down. Goodbye.\n"
+    close("ann")
+    expect since.exit_codes() == [0]
+  })
+}
