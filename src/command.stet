@@ -4,12 +4,13 @@ import ./refusal { Refusal, refusal }
 // Everyone in a ring sees a name, so it can't hold anything that could pass for other output.
 pub type Name = Text where 1 <= it.size <= 16 and it.bytes.all(b => b.is_letter() or b.is_digit())
 
-pub type Command = help | join(ring: Name, name: Name) | leave | quit
+pub type Command = help | courses | join(ring: Name, name: Name) | leave | quit
 
 pub fn parse(line: Str) -> Command fails Refusal {
   lower = line.lower_ascii()
   match lower.words().list() {
     ["help"] => :help
+    ["courses"] => :courses
     ["join", ring, name] => :join(parse_name(ring), parse_name(name))
     ["join", ..] => fail refusal("Name a ring and yourself, as in: join park ann")
     ["leave"] => :leave

@@ -7,6 +7,7 @@ pub const welcome: Str = """
   """
 
 pub const commands: Str = """
+  courses           look at the courses
   join RING NAME    enter a ring, which is opened if it's new
   leave             leave the ring
   quit              hang up
