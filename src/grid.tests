@@ -1,4 +1,4 @@
-fn cell(word: Str) -> Cell { parse_cell(word) else panic("not a cell") }
+import ./helpers { cell }
 
 test "a cell reads back as it's written" (any_cell: Cell) {
   expect parse_cell("{any_cell}") == any_cell
