@@ -16,12 +16,18 @@ pub fn draw(field: Field) -> Text {
     text.add("\n{line.trim_end()}")
   }
 
-  "{text}\n    S start, J jump, T tunnel, P poles, ### hedge"
+  "{text}\n    S start, J jump, T tunnel, P poles, ( ) decoy, ### hedge"
 }
 
 // Every square is three characters wide.
 fn square(field: Field, cell: Cell) -> Text {
-  if field.obstacle_at(cell) is some(obstacle) { return " {obstacle.kind.letter}{obstacle.number}" }
+  if field.obstacle_at(cell) is some(obstacle) {
+    return match obstacle.role {
+      :numbered(number) => " {obstacle.kind.letter}{number}"
+      :decoy(_) => "({obstacle.kind.letter})"
+    }
+  }
+
   if field.hedges.has(cell) { return "###" }
   if cell == field.course.start() { return " S{field.course.heading.arrow}" }
   " . "

@@ -8,3 +8,9 @@ test "a field is drawn with its letters and numbers" {
 }
 
 test "every course can be drawn" { expect draw_courses().contains("{each(Course.all).name}: ") }
+
+test "a decoy is drawn in parentheses" {
+  var laid_out = field.new(:meadow)
+  laid_out.add_decoy(:tunnel, Cell { x: 1, y: 4 }, "ann")
+  expect draw(laid_out).contains("\n  5  . (T) . ")
+}
