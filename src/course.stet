@@ -23,13 +23,13 @@ const meadow_sketch: Str = """
   .....................
   .S....1.....2........
   .....................
-  .................3...
   .....................
+  .................3...
   ......#####..........
   .....................
-  ...6............4....
-  .....................
-  ..........5..........
+  ...6.................
+  ...............4.....
+  .........5...........
   .....................
   """
 
