@@ -17,8 +17,8 @@ pub type Cue = left | right | here | go | steady
 
 pub const side_cue_pull = 30
 pub const go_cue_pull = 15
-pub const handler_pull = 42  // This is for an obstacle that's right where the handler is.
-pub const handler_pull_lost_per_square = 6
+pub const handler_pull = 50  // This is for an obstacle that's right where the handler is.
+pub const handler_pull_lost_per_square = 10
 pub const nearness_pull = 40  // This is for an obstacle that's right where the collie is.
 pub const nearness_pull_lost_per_square = 3
 

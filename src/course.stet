@@ -15,7 +15,7 @@ pub table Kind | letter: Str {
 pub table Course | about: Str                 | heading: Direction | kinds: [Kind; obstacle_count]                   | sketch: Str {
   meadow         | "a fast horseshoe"         | :east              | [:jump, :jump, :tunnel, :jump, :poles, :jump]   | meadow_sketch
   paddock        | "a hedge with two gates"   | :east              | [:jump, :tunnel, :jump, :poles, :jump, :tunnel] | paddock_sketch
-  fold           | "tight turns around a pen" | :north             | [:jump, :poles, :jump, :tunnel, :jump, :jump]   | fold_sketch
+  fold           | "tight turns around a pen" | :north             | [:poles, :jump, :tunnel, :jump, :tunnel, :jump] | fold_sketch
 }
 
 // In a sketch, S is the start, # is a hedge and a digit is a numbered obstacle.

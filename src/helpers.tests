@@ -1,5 +1,8 @@
 // What several modules' tests share.
+import ./course { Course, Kind }
+import ./field { Field }
 import ./grid { Cell }
+import ./plan { Card, Plan }
 
 pub fn cell(word: Str) -> Cell { grid.parse_cell(word) else panic("not a cell") }
 
@@ -19,4 +22,25 @@ pub fn has_path(covered: [Cell], from: Cell, to: Cell) -> Bool {
   }
 
   false
+}
+
+// Any decoy that's refused is left out.
+pub fn field_with(chosen: Course, decoys: [(Kind, Cell)]) -> Field {
+  var laid_out = field.new(chosen)
+  for (kind, at) in decoys {
+    laid_out.add_decoy(kind, at, "bob") catch _ {}
+  }
+
+  laid_out
+}
+
+// Any path or card that's refused is left out.
+pub fn plan_with(laid_out: Field, spots: [Cell], cards: [Card] = []) -> Plan {
+  var made = plan.empty()
+  made.set_path(laid_out, spots.filter(spot => laid_out.ground.is_grass(spot))) catch _ {}
+  for card in cards {
+    made.add_card(card) catch _ {}
+  }
+
+  made
 }

@@ -1,0 +1,98 @@
+import ./course { Course }
+import ./helpers { cell, cells, field_with, plan_with }
+import ./plan { Card }
+
+fn run_on(field: Field, path: Str, cards: [Card] = []) -> Run {
+  simulate_run(field, plan_with(field, cells(path), cards))
+}
+
+fn Leg.is_cue_late(self) -> Bool { @call is some(call) and call.at > @committed_at }
+
+test "a leg's time is the look, the distance and the obstacle" {
+  legs = run_on(field.new(:meadow), "f2 l2").legs
+  expect legs[0].committed_at == 800ms
+  expect legs[0].cleared_at == 800ms + 50 * 30ms + 300ms
+  expect legs[1].committed_at == 2600ms + 500ms
+  expect legs[1].cleared_at == 3100ms + 60 * 20ms + 300ms
+}
+
+test "a wrong turn costs five faults, and the time out and back" {
+  run = run_on(field_with(:meadow, [(:tunnel, cell("d2"))]), "a11")
+  expect run.legs[0].wrong_turn()?.obstacle.cell == cell("d2")
+
+  // The decoy is 20 tenths away, and the way round it to jump 1 is 58.
+  expect run.legs[0].cleared_at == 800ms + (20 * 30ms + 900ms) + 20 * 30ms + (58 * 30ms + 300ms)
+  expect Run { ..run, legs: [run.legs[0]] }.faults() == 5
+}
+
+test "a close choice loses time" {
+  leg = run_on(field_with(:meadow, [(:poles, cell("f4"))]), "u11").legs[0]
+  expect leg.choice.right.pull.total() == 40 and leg.choice.rival?.pull.total() == 31
+  expect leg.cleared_at == 2600ms + 80ms
+}
+
+test "a sprint knocks a bar on a sharp turn or misses the poles, unless the collie is steadied" {
+  fold = field.new(:fold)
+  expect run_on(fold, "").legs[5].spill == :knocked_bar
+  expect run_on(fold, "").faults() == 5
+  expect run_on(fold, "", [Card { cue: :steady, leg: 6 }]).legs[5].spill is none
+  expect run_on(fold, "", [Card { cue: :go, leg: 1 }]).legs[0].spill == :missed_entry
+}
+
+// The collie commits to its third obstacle at 4.9 s. The handler leaves their second spot at 3.1 s.
+test "a cue turns the collie if the handler gets to their spot in time, and not otherwise" {
+  field = field_with(:meadow, [(:tunnel, cell("s2"))])
+  right = [Card { cue: :right, leg: 3 }]
+
+  in_time = run_on(field, "h1 h1 l1", right).legs[2]
+  expect in_time.call?.at == 4700ms and not in_time.choice.is_wrong
+
+  late = run_on(field, "h1 h1 m1", right).legs[2]
+  expect late.call?.at == 5100ms and late.committed_at == 4900ms and late.choice.is_wrong
+}
+
+test "a cue at the very moment of commitment is in time" {
+  expect heard_by(1s, Call { cue: :go, at: 1s }) == :go
+  expect heard_by(1s, Call { cue: :go, at: 1001ms }) is none
+}
+
+test "every course can be run clean" {
+  (chosen, path, cards) = each<(Course, Str, List<Card>)>(
+    (:meadow, "f2 l2 q4 p8 k10 e8", []),
+    (
+      :paddock,
+      "h5 i2 o7 n5 d10 h5",
+      [Card { cue: :here, leg: 3 }, Card { cue: :right, leg: 4 }, Card { cue: :go, leg: 5 }],
+    ),
+    (:fold, "d5 g3 n2 q5 p9 l10", [Card { cue: :steady, leg: 6 }]),
+  )
+  expect run_on(field.new(chosen), path, cards).faults() == 0
+}
+
+test "late cues change nothing in the whole run" (
+  chosen: Course,
+  decoys: [(Kind, Cell); 8],
+  spots: [Cell; 6],
+  cards: [Card; 3],
+) {
+  field = field_with(chosen, decoys)
+  plan = plan_with(field, spots, cards)
+  run = simulate_run(field, plan)
+  in_time = plan.cards.filter(card => not run.legs[card.leg - 1].is_cue_late())
+  quieter = simulate_run(field, plan_with(field, spots, in_time))
+  expect quieter.time == run.time
+  expect quieter.legs.map(leg => Leg { ..leg, call: none })
+    == run.legs.map(leg => Leg { ..leg, call: none })
+}
+
+test "a cue can't reach back to an earlier leg" (
+  chosen: Course,
+  decoys: [(Kind, Cell); 4],
+  spots: [Cell; 6],
+  card: Card,
+) {
+  field = field_with(chosen, decoys)
+  silent = simulate_run(field, plan_with(field, spots))
+  cued = simulate_run(field, plan_with(field, spots, [card]))
+  expect cued.legs[..card.leg - 1] == silent.legs[..card.leg - 1]
+}
