@@ -61,7 +61,7 @@ fn is_hedge_between(field: Field, from: Cell, to: Cell) -> Bool {
 
 fn rounded_ratio(top: Int, bottom: Int) -> Int { (2 * top + bottom).floor_div(2 * bottom) }
 
-fn Collie.speed_on_hearing(self, cue: Cue?) -> Speed {
+pub fn Collie.speed_on_hearing(self, cue: Cue?) -> Speed {
   match cue {
     some(:go) => :sprint
     some(:steady) => :trot
