@@ -1,20 +1,39 @@
 // Turns a line that a player typed into a command.
+import ./course { Course, Kind }
+import ./grid { Cell }
 import ./refusal { Refusal, refusal }
 
 // Everyone in a ring sees a name, so it can't hold anything that could pass for other output.
 pub type Name = Text where 1 <= it.size <= 16 and it.bytes.all(b => b.is_letter() or b.is_digit())
 
-pub type Command = help | courses | join(ring: Name, name: Name) | leave | quit
+pub type Command = help | courses | join(ring: Name, name: Name) | leave | quit | in_ring(Action)
+
+// What a player can only do once they've joined a ring.
+pub type Action = look | start(Course?) | decoy(Kind, Cell) | pass
 
 pub fn parse(line: Str) -> Command fails Refusal {
   lower = line.lower_ascii()
-  match lower.words().list() {
+  words = lower.words().list()
+  match words {
     ["help"] => :help
     ["courses"] => :courses
     ["join", ring, name] => :join(parse_name(ring), parse_name(name))
     ["join", ..] => fail refusal("Name a ring and yourself, as in: join park ann")
     ["leave"] => :leave
     ["quit"] => :quit
+    else => :in_ring(parse_action(words))
+  }
+}
+
+fn parse_action(words: [Str]) -> Action fails Refusal {
+  match words {
+    ["look"] => :look
+    ["start"] => :start(none)
+    ["start", name] => :start(Course.from_name(name) else fail one_of(Course.all.map(c => c.name)))
+    ["decoy", kind, square] =>
+      :decoy(Kind.from_name(kind) else fail one_of(Kind.all.map(k => k.name)), parse_square(square))
+    ["decoy", ..] => fail refusal("Name a kind and a square, as in: decoy tunnel s2")
+    ["pass"] => :pass
     else => fail refusal("That isn't a command. Type help for the list.")
   }
 }
@@ -23,6 +42,14 @@ fn parse_name(word: Str) -> Name {
   Name.of(word) else fail refusal("A name is 1 to 16 letters or digits, from a-z and 0-9.")
 }
 
+fn parse_square(word: Str) -> Cell {
+  grid.parse_cell(word) else fail refusal("A square is a letter and a number, from a1 to u11.")
+}
+
+fn one_of(names: [Str]) -> Refusal { refusal("Pick one of: {names.join(", ")}.") }
+
+expect parse("decoy poles B3") == :in_ring(:decoy(:poles, Cell { x: 1, y: 2 }))
+expect parse("decoy ramp b3") fails Refusal { reason: "Pick one of: jump, tunnel, poles." }
 expect parse("  JOIN Park  ann ") == :join("park", "ann")
 expect parse("join park") fails Refusal { .. }
 expect parse("join park a:b") fails Refusal { .. }

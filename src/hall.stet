@@ -2,7 +2,7 @@
 // to be sent. A change runs on a draft, so one that fails leaves everything as it was.
 import shared_state { SharedState, Table, Tx, Visitor }
 import tasks
-import ./command { Name }
+import ./command { Action, Name }
 import ./refusal { Refusal, refusal }
 import ./ring { ClientId, Ring }
 
@@ -75,9 +75,18 @@ pub fn Hall.join(edit self, edit tx: Tx, id: ClientId, ring_name: Name, name: Na
     fail refusal("You're in the ring {current}. Leave it first.")
   }
 
-  news = @rings.get_or_insert(ring_name, ring.new()).join(id, name)
+  if not @rings.has(ring_name) { @rings.put(ring_name, ring.new()) }
+  news = @rings.at_to_edit(ring_name).join(id, name)
   @clients.at_to_edit(id).ring_name = ring_name
   @announce(edit tx, ring_name, news)
+}
+
+pub fn Hall.act(edit self, edit tx: Tx, id: ClientId, action: Action) fails Refusal {
+  ring_name = @ring_name_of(id)
+  match @rings.at_to_edit(ring_name).act(id, action) {
+    :to_player(reply) => @tell(edit tx, id, reply)
+    :to_ring(news) => @announce(edit tx, ring_name, news)
+  }
 }
 
 pub fn Hall.leave(edit self, edit tx: Tx, id: ClientId) fails Refusal {

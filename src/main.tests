@@ -69,3 +69,14 @@ test "a player can wait for hours, and a shutdown doesn't wait for them" with sc
     expect since.exit_codes() == [0]
   })
 }
+
+test "of several players who place at once, only the one whose turn it is gets to" with scenarios {
+  with_server(() => {
+    players = ["ann", "bob", "cy"]
+    gather("park", players)
+    _ = send("ann", "start\n")
+    _ = simulate(only: [], () => tasks.map(players, name => send(name, "decoy jump e4\n")))
+    look = send("ann", "look\n")
+    expect look.count("(J)") == 1 and look.contains("It's bob's turn.")
+  })
+}

@@ -1,18 +1,36 @@
 // One ring: its players, and the game that they're playing. Nothing here waits or uses a port.
-// A method that changes what everyone can see returns the news for the whole ring.
-import ./command { Name }
+import ./command { Action, Name }
+import ./course { Course, Kind }
+import ./field { Field }
+import ./grid { Cell }
+import ./picture
 import ./refusal { Refusal, refusal }
 
 // Each player gets the first of these that's free, so a ring holds this many players.
 const collies: List<Text> = ["Fly", "Moss", "Jess", "Cap"]
 
+pub const decoys_each = 2
+
 pub type ClientId = Int
 
 type Player { id: ClientId, name: Name, collie: Text }
 
-pub type Ring { players: List<Player> = [] }
+type Phase = gathering | placing | planning
 
-pub fn new() -> Ring { Ring {} }
+pub type Ring {
+  players: List<Player> = [],
+  phase: Phase = :gathering,
+  // Between games, this is the last game's field.
+  field: Field,
+  // Whose turns are still to come while decoys are placed, beginning with the current one.
+  turns: List<ClientId> = [],
+  games_started: Size = 0,
+}
+
+// What an action has to say, and who may hear it.
+pub type Said = to_player(Text) | to_ring(Text)
+
+pub fn new() -> Ring { Ring { field: field.new(Course.all[0]) } }
 
 pub fn Ring.members(self) -> List<ClientId> { @players.map(player => player.id) }
 
@@ -20,7 +38,11 @@ fn Ring.seat_of(self, id: ClientId) -> Size {
   @players.find_where(player => player.id == id) else panic("only members act in a ring")
 }
 
+fn Ring.name_of(self, id: ClientId) -> Name { @players[@seat_of(id)].name }
+
+// Returns the news for the ring.
 pub fn Ring.join(edit self, id: ClientId, name: Name) -> Text fails Refusal {
+  if @phase is not :gathering { fail refusal("That ring is in the middle of a game.") }
   if @players.any(player => player.name == name) {
     fail refusal("Someone in that ring is already called {name}.")
   }
@@ -28,10 +50,81 @@ pub fn Ring.join(edit self, id: ClientId, name: Name) -> Text fails Refusal {
   collie = collies.first_where(free => @players.all(player => player.collie != free))
     else fail refusal("That ring is full.")
   @players.push(Player { id, name, collie })
-  "{name} arrives with {collie}. In the ring: {@players.map(player => player.name).join(", ")}."
+  "{name} arrives with {collie}. {@status()}"
 }
 
+// Returns the news for those who are left. The player's decoys stay on the field.
 pub fn Ring.leave(edit self, id: ClientId) -> Text {
   player = @players.remove(@seat_of(id))
-  "{player.name} leaves with {player.collie}."
+  @turns.retain(turn => turn != id)
+  news = "{player.name} leaves with {player.collie}."
+  if @phase is :gathering or @players.is_empty() { news } else { "{news}\n{@move_on()}" }
+}
+
+pub fn Ring.act(edit self, id: ClientId, action: Action) -> Said fails Refusal {
+  match action {
+    :look => :to_player("{picture.draw(@field)}\n{@status()}")
+    :start(chosen) => :to_ring(@start(id, chosen))
+    :decoy(kind, cell) => :to_ring(@place_decoy(id, kind, cell))
+    :pass => :to_ring(@pass(id))
+  }
+}
+
+// What the ring is waiting for.
+fn Ring.status(self) -> Text {
+  match @phase {
+    :gathering => {
+      names = @players.map(player => player.name).join(", ")
+      "In the ring: {names}. When everyone's here, type: start"
+    }
+    :placing => "It's {@name_of(@turns[0])}'s turn. Type: decoy jump|tunnel|poles SQUARE, or: pass"
+    :planning => "The field is set."
+  }
+}
+
+fn Ring.expect_phase(self, phase: Phase) fails Refusal {
+  if @phase != phase { fail refusal("Not now. {@status()}") }
+}
+
+// Goes on to the next phase if there's nobody left to wait for, and says what happens next.
+fn Ring.move_on(edit self) -> Text {
+  if @phase is :placing and @turns.is_empty() { @phase = :planning }
+  @status()
+}
+
+// Each game has the next course unless one is chosen, and the next player places first.
+fn Ring.start(edit self, id: ClientId, chosen: Course?) -> Text fails Refusal {
+  @expect_phase(:gathering)
+  course = chosen else Course.all[@games_started % Course.all.size]
+  @field = field.new(course)
+  @turns = List.filled_by(
+    decoys_each * @players.size,
+    turn => @players[(@games_started + turn) % @players.size].id,
+  )
+  @games_started += 1
+  @phase = :placing
+  "{@name_of(id)} starts a game on the {course.name}: {course.about}.\n{picture.draw(@field)}\n{@status()}"
+}
+
+fn Ring.expect_turn(self, id: ClientId) fails Refusal {
+  @expect_phase(:placing)
+  if @turns[0] != id { fail refusal("It's {@name_of(@turns[0])}'s turn.") }
+}
+
+fn Ring.place_decoy(edit self, id: ClientId, kind: Kind, cell: Cell) -> Text fails Refusal {
+  @expect_turn(id)
+  name = @name_of(id)
+  if @field.obstacles.any(other => other.kind == kind and other.role == :decoy(name)) {
+    fail refusal("You've already placed your {kind.name}. Pick another kind.")
+  }
+
+  @field.add_decoy(kind, cell, name) catch objection { fail refusal(@field.explain(objection)) }
+  _ = @turns.remove(0)
+  "{name} sets down the decoy {kind.name} at {cell}.\n{picture.draw(@field)}\n{@move_on()}"
+}
+
+fn Ring.pass(edit self, id: ClientId) -> Text fails Refusal {
+  @expect_turn(id)
+  _ = @turns.remove(0)
+  "{@name_of(id)} passes.\n{@move_on()}"
 }

@@ -75,6 +75,7 @@ fn run_line(id: ClientId, line: Str) -> Next fails Refusal {
       shared_state.change(Shared, (state, tx) => state.join(edit tx, id, ring_name, name))
     }
     :leave => shared_state.change(Shared, (state, tx) => state.leave(edit tx, id))
+    :in_ring(action) => shared_state.change(Shared, (state, tx) => state.act(edit tx, id, action))
     :quit => return :hang_up
   }
 
