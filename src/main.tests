@@ -80,3 +80,19 @@ test "of several players who place at once, only the one whose turn it is gets t
     expect look.count("(J)") == 1 and look.contains("It's bob's turn.")
   })
 }
+
+// ann and bob are left planning on the meadow, with ann's tunnel straight ahead of jump 2.
+fn lay_out_meadow() {
+  gather("park", ["ann", "bob"])
+  _ = send("ann", "start meadow\ndecoy tunnel s2\n")
+  for name in ["bob", "ann", "bob"] { _ = send(name, "pass\n") }
+  expect receive("ann").contains("The field is set.")
+}
+
+test "a rival hears nothing while a player plans" with scenarios {
+  with_server(() => {
+    lay_out_meadow()
+    expect send("ann", "path f2 l2\ncue right 3\nplan\nwalk\nscout\nuncue 3\nuncue 3\n") != ""
+    expect receive("bob") == ""
+  })
+}

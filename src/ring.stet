@@ -1,10 +1,14 @@
 // One ring: its players, and the game that they're playing. Nothing here waits or uses a port.
-import ./command { Action, Name }
+import ./command { Action, Name, Planning }
+import ./commentary
 import ./course { Course, Kind }
 import ./field { Field }
 import ./grid { Cell }
+import ./help
 import ./picture
+import ./plan { Plan }
 import ./refusal { Refusal, refusal }
+import ./run
 
 // Each player gets the first of these that's free, so a ring holds this many players.
 const collies: List<Text> = ["Fly", "Moss", "Jess", "Cap"]
@@ -13,7 +17,7 @@ pub const decoys_each = 2
 
 pub type ClientId = Int
 
-type Player { id: ClientId, name: Name, collie: Text }
+type Player { id: ClientId, name: Name, collie: Text, plan: Plan = plan.empty() }
 
 type Phase = gathering | placing | planning
 
@@ -62,11 +66,18 @@ pub fn Ring.leave(edit self, id: ClientId) -> Text {
 }
 
 pub fn Ring.act(edit self, id: ClientId, action: Action) -> Said fails Refusal {
+  // What a player does to their plan is only told to them.
+  claim if succeeds and action is :secret(_) { result is :to_player(_) }
+
   match action {
     :look => :to_player("{picture.draw(@field)}\n{@status()}")
     :start(chosen) => :to_ring(@start(id, chosen))
     :decoy(kind, cell) => :to_ring(@place_decoy(id, kind, cell))
     :pass => :to_ring(@pass(id))
+    :secret(step) => {
+      @expect_phase(:planning)
+      :to_player(@players[@seat_of(id)].work_on_plan(@field, step))
+    }
   }
 }
 
@@ -88,7 +99,11 @@ fn Ring.expect_phase(self, phase: Phase) fails Refusal {
 
 // Goes on to the next phase if there's nobody left to wait for, and says what happens next.
 fn Ring.move_on(edit self) -> Text {
-  if @phase is :placing and @turns.is_empty() { @phase = :planning }
+  if @phase is :placing and @turns.is_empty() {
+    @phase = :planning
+    return help.planning
+  }
+
   @status()
 }
 
@@ -101,6 +116,7 @@ fn Ring.start(edit self, id: ClientId, chosen: Course?) -> Text fails Refusal {
     decoys_each * @players.size,
     turn => @players[(@games_started + turn) % @players.size].id,
   )
+  for edit player in @players { player.plan = plan.empty() }
   @games_started += 1
   @phase = :placing
   "{@name_of(id)} starts a game on the {course.name}: {course.about}.\n{picture.draw(@field)}\n{@status()}"
@@ -127,4 +143,26 @@ fn Ring.pass(edit self, id: ClientId) -> Text fails Refusal {
   @expect_turn(id)
   _ = @turns.remove(0)
   "{@name_of(id)} passes.\n{@move_on()}"
+}
+
+// This can't see the other players, so its reply can't give away a plan of theirs.
+fn Player.work_on_plan(edit self, laid_out: Field, step: Planning) -> Text fails Refusal {
+  match step {
+    :path(spots) => @plan.set_path(laid_out, spots)
+    :cue(card) => @plan.add_card(card)
+    :uncue(leg) => @plan.remove_card(leg)
+    :show_plan => {}
+
+    // Neither rehearsal has both the plan and the decoys. That's left for the run.
+    :walk => {
+      trial = run.simulate_run(field.new(laid_out.course), @plan)
+      return "Your plan, as it would go WITHOUT the decoys:\n{commentary.analyze(trial)}"
+    }
+    :scout => {
+      trial = run.simulate_run(laid_out, plan.empty())
+      return "The decoys, if you stayed at the start and said nothing:\n{commentary.analyze(trial)}"
+    }
+  }
+
+  @plan.describe(laid_out)
 }

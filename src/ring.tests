@@ -58,3 +58,36 @@ test "a game goes on without a player who leaves, and takes no newcomers" {
   for id in [bob, cy, bob] { _ = ring.types(id, "pass") }
   expect ring.leave(cy).contains("The field is set.")
 }
+
+// Everyone has passed, apart from ann's tunnel straight ahead of jump 2.
+fn planning_ring(count: Int) -> Ring {
+  var ring = ring_of(count)
+  _ = ring.types(ann, "start meadow")
+  _ = ring.types(ann, "decoy tunnel s2")
+  for turn in 1..2 * count { _ = ring.types(turn % count, "pass") }
+  ring
+}
+
+test "each player has a plan of their own, once the decoys are down" {
+  var early = ring_of(2)
+  _ = early.types(ann, "start")
+  expect early.types(ann, each("path a1", "cue go 1", "walk", "scout")).starts_with("No. Not now.")
+
+  var ring = planning_ring(2)
+  expect ring.types(ann, "path f2 l2").contains("for tunnel 3, be at l2")
+  expect ring.types(ann, "cue right 3").contains("be at l2 and call \"right\"")
+  expect ring.types(ann, "path s2") == "No. You can't stand on s2."
+  expect ring.types(bob, "plan").contains("0 of 3 cards spent:\n  for jump 1, be at b2")
+  expect ring.types(ann, "uncue 3").contains("0 of 3 cards")
+}
+
+test "a walk leaves out the decoys, and a scout leaves out the plan" {
+  var ring = planning_ring(2)
+  scouted = ring.types(bob, "scout")
+  expect scouted.contains("ann's tunnel at s2, straight ahead  WRONG TURN")
+
+  _ = ring.types(bob, "path f2 l2 q4 p8 k10 e8")
+  walked = ring.types(bob, "walk")
+  expect walked.ends_with("and 0 faults.") and not walked.contains("s2")
+  expect ring.types(bob, "scout") == scouted
+}
