@@ -19,6 +19,7 @@ pub const commands: Str = """
   plan              show your plan
   walk              try your plan without the decoys
   scout             try the decoys without your plan
+  ready             lock your plan; the collies run when everyone has
   leave             leave the ring
   quit              hang up
   """
@@ -29,4 +30,5 @@ pub const planning: Str = """
     path SQUARE...    six spots: where to be as your collie picks each obstacle
     cue CARD NUMBER   spend up to three of left, right, here, go and steady
     walk              try your plan without the decoys
+    ready             lock your plan
   """

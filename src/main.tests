@@ -96,3 +96,14 @@ test "a rival hears nothing while a player plans" with scenarios {
     expect receive("bob") == ""
   })
 }
+
+test "players who are ready at the same moment all hear the same runs, once" with scenarios {
+  with_server(() => {
+    lay_out_meadow()
+    players = ["ann", "bob"]
+    first = simulate(only: [], () => tasks.map(players, name => send(name, "ready\n")))
+    story = first[0] + receive("ann")
+    expect story == first[1] + receive("bob")
+    expect story.count("They're off!") == 1 and story.contains("The rosette goes to ann.")
+  })
+}

@@ -75,3 +75,10 @@ pub fn Plan.describe(self, field: Field) -> Text {
 
   text
 }
+
+// One line, in the words that a player would type.
+pub fn Plan.summary(self) -> Text {
+  path = if @spots.is_empty() { "no path" } else { "path {@spots.map(spot => "{spot}").join(" ")}" }
+  cues = @cards.sorted_by(card => card.leg).map(card => ", cue {card.cue.name} {card.leg}")
+  path + cues.join("")
+}

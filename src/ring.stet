@@ -1,6 +1,6 @@
 // One ring: its players, and the game that they're playing. Nothing here waits or uses a port.
 import ./command { Action, Name, Planning }
-import ./commentary
+import ./commentary { Team }
 import ./course { Course, Kind }
 import ./field { Field }
 import ./grid { Cell }
@@ -8,6 +8,7 @@ import ./help
 import ./picture
 import ./plan { Plan }
 import ./refusal { Refusal, refusal }
+import ./results
 import ./run
 
 // Each player gets the first of these that's free, so a ring holds this many players.
@@ -17,7 +18,13 @@ pub const decoys_each = 2
 
 pub type ClientId = Int
 
-type Player { id: ClientId, name: Name, collie: Text, plan: Plan = plan.empty() }
+type Player {
+  id: ClientId,
+  name: Name,
+  collie: Text,
+  plan: Plan = plan.empty(),
+  is_ready: Bool = false,
+}
 
 type Phase = gathering | placing | planning
 
@@ -78,6 +85,7 @@ pub fn Ring.act(edit self, id: ClientId, action: Action) -> Said fails Refusal {
       @expect_phase(:planning)
       :to_player(@players[@seat_of(id)].work_on_plan(@field, step))
     }
+    :ready => :to_ring(@declare_ready(id))
   }
 }
 
@@ -89,7 +97,10 @@ fn Ring.status(self) -> Text {
       "In the ring: {names}. When everyone's here, type: start"
     }
     :placing => "It's {@name_of(@turns[0])}'s turn. Type: decoy jump|tunnel|poles SQUARE, or: pass"
-    :planning => "The field is set."
+    :planning => {
+      names = @players.filter(player => not player.is_ready).map(player => player.name)
+      "Still planning: {names.join(", ")}."
+    }
   }
 }
 
@@ -104,6 +115,11 @@ fn Ring.move_on(edit self) -> Text {
     return help.planning
   }
 
+  if @phase is :planning and @players.all(player => player.is_ready) {
+    @phase = :gathering
+    return "{@run_collies()}\n\nFor another game, type: start"
+  }
+
   @status()
 }
 
@@ -116,7 +132,11 @@ fn Ring.start(edit self, id: ClientId, chosen: Course?) -> Text fails Refusal {
     decoys_each * @players.size,
     turn => @players[(@games_started + turn) % @players.size].id,
   )
-  for edit player in @players { player.plan = plan.empty() }
+  for edit player in @players {
+    player.plan = plan.empty()
+    player.is_ready = false
+  }
+
   @games_started += 1
   @phase = :placing
   "{@name_of(id)} starts a game on the {course.name}: {course.about}.\n{picture.draw(@field)}\n{@status()}"
@@ -147,6 +167,12 @@ fn Ring.pass(edit self, id: ClientId) -> Text fails Refusal {
 
 // This can't see the other players, so its reply can't give away a plan of theirs.
 fn Player.work_on_plan(edit self, laid_out: Field, step: Planning) -> Text fails Refusal {
+  claim if old @is_ready { @plan == old @plan }
+
+  if @is_ready and step is :path(_) | :cue(_) | :uncue(_) {
+    fail refusal("You've said that you're ready, so your plan is locked.")
+  }
+
   match step {
     :path(spots) => @plan.set_path(laid_out, spots)
     :cue(card) => @plan.add_card(card)
@@ -165,4 +191,23 @@ fn Player.work_on_plan(edit self, laid_out: Field, step: Planning) -> Text fails
   }
 
   @plan.describe(laid_out)
+}
+
+fn Ring.declare_ready(edit self, id: ClientId) -> Text fails Refusal {
+  @expect_phase(:planning)
+  edit player = @players[@seat_of(id)]
+  if player.is_ready { fail refusal("You've already said so. {@status()}") }
+  player.is_ready = true
+  "{@name_of(id)} is ready.\n{@move_on()}"
+}
+
+fn Ring.run_collies(self) -> Text {
+  teams = @players.map(player => Team {
+    handler: player.name,
+    collie: player.collie,
+    run: run.simulate_run(@field, player.plan),
+  })
+
+  plans = @players.map(player => "{player.name} runs {player.collie}: {player.plan.summary()}")
+  "\n{plans.join("\n")}\n\nThey're off!\n{commentary.narrate(teams)}\n\n{results.announce(teams)}"
 }

@@ -12,18 +12,18 @@ fn ring_of(count: Int) -> Ring {
   ring
 }
 
-// Returns what the player hears after typing the line.
-fn Ring.types(edit self, id: ClientId, line: Str) -> Text {
-  said = {
-    :in_ring(action) = command.parse(line) else panic("not a ring's command")
-    @act(id, action)
-  } catch Refusal { reason } {
-    return "No. {reason}"
-  }
-
+// Returns what the player hears.
+fn Ring.answer(edit self, id: ClientId, action: Action) -> Text {
+  said = @act(id, action) catch Refusal { reason } { return "No. {reason}" }
   match said {
     :to_player(text) | :to_ring(text) => text
   }
+}
+
+fn Ring.types(edit self, id: ClientId, line: Str) -> Text {
+  parsed = command.parse(line) catch _ { panic("not a command") }
+  :in_ring(action) = parsed else panic("not a ring's command")
+  @answer(id, action)
 }
 
 test "players place two decoys each, in turn" {
@@ -90,4 +90,60 @@ test "a walk leaves out the decoys, and a scout leaves out the plan" {
   walked = ring.types(bob, "walk")
   expect walked.ends_with("and 0 faults.") and not walked.contains("s2")
   expect ring.types(bob, "scout") == scouted
+}
+
+test "the collies run once everyone is ready, and then the next game starts afresh" {
+  var ring = planning_ring(2)
+  _ = ring.types(ann, "path h2 n3 q4 p8 k10 e8")
+  expect ring.types(ann, "ready") == "ann is ready.\nStill planning: bob."
+  expect ring.types(ann, "ready").starts_with("No. You've already said so.")
+  expect ring.types(ann, each("path a1", "cue go 1")).ends_with("your plan is locked.")
+
+  story = ring.types(bob, "ready")
+  expect story.contains("ann runs Fly: path h2 n3 q4 p8 k10 e8\nbob runs Moss: no path\n")
+  expect story.contains("Moss takes ann's tunnel at s2") and story.contains("rosette goes to ann.")
+
+  expect ring.types(ann, "start").contains("on the paddock")
+  for id in [bob, ann, bob, ann] { expect ring.types(id, "pass").contains("passes.") }
+  expect ring.types(ann, "plan").contains("for jump 1, be at b3")
+  expect ring.field.obstacles.size == 6
+  expect ring.types(ann, "look").ends_with("Still planning: ann, bob.")
+}
+
+test "the collies run if the last player who was planning leaves" {
+  var ring = planning_ring(2)
+  _ = ring.types(bob, "ready")
+  expect ring.leave(ann).contains("rosette goes to bob.")
+}
+
+test "nothing that bob can do shows him anything of ann's plan" (
+  secrets: [Planning; 4],
+  probes: [Action; 4],
+) {
+  var untouched = planning_ring(3), planned = copy untouched
+  for step in secrets {
+    _ = planned.act(ann, :secret(step)) catch _ {}
+  }
+
+  expect planned.types(ann, "ready") == untouched.types(ann, "ready")
+  for action in probes {
+    expect planned.answer(bob, action) == untouched.answer(bob, action)
+  }
+}
+
+test "the same plan gets the same run, whoever makes it and whenever" (steps: [Planning; 5]) {
+  var ring = planning_ring(2)
+  for id in [bob, ann] {
+    for step in steps { _ = ring.answer(id, :secret(step)) }
+  }
+
+  _ = ring.types(ann, "ready")
+  story = ring.types(bob, "ready").cut_text("They're off!").1 else ""
+  lines = story.lines().filter(line => line.contains("Fly") and not line.contains("and Fly"))
+  expect lines.size >= 7
+  for line in lines {
+    as_bobs =
+      line.replace("Fly", "Moss").replace("ann calls", "bob calls").replace("for ann", "for bob")
+    expect story.lines().has(as_bobs)
+  }
 }

@@ -1,0 +1,47 @@
+// Scores the runs, and ranks the teams.
+import ./commentary { Team, seconds }
+
+const time_per_fault = 1s
+
+// A handler earns this each time that a rival's collie takes one of their decoys.
+pub const time_off_per_lure = 2s
+
+data Standing { team: Team, lures: Int, score: Duration }
+
+fn lures_by(owner: Str, teams: [Team]) -> Int {
+  teams.filter(team => team.handler != owner).sum(team => team.run.legs.count(leg => {
+    leg.wrong_turn() is some(wrong) and wrong.obstacle.role is :decoy(name) and name == owner
+  }))
+}
+
+fn standing_of(team: Team, teams: [Team]) -> Standing {
+  lures = lures_by(team.handler, teams)
+  score = team.run.time + time_per_fault * team.run.faults() - time_off_per_lure * lures
+  Standing { team, lures, score }
+}
+
+// Teams with the same score share a place.
+fn place_of(standing: Standing, standings: [Standing]) -> Int {
+  claim (result == 1) == every other in standings { standing.score <= other.score }
+
+  1 + standings.count(other => other.score < standing.score)
+}
+
+pub fn announce(teams: [Team]) -> Text {
+  standings = teams.map(team => standing_of(team, teams)).sorted_by(standing => standing.score)
+  var text = row("", "team", ["time", "faults", "lures", "score"])
+  for standing in standings {
+    Standing { team, lures, score } = standing
+    figures: List<Text> = [seconds(team.run.time), "{team.run.faults()}", "{lures}", seconds(score)]
+    text.add(row("{place_of(standing, standings)}.", "{team.handler} and {team.collie}", figures))
+  }
+
+  winners = standings
+    .filter(standing => place_of(standing, standings) == 1)
+    .map(standing => standing.team.handler)
+  "{text}The rosette {if winners.size == 1 { "goes to" } else { "is shared by" }} {winners.join(" and ")}."
+}
+
+fn row(place: Str, team: Str, figures: [Text]) -> Text {
+  "{place.pad_end(3)}{team.pad_end(26)}{figures.map(figure => figure.pad_start(8)).join("")}\n"
+}
