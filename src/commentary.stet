@@ -142,10 +142,14 @@ fn analyze_choice(leg: Leg) -> Text {
 
 fn analyze_option(option: Option) -> Text {
   Pull { appeal, nearness, line, handler, cue } = option.pull
-  parts = [appeal, nearness, line, handler, cue].map(part => "{part}".pad_start(3)).join(" +")
+  terms = [nearness, line, handler, cue].map(
+    term => " {if term < 0 { "-" } else { "+" }}{padded(term.abs())}"
+  )
   what = "{option.obstacle}, {turn_words(option.turn)}"
-  "   {"{option.pull.total()}".pad_start(4)} ={parts}  {what}"
+  "    {padded(option.pull.total())} ={padded(appeal)}{terms.join("")}  {what}"
 }
+
+fn padded(number: Int) -> Text { "{number}".pad_start(3) }
 
 table turn_words(turn: Turn) -> Str {
   -3 => "back left"

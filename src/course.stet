@@ -13,7 +13,7 @@ pub table Kind | letter: Str {
 }
 
 pub table Course | about: Str                 | heading: Direction | kinds: [Kind; obstacle_count]                   | sketch: Str {
-  meadow         | "a fast horseshoe"         | :east              | [:jump, :jump, :tunnel, :jump, :poles, :jump]   | meadow_sketch
+  meadow         | "a fast horseshoe"         | :east              | [:jump, :jump, :tunnel, :tunnel, :jump, :jump]  | meadow_sketch
   paddock        | "a hedge with two gates"   | :east              | [:jump, :tunnel, :jump, :poles, :jump, :tunnel] | paddock_sketch
   fold           | "tight turns around a pen" | :north             | [:poles, :jump, :tunnel, :jump, :tunnel, :jump] | fold_sketch
 }

@@ -12,8 +12,8 @@ test "a plan is described leg by leg, and a short path ends where it stops" {
     "  for jump 1, be at f3",
     "  for jump 2, be at l3",
     "  for tunnel 3, be at p5 and call \"right\"",
-    "  for jump 4, be at p5",
-    "  for poles 5, be at p5",
+    "  for tunnel 4, be at p5",
+    "  for jump 5, be at p5",
     "  for jump 6, be at p5",
   ]
 }

@@ -13,9 +13,9 @@ fn team(handler: Str, calls_right: Bool) -> Team {
 test "the score is time and faults, less two seconds for each rival that's lured" {
   expect announce([team("ann", false), team("bob", false), team("cy", true)]).lines() == [
     "   team                          time  faults   lures   score",
-    "1. cy and Fly                   18.66       0       0   18.66",
-    "2. bob and Fly                  23.28       5       1   26.28",
-    "3. ann and Fly                  23.28       5       0   28.28",
+    "1. cy and Fly                   13.44       0       0   13.44",
+    "2. bob and Fly                  18.74       5       1   21.74",
+    "3. ann and Fly                  18.74       5       0   23.74",
     "The rosette goes to cy.",
   ]
 }

@@ -84,7 +84,7 @@ pub fn simulate_run(field: Field, plan: Plan) -> Run uses nothing {
     call = plan.cue_for(number).map(cue => Call { cue, at: max(person.arrives_at(), now) })
     handler_cell = person.cell_at(committed_at)
     choice = choose(field, dog, number, handler_cell, heard_by(committed_at, call))
-    dash = follow(field, dog, choice)
+    dash = follow(dog, choice)
     now = committed_at + dash.time
     legs.push(Leg {
       number,
@@ -127,15 +127,15 @@ fn choose(field: Field, dog: Collie, number: Number, handler_cell: Cell, heard: 
 
 // Takes the collie from its choice to the far side of the right obstacle. After a wrong turn, it's
 // called back to where it went wrong, and lined up.
-fn follow(field: Field, dog: Collie, choice: Choice) -> Dash {
+fn follow(dog: Collie, choice: Choice) -> Dash {
   if choice.is_wrong and choice.rival is some(wrong) {
-    out = dash_to(field, dog, wrong, choice.heard)
+    out = dash_to(dog, wrong, choice.heard)
     back = collie.Speed.run.pace * wrong.distance
-    again = dash_to(field, Collie { ..dog, speed: :trot }, Option { ..choice.right, turn: 0 }, none)
+    again = dash_to(Collie { ..dog, speed: :trot }, Option { ..choice.right, turn: 0 }, none)
     return Dash { ..again, time: out.time + back + again.time }
   }
 
-  direct = dash_to(field, dog, choice.right, choice.heard)
+  direct = dash_to(dog, choice.right, choice.heard)
   Dash { ..direct, time: direct.time + choice.time_lost() }
 }
 
@@ -146,13 +146,10 @@ pub fn Choice.time_lost(self) -> Duration {
   time_lost_per_point * max(clear_margin - margin, 0)
 }
 
-fn dash_to(field: Field, dog: Collie, option: Option, heard: Cue?) -> Dash {
+fn dash_to(dog: Collie, option: Option, heard: Cue?) -> Dash {
   target = option.obstacle
   speed = dog.speed_after(option.turn, heard)
-  route = field.ground.route(dog.cell, target.cell) else panic("an option can be reached")
-
-  // The collie leaves an obstacle along the line of its last three steps.
-  heading = route.last_items(4)[0].direction_to(target.cell) else panic("a route has no loop")
+  heading = dog.cell.direction_to(target.cell) else panic("an option is on another square")
   Dash {
     time: speed.pace * option.distance
       + time_per_turn * option.turn.abs()

@@ -25,6 +25,11 @@ test "a wrong turn costs five faults, and the time out and back" {
   expect Run { ..run, legs: [run.legs[0]] }.faults() == 5
 }
 
+test "a collie heads the way that leads from one obstacle to the next" {
+  headings = run_on(field.new(:meadow), "").legs.map(leg => leg.collie.heading)
+  expect headings == [:east, :east, :east, :south_east, :south_west, :west]
+}
+
 test "a close choice loses time" {
   leg = run_on(field_with(:meadow, [(:poles, cell("f4"))]), "u11").legs[0]
   expect leg.choice.right.pull.total() == 40 and leg.choice.rival?.pull.total() == 31
@@ -61,8 +66,8 @@ test "every course can be run clean" {
     (:meadow, "f2 l2 q4 p8 k10 e8", []),
     (
       :paddock,
-      "h5 i2 o7 n5 d10 h5",
-      [Card { cue: :here, leg: 3 }, Card { cue: :right, leg: 4 }, Card { cue: :go, leg: 5 }],
+      "h5 p7 p7 q9 u5 h5",
+      [Card { cue: :here, leg: 1 }, Card { cue: :steady, leg: 4 }, Card { cue: :go, leg: 5 }],
     ),
     (:fold, "d5 g3 n2 q5 p9 l10", [Card { cue: :steady, leg: 6 }]),
   )
