@@ -11,7 +11,14 @@ pub type Name = Text where 1 <= it.size <= 16 and it.bytes.all(b => b.is_letter(
 pub type Command = help | courses | join(ring: Name, name: Name) | leave | quit | in_ring(Action)
 
 // What a player can only do once they've joined a ring.
-pub type Action = look | start(Course?) | decoy(Kind, Cell) | pass | secret(Planning) | ready
+pub type Action =
+  | look
+  | start(Course?)
+  | decoy(Kind, Cell)
+  | pass
+  | secret(Planning)
+  | ready
+  | hurry
 
 // What a player does on their own, while everyone makes a plan.
 pub type Planning = path(List<Cell>) | cue(Card) | uncue(Number) | show_plan | walk | scout
@@ -39,6 +46,7 @@ fn parse_action(words: [Str]) -> Action fails Refusal {
       :decoy(Kind.from_name(kind) else fail one_of(Kind.all.map(k => k.name)), parse_square(square))
     ["decoy", ..] => fail refusal("Name a kind and a square, as in: decoy tunnel s2")
     ["pass"] => :pass
+    ["hurry"] => :hurry
     ["ready"] => :ready
     else => :secret(parse_planning(words))
   }

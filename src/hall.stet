@@ -83,7 +83,7 @@ pub fn Hall.join(edit self, edit tx: Tx, id: ClientId, ring_name: Name, name: Na
 
 pub fn Hall.act(edit self, edit tx: Tx, id: ClientId, action: Action) fails Refusal {
   ring_name = @ring_name_of(id)
-  match @rings.at_to_edit(ring_name).act(id, action) {
+  match @rings.at_to_edit(ring_name).act(id, action, Clock.monotonic()) {
     :to_player(reply) => @tell(edit tx, id, reply)
     :to_ring(news) => @announce(edit tx, ring_name, news)
   }

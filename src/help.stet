@@ -20,6 +20,7 @@ pub const commands: Str = """
   walk              try your plan without the decoys
   scout             try the decoys without your plan
   ready             lock your plan; the collies run when everyone has
+  hurry             put a slow rival on the clock, or move on once it runs out
   leave             leave the ring
   quit              hang up
   """

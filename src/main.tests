@@ -107,3 +107,27 @@ test "players who are ready at the same moment all hear the same runs, once" wit
     expect story.count("They're off!") == 1 and story.contains("The rosette goes to ann.")
   })
 }
+
+test "a player who goes quiet while planning runs the plan that they had" with scenarios {
+  with_server(() => {
+    lay_out_meadow()
+    _ = send("bob", "path f2 l2\n")
+    expect send("ann", "ready\nhurry\n").contains("In 300 seconds")
+    wait(4m)
+    expect send("ann", "hurry\n").starts_with("No. The clock has")
+    wait(1m)
+    expect send("ann", "hurry\n").contains("bob runs Moss: path f2 l2\n")
+    expect send("bob", "start\nhurry\n").contains("No. The ring is waiting for you.")
+    expect send("ann", "hurry\n").contains("ann starts the clock.")
+  })
+}
+
+test "a player who stops reading is dropped, and holds nobody up" with scenarios {
+  with_server(() => {
+    gather("park", ["ann", "bob"])
+    heard = List.filled_by(30, _ => send("cy", "join park cy\nleave\n".repeat(60)) + receive("ann"))
+    expect heard.all(text => text.count("You leave the ring park.") == 60)
+    wait(2m)
+    expect (heard.join("") + receive("ann")).contains("bob leaves with Moss.")
+  })
+}

@@ -16,6 +16,10 @@ const collies: List<Text> = ["Fly", "Moss", "Jess", "Cap"]
 
 pub const decoys_each = 2
 
+// How long a player has, once a rival asks them to hurry.
+const time_to_place = 1m
+const time_to_plan = 5m
+
 pub type ClientId = Int
 
 type Player {
@@ -36,6 +40,8 @@ pub type Ring {
   // Whose turns are still to come while decoys are placed, beginning with the current one.
   turns: List<ClientId> = [],
   games_started: Size = 0,
+  // If someone has asked for the current turn or the planning to end, when it may be ended.
+  deadline: MonotonicTime? = none,
 }
 
 // What an action has to say, and who may hear it.
@@ -67,12 +73,13 @@ pub fn Ring.join(edit self, id: ClientId, name: Name) -> Text fails Refusal {
 // Returns the news for those who are left. The player's decoys stay on the field.
 pub fn Ring.leave(edit self, id: ClientId) -> Text {
   player = @players.remove(@seat_of(id))
+  if @turns.first() == id { @end_turn() }
   @turns.retain(turn => turn != id)
   news = "{player.name} leaves with {player.collie}."
   if @phase is :gathering or @players.is_empty() { news } else { "{news}\n{@move_on()}" }
 }
 
-pub fn Ring.act(edit self, id: ClientId, action: Action) -> Said fails Refusal {
+pub fn Ring.act(edit self, id: ClientId, action: Action, now: MonotonicTime) -> Said fails Refusal {
   // What a player does to their plan is only told to them.
   claim if succeeds and action is :secret(_) { result is :to_player(_) }
 
@@ -86,6 +93,7 @@ pub fn Ring.act(edit self, id: ClientId, action: Action) -> Said fails Refusal {
       :to_player(@players[@seat_of(id)].work_on_plan(@field, step))
     }
     :ready => :to_ring(@declare_ready(id))
+    :hurry => :to_ring(@hurry(id, now))
   }
 }
 
@@ -117,6 +125,7 @@ fn Ring.move_on(edit self) -> Text {
 
   if @phase is :planning and @players.all(player => player.is_ready) {
     @phase = :gathering
+    @deadline = none
     return "{@run_collies()}\n\nFor another game, type: start"
   }
 
@@ -147,6 +156,11 @@ fn Ring.expect_turn(self, id: ClientId) fails Refusal {
   if @turns[0] != id { fail refusal("It's {@name_of(@turns[0])}'s turn.") }
 }
 
+fn Ring.end_turn(edit self) {
+  _ = @turns.remove(0)
+  @deadline = none
+}
+
 fn Ring.place_decoy(edit self, id: ClientId, kind: Kind, cell: Cell) -> Text fails Refusal {
   @expect_turn(id)
   name = @name_of(id)
@@ -155,13 +169,13 @@ fn Ring.place_decoy(edit self, id: ClientId, kind: Kind, cell: Cell) -> Text fai
   }
 
   @field.add_decoy(kind, cell, name) catch objection { fail refusal(@field.explain(objection)) }
-  _ = @turns.remove(0)
+  @end_turn()
   "{name} sets down the decoy {kind.name} at {cell}.\n{picture.draw(@field)}\n{@move_on()}"
 }
 
 fn Ring.pass(edit self, id: ClientId) -> Text fails Refusal {
   @expect_turn(id)
-  _ = @turns.remove(0)
+  @end_turn()
   "{@name_of(id)} passes.\n{@move_on()}"
 }
 
@@ -199,6 +213,33 @@ fn Ring.declare_ready(edit self, id: ClientId) -> Text fails Refusal {
   if player.is_ready { fail refusal("You've already said so. {@status()}") }
   player.is_ready = true
   "{@name_of(id)} is ready.\n{@move_on()}"
+}
+
+// The first call starts a clock, and one after it has run out moves the game on. So nobody is on a
+// clock unless a rival is tired of waiting.
+fn Ring.hurry(edit self, id: ClientId, now: MonotonicTime) -> Text fails Refusal {
+  is_waiting = match @phase {
+    :gathering => false
+    :placing => @turns[0] != id
+    :planning => @players[@seat_of(id)].is_ready
+  }
+
+  if not is_waiting { fail refusal("The ring is waiting for you. {@status()}") }
+
+  deadline = @deadline else {
+    allowed = if @phase is :placing { time_to_place } else { time_to_plan }
+    @deadline = now + allowed
+    return "{@name_of(id)} starts the clock. In {allowed.seconds()} seconds, another hurry moves the game on."
+  }
+
+  if now < deadline {
+    left = (deadline - now).micros().ceil_div(1_000_000)
+    fail refusal("The clock has {left.with_noun("second", "seconds")} left.")
+  }
+
+  if @phase is :placing { return "Time's up. {@pass(@turns[0])}" }
+  for edit player in @players { player.is_ready = true }
+  "Time's up. Every plan runs as it stands.\n{@move_on()}"
 }
 
 fn Ring.run_collies(self) -> Text {

@@ -1,3 +1,5 @@
+import tasks
+
 const names: List<Text> = ["ann", "bob", "cy", "dee"]
 const ann = 0
 const bob = 1
@@ -14,7 +16,7 @@ fn ring_of(count: Int) -> Ring {
 
 // Returns what the player hears.
 fn Ring.answer(edit self, id: ClientId, action: Action) -> Text {
-  said = @act(id, action) catch Refusal { reason } { return "No. {reason}" }
+  said = @act(id, action, Clock.monotonic()) catch Refusal { reason } { return "No. {reason}" }
   match said {
     :to_player(text) | :to_ring(text) => text
   }
@@ -121,9 +123,7 @@ test "nothing that bob can do shows him anything of ann's plan" (
   probes: [Action; 4],
 ) {
   var untouched = planning_ring(3), planned = copy untouched
-  for step in secrets {
-    _ = planned.act(ann, :secret(step)) catch _ {}
-  }
+  for step in secrets { _ = planned.answer(ann, :secret(step)) }
 
   expect planned.types(ann, "ready") == untouched.types(ann, "ready")
   for action in probes {
@@ -146,4 +146,30 @@ test "the same plan gets the same run, whoever makes it and whenever" (steps: [P
       line.replace("Fly", "Moss").replace("ann calls", "bob calls").replace("for ann", "for bob")
     expect story.lines().has(as_bobs)
   }
+}
+
+test "a quiet player loses the turn a minute after a rival says hurry, and no sooner" {
+  var ring = ring_of(2)
+  _ = ring.types(ann, "start")
+  _ = tasks.sleep(1h)
+  expect ring.types(ann, "hurry").starts_with("No. The ring is waiting for you.")
+  expect ring.types(bob, "hurry").starts_with("bob starts the clock. In 60 seconds")
+  _ = tasks.sleep(59s)
+  expect ring.types(bob, "hurry") == "No. The clock has 1 second left."
+  _ = tasks.sleep(1s)
+  expect ring.types(bob, "hurry").starts_with("Time's up. ann passes.\nIt's bob's turn.")
+}
+
+test "a clock that was started for one player is never held against the next" {
+  var ring = ring_of(3)
+  _ = ring.types(ann, "start")
+  _ = ring.types(cy, "hurry")
+  _ = tasks.sleep(1h)
+  _ = match each(0..3) {
+    0 => ring.types(ann, "pass")
+    1 => ring.types(ann, "decoy jump e4")
+    else => ring.leave(ann)
+  }
+
+  expect ring.types(cy, "hurry").starts_with("cy starts the clock.")
 }
