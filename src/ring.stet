@@ -83,6 +83,11 @@ pub fn Ring.act(edit self, id: ClientId, action: Action, now: MonotonicTime) -> 
   // What a player does to their plan is only told to them.
   claim if succeeds and action is :secret(_) { result is :to_player(_) }
 
+  // A decoy is only placed in turn, and it uses that turn up.
+  claim if succeeds and action is :decoy(_, _) {
+    (old @turns).first() == id and @turns == (old @turns)[1..]
+  }
+
   match action {
     :look => :to_player("{picture.draw(@field)}\n{@status()}")
     :start(chosen) => :to_ring(@start(id, chosen))

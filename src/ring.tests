@@ -1,4 +1,7 @@
+import random
 import tasks
+import ./collie { Cue }
+import ./plan { Card }
 
 const names: List<Text> = ["ann", "bob", "cy", "dee"]
 const ann = 0
@@ -172,4 +175,45 @@ test "a clock that was started for one player is never held against the next" {
   }
 
   expect ring.types(cy, "hurry").starts_with("cy starts the clock.")
+}
+
+fn random_action(edit rng: random.Rng) -> Action {
+  cell = Cell { x: rng.below(21), y: rng.below(11) }
+  match rng.below(10) {
+    0 => :start(none)
+    1..=3 => :decoy(Kind.all[rng.below(3)], cell)
+    4 => :pass
+    5 => :secret(:path([cell, Cell { x: rng.below(21), y: rng.below(11) }]))
+    6 => :secret(:cue(Card { cue: Cue.all[rng.below(5)], leg: 1 + rng.below(6) }))
+    7 => :ready
+    8 => :hurry
+    else => :look
+  }
+}
+
+test "whatever the others do, nobody gets a third decoy, and ann alone can finish the game" (
+  seed: u32,
+  steps: u8,
+) {
+  var rng = random.new(seed), ring = ring_of(4)
+  for _ in 0..steps {
+    id = rng.below(4)
+    if not ring.members().has(id) {
+      _ = ring.join(id, names[id]) catch _ {}
+    } else if id != ann and rng.below(30) == 0 {
+      _ = ring.leave(id)
+    } else {
+      _ = ring.answer(id, random_action(edit rng))
+    }
+
+    expect names.all(name => ring.field.obstacles.count(each => each.role == :decoy(name)) <= 2)
+  }
+
+  // There are at most eight turns and the planning, and each takes two calls to hurry.
+  for _ in 0..18 {
+    for line in ["pass", "ready", "hurry"] { _ = ring.types(ann, line) }
+    _ = tasks.sleep(5m)
+  }
+
+  expect ring.phase == :gathering
 }
