@@ -8,7 +8,14 @@ import ./refusal { Refusal, refusal }
 // Everyone in a ring sees a name, so it can't hold anything that could pass for other output.
 pub type Name = Text where 1 <= it.size <= 16 and it.bytes.all(b => b.is_letter() or b.is_digit())
 
-pub type Command = help | courses | join(ring: Name, name: Name) | leave | quit | in_ring(Action)
+pub type Command =
+  | help
+  | rules
+  | courses
+  | join(ring: Name, name: Name)
+  | leave
+  | quit
+  | in_ring(Action)
 
 // What a player can only do once they've joined a ring.
 pub type Action =
@@ -28,6 +35,7 @@ pub fn parse(line: Str) -> Command fails Refusal {
   words = lower.words().list()
   match words {
     ["help"] => :help
+    ["rules"] => :rules
     ["courses"] => :courses
     ["join", ring, name] => :join(parse_name(ring), parse_name(name))
     ["join", ..] => fail refusal("Name a ring and yourself, as in: join park ann")

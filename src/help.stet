@@ -1,12 +1,16 @@
 // What the server says to explain itself.
+import ./collie { Speed }
+import ./results
+import ./run
 
 pub const welcome: Str = """
   THE COLLIE DECIDES
   Lay decoys for your rivals, then talk your own dog past theirs.
-  To play, type: join RING NAME (friends pick the same ring). Or type: help
+  To play, type: join RING NAME (friends pick the same ring). Or type: rules, or: help
   """
 
 pub const commands: Str = """
+  rules             how to play, and how a collie decides
   courses           look at the courses
   join RING NAME    enter a ring, which is opened if it's new
   start [COURSE]    start a game with everyone who's in the ring
@@ -26,10 +30,48 @@ pub const commands: Str = """
   """
 
 pub const planning: Str = """
-  The field is set. Now everyone makes a plan, in secret:
+  The field is set. Now everyone makes a plan, in secret (for more, type: rules)
     scout             see what the decoys would do to a collie with no help
     path SQUARE...    six spots: where to be as your collie picks each obstacle
     cue CARD NUMBER   spend up to three of left, right, here, go and steady
     walk              try your plan without the decoys
     ready             lock your plan
   """
+
+pub fn rules() -> Text {
+  """
+    THE GAME
+    1. Take two turns each to place a decoy. Your two must be different kinds. A
+       decoy can't touch the start or a numbered obstacle, or block the only path
+       between two of them. It tempts every collie, including yours.
+    2. Plan in secret: a spot to be at for each obstacle, and up to three cues.
+    3. The collies run. Your score is seconds plus faults, less {results.time_off_per_lure.seconds()} each time that
+       a rival's collie takes your decoy. The lowest score wins.
+
+    HOW A COLLIE DECIDES
+    After each obstacle it looks for {Speed.trot.look} at a trot, {Speed.run.look} at a run or {Speed.sprint.look} at
+    a sprint. Then it commits to the obstacle that pulls hardest. A pull adds up:
+      appeal    tunnel {collie.appeal(:tunnel)}, jump {collie.appeal(:jump)}, poles {collie.appeal(:poles)}
+      nearness  {collie.nearness_pull}, less {collie.nearness_pull_lost_per_square} for each square that it has to run
+      line      if it's straight ahead, {Speed.trot.momentum} at a trot, {Speed.run.momentum} at a run or {Speed.sprint.momentum} at a sprint,
+                falling to 0 at a right angle, and below 0 behind
+      handler   {collie.handler_pull}, less {collie.handler_pull_lost_per_square} for each square between you and the obstacle, but
+                nothing if you're behind the collie or hidden by a hedge
+      cue       from a card
+    A wrong turn is {run.faults_per_mistake} faults, and the time to call the collie back. A right one
+    that wins by less than {run.clear_margin} loses a little time.
+    A collie speeds up on a straight or a half turn, and drops to a trot after a
+    hairpin or the poles. At a sprint it misses the entry to poles, and knocks the
+    bar if it turns a right angle or more to a jump. Each is {run.faults_per_mistake} faults.
+
+    YOUR PATH AND CARDS
+    You begin on your first spot, and leave for the next as the collie commits.
+    You only run as fast as it trots, and never skip a spot. You give a cue once
+    you've reached its spot and the collie has cleared the obstacle before. If it
+    has committed by then, the card is wasted. You have one of each:
+      left, right  +{collie.side_cue_pull} for everything on that side of the collie
+      here         it looks round for you, and your pull is doubled
+      go           it sprints, with +{collie.go_cue_pull} for what's straight ahead
+      steady       it drops to a trot
+    """
+}

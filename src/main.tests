@@ -37,6 +37,15 @@ test "players in a ring hear who comes and goes, and other rings don't" with sce
   })
 }
 
+test "a visitor can read up on the game, but has to join a ring to play" with scenarios {
+  with_server(() => {
+    expect send("ann", "help\n") == "{help.welcome}\n{help.commands}\n"
+    expect send("ann", "rules\n").contains("appeal    tunnel 10, jump 5, poles 0\n")
+    expect send("ann", "courses\n").starts_with("meadow: ")
+    expect send("ann", "start\n").starts_with("No. Join a ring first")
+  })
+}
+
 test "a bad line is refused, and the connection carries on" with scenarios {
   with_server(() => {
     gather("park", ["ann"])
