@@ -13,3 +13,18 @@
 5. Nobody places a decoy out of turn, or gets more decoys or cue cards than I do.
 6. I'm told the reason for every wrong turn, and the lowest score wins.
 7. A rival who leaves, goes quiet or stops reading can't hold up my game for good.
+
+## Other rules that players notice
+The game's `rules` command (src/help.stet) gives the numbers for pulls, speeds, cards, faults and scores. Beyond those:
+- A ring holds one to four players. Any of them can start a game, and nobody can join during one.
+- Names are 1 to 16 letters or digits, and commands and names ignore case. A line is 256 bytes at most. A bad line gets a reply that begins with "No.", and changes nothing, so a refused decoy doesn't cost the turn.
+- Each game is on the next course unless one is named, and the next player places first.
+- A path goes from square to touching square, and can't cut the corner of a hedge or an obstacle.
+- A collie's heading is the nearest of eight directions from the obstacle before to the one that it has just cleared.
+- A tie in pull goes to the nearer obstacle, and then to the lower number or the earlier decoy, with numbered obstacles before decoys.
+- After a wrong turn, the collie is called back and sent to the right obstacle, so every run finishes. The handler keeps running meanwhile.
+- A card is for one obstacle only. If it's late, it doesn't carry over to the next.
+- A handler with a short path stays at its last spot, and one with no path stays at the start.
+- `ready` locks a plan. All plans are shown when the collies run. Equal scores share a place.
+- Nobody is on a clock until a waiting rival says `hurry`. After one minute for a decoy, or five for planning, a second `hurry` passes that turn or runs the plans as they stand.
+- A player who leaves or loses their connection is out of that game, and their decoys stay. One who falls 64 KB behind in reading is disconnected.
