@@ -8,9 +8,10 @@ pub data Team { handler: Text, collie: Text, run: Run }
 
 data Remark { at: Duration, text: Text }
 
-// Every time in the game is a whole number of hundredths.
+// Every time in the game is a whole number of hundredths. Lures can take a score below zero.
 pub fn seconds(time: Duration) -> Text {
-  "{time.ms() / 1000}.{(time.ms() % 1000 / 10).zero_pad(2)}"
+  hundredths = time.ms().abs() / 10
+  "{if time < 0s { "-" } else { "" }}{hundredths / 100}.{(hundredths % 100).zero_pad(2)}"
 }
 
 // All the runs on one clock, as if the collies ran side by side.

@@ -20,6 +20,14 @@ fn first_reason(decoy: (Kind, Str), path: Str, cards: [Card] = []) -> Text {
 }
 
 expect seconds(12050ms) == "12.05"
+expect seconds(0s - 280ms) == "-0.28"
+
+// No score is as low as 18 lures' worth, and no run takes five minutes.
+test "every time and score reads back as it's printed" {
+  for hundredths in -3600..=30_000 {
+    expect seconds(10ms * hundredths) == (F64(hundredths) / 100.0).to_fixed(2)
+  }
+}
 
 test "a wrong turn is put down to what tempted the collie most" {
   expect first_reason((:jump, "d2"), "u1") == "Pull 49 to 38: it was nearer."

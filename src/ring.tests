@@ -115,6 +115,23 @@ test "the collies run once everyone is ready, and then the next game starts afre
   expect ring.types(ann, "look").ends_with("Still planning: ann, bob.")
 }
 
+test "enough lures take a score below zero" {
+  var ring = ring_of(4)
+  _ = ring.types(ann, "start meadow")
+  for line in ["decoy tunnel n8", "pass"] {
+    _ = ring.types(ann, line)
+    for id in 1..4 { _ = ring.types(id, "pass") }
+  }
+
+  for id in 1..4 {
+    for line in ["path o7", "ready"] { _ = ring.types(id, line) }
+  }
+
+  _ = ring.types(ann, "path f2 l2 q4 p8 k10 e8")
+  expect ring.types(ann, "ready").lines().first_where(line => line.starts_with("1. "))
+    == "1. ann and Fly                  14.72       0      15  -15.28"
+}
+
 test "the collies run if the last player who was planning leaves" {
   var ring = planning_ring(2)
   _ = ring.types(bob, "ready")
