@@ -15,14 +15,18 @@
 7. A rival who leaves, goes quiet or stops reading can't hold up my game for good.
 
 ## Other rules that players notice
-The game's `rules` command (src/help.stet) gives the numbers for pulls, speeds, cards, faults and scores. Beyond those:
+The game's `rules` command (src/help.stet) gives the numbers for pulls, looks, cards, faults and scores. Beyond those:
 - A ring holds one to four players. Any of them can start a game, and nobody can join during one.
 - Names are 1 to 16 letters or digits, and commands and names ignore case. A line is 256 bytes at most. A bad line gets a reply that begins with "No.", and changes nothing, so a refused decoy doesn't cost the turn.
 - Each game is on the next course unless one is named, and the next player places first.
 - A path goes from square to touching square, and can't cut the corner of a hedge or an obstacle.
+- A step is one square, or 1.4 on a diagonal. Of equally short ways, a handler takes the step that ends nearest their spot, and then the first clockwise from north. They count as on a square once they've reached it.
+- A square takes 0.4 s at a trot, 0.3 s at a run and 0.2 s at a sprint, and each eighth of a circle that the collie turns takes 0.1 s. A jump takes 0.3 s, a tunnel 0.9 s and poles 2 s. A close choice loses 0.08 s for each point short of 10.
+- A collie starts at a trot, and speeds up one gait at a time. A half turn is an eighth of a circle. A hairpin, and "behind", are more than a right angle. Straight behind is neither left nor right. `go` and `steady` set its speed for both the choice and the way there, whatever the turn.
+- Nearness rounds its loss down, and can go below 0. The handler's distance is counted in a chess king's moves. A hedge hides them if it's on a square of the straight line from the collie, with halves rounded to the south and east.
 - A collie's heading is the nearest of eight directions from the obstacle before to the one that it has just cleared.
 - A tie in pull goes to the nearer obstacle, and then to the lower number or the earlier decoy, with numbered obstacles before decoys.
-- After a wrong turn, the collie is called back and sent to the right obstacle, so every run finishes. The handler keeps running meanwhile.
+- After a wrong turn, the collie is called back and sent to the right obstacle, so every run finishes. It comes back and goes on at a run, with no more turns or faults on that leg. The handler keeps running meanwhile.
 - A card is for one obstacle only. If it's late, it doesn't carry over to the next.
 - A handler with a short path stays at its last spot, and one with no path stays at the start.
 - `ready` locks a plan. All plans are shown when the collies run. Equal scores share a place, and lures can take a score below zero.

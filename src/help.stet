@@ -55,14 +55,14 @@ pub fn rules() -> Text {
       nearness  {collie.nearness_pull}, less {collie.nearness_pull_lost_per_square} for each square that it has to run
       line      if it's straight ahead, {Speed.trot.momentum} at a trot, {Speed.run.momentum} at a run or {Speed.sprint.momentum} at a sprint,
                 falling to 0 at a right angle, and below 0 behind
-      handler   {collie.handler_pull}, less {collie.handler_pull_lost_per_square} for each square between you and the obstacle, but
-                nothing if you're behind the collie or hidden by a hedge
+      handler   {collie.handler_pull}, less {collie.handler_pull_lost_per_square} for each square that you are from it, down to 0,
+                but nothing if you're behind the collie or hidden by a hedge
       cue       from a card
     A wrong turn is {run.faults_per_mistake} faults, and the time to call the collie back. A right one
     that wins by less than {run.clear_margin} loses a little time.
-    A collie speeds up on a straight or a half turn, and drops to a trot after a
-    hairpin or the poles. At a sprint it misses the entry to poles, and knocks the
-    bar if it turns a right angle or more to a jump. Each is {run.faults_per_mistake} faults.
+    A collie speeds up on a straight or a half turn, and drops to a trot in a
+    hairpin or after the poles. If it comes in at a sprint, it misses the entry to
+    poles, or knocks a jump's bar on a right angle or more. Each is {run.faults_per_mistake} faults.
 
     YOUR PATH AND CARDS
     You begin on your first spot, and leave for the next as the collie commits.

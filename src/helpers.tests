@@ -1,4 +1,7 @@
 // What several modules' tests share.
+import random
+import ./collie { Cue }
+import ./command { Name }
 import ./course { Course, Kind }
 import ./field { Field }
 import ./grid { Cell }
@@ -43,4 +46,37 @@ pub fn plan_with(laid_out: Field, spots: [Cell], cards: [Card] = []) -> Plan {
   }
 
   made
+}
+
+// A square that's at most `reach` from the given one.
+pub fn random_cell_near(edit rng: random.Rng, center: Cell, reach: Int) -> Cell {
+  x = center.x - reach + rng.below(2 * reach + 1)
+  y = center.y - reach + rng.below(2 * reach + 1)
+  Cell { x: x.clamp(0, 20), y: y.clamp(0, 10) }
+}
+
+// Any course, with up to eight decoys that are close enough to its line to tempt a collie.
+pub fn random_field(edit rng: random.Rng, owners: [Name] = ["bob"]) -> Field {
+  var laid_out = field.new(Course.all[rng.below(3)])
+  for _ in 0..rng.below(9) {
+    at = random_cell_near(edit rng, laid_out.stops[rng.below(7)], 4)
+    laid_out.add_decoy(Kind.all[rng.below(3)], at, owners[rng.below(owners.size)]) catch _ {}
+  }
+
+  laid_out
+}
+
+// A handler who follows the course, or dawdles, or dashes about, so that cues come early and late.
+pub fn random_plan(edit rng: random.Rng, laid_out: Field) -> Plan {
+  var spots = List<Cell>()
+  for leg in 1..=min(rng.below(12), 6) {
+    spots.push(match rng.below(6) {
+      0 => Cell { x: rng.below(21), y: rng.below(11) }
+      1 | 2 => random_cell_near(edit rng, laid_out.stops[leg], 3)
+      else => random_cell_near(edit rng, spots.last() else laid_out.stops[1], 3)
+    })
+  }
+
+  cards = List.filled_by(5, _ => Card { cue: Cue.all[rng.below(5)], leg: 1 + rng.below(6) })
+  plan_with(laid_out, spots, cards)
 }

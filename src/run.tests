@@ -1,6 +1,8 @@
+import random
 import ./course { Course }
-import ./helpers { cell, cells, field_with, plan_with }
+import ./helpers { cell, cells, field_with, plan_with, random_field, random_plan }
 import ./plan { Card }
+import ./rulebook
 
 fn run_on(field: Field, path: Str, cards: [Card] = []) -> Run {
   simulate_run(field, plan_with(field, cells(path), cards))
@@ -100,4 +102,67 @@ test "a cue can't reach back to an earlier leg" (
   silent = simulate_run(field, plan_with(field, spots))
   cued = simulate_run(field, plan_with(field, spots, [card]))
   expect cued.legs[..card.leg - 1] == silent.legs[..card.leg - 1]
+}
+
+fn Option.as_lure(self) -> rulebook.Lure {
+  rulebook.Lure {
+    obstacle: @obstacle,
+    turn: @turn,
+    distance: @distance,
+    pull: @pull,
+    total: @pull.total(),
+  }
+}
+
+fn expect_run_by_the_book(field: Field, plan: Plan) -> Run {
+  run = simulate_run(field, plan)
+  book = rulebook.work_out(field, plan)
+  for i, leg in run.legs {
+    expect book[i] == rulebook.Leg {
+      committed_at: leg.committed_at.ms(),
+      called_at: leg.call.map(call => call.at.ms()),
+      heard: leg.choice.heard,
+      handler: leg.handler,
+      view: leg.choice.view,
+      speed: leg.collie.speed_on_hearing(leg.choice.heard),
+      right: leg.choice.right.as_lure(),
+      rival: (leg.choice.rival else panic("there are other obstacles")).as_lure(),
+      is_wrong: leg.choice.is_wrong,
+      spill: leg.spill,
+      cleared_at: leg.cleared_at.ms(),
+    }
+  }
+
+  expect run.time.ms() == book[5].cleared_at and run.faults() == rulebook.faults_of(book)
+  run
+}
+
+test "any run is the one that the rules describe" (seed: u32) {
+  var rng = random.new(seed)
+  field = random_field(edit rng)
+  _ = expect_run_by_the_book(field, random_plan(edit rng, field))
+}
+
+// A few drawn runs could miss the rare turns of play, so this checks that these runs have them all.
+test "runs with every turn of play are the ones that the rules describe" {
+  set_time_limit(120s)
+  var rng = random.new(1), legs = List<Leg>()
+  for _ in 0..60 {
+    field = random_field(edit rng)
+    for _ in 0..12 {
+      legs += expect_run_by_the_book(field, random_plan(edit rng, field)).legs
+    }
+  }
+
+  for cue in Cue.all {
+    expect legs.any(leg => leg.call?.cue == cue and leg.is_cue_late())
+    expect legs.any(leg => leg.choice.heard == cue and leg.choice.is_wrong)
+    expect legs.any(leg => leg.choice.heard == cue and not leg.choice.is_wrong)
+  }
+
+  expect legs.any(leg => leg.call?.at == leg.committed_at)
+  expect legs.any(leg => leg.choice.rival?.pull.total() == leg.choice.right.pull.total())
+  expect View.all.all(view => legs.any(leg => leg.choice.view == view))
+  expect Spill.all.all(spill => legs.any(leg => leg.spill == spill))
+  for turn in -3..=4 { expect legs.any(leg => leg.wrong_turn()?.turn == turn) }
 }
