@@ -1,8 +1,10 @@
+import random
 import ./course { Course, Kind }
 import ./field { Field }
 import ./grid { Cell }
-import ./helpers { cell, cells, field_with, plan_with }
+import ./helpers { cell, cells, field_with, plan_with, random_field, random_plan }
 import ./plan { Card }
+import ./rulebook
 
 fn ann_runs(field: Field, path: Str, cards: [Card] = []) -> Team {
   Team {
@@ -85,6 +87,110 @@ test "every fault is told, and every wrong turn has a reason" (
   expect 5 * lines.count(line => line.ends_with(" 5 faults.") and not line.contains("home"))
     == ran.faults()
   expect ran.legs.all(leg => leg.cleared_at.ms() % 10 == 0)
+}
+
+// What may truly be said of a wrong turn. A reason has to be a fact about the field, and no other
+// part of the pull may have counted for more.
+fn true_reasons(name: Str, leg: rulebook.Leg) -> List<Text> {
+  (wrong, right) = (leg.rival, leg.right)
+  if wrong.total == right.total {
+    if wrong.distance < right.distance { return ["a tie goes to the nearer one"] }
+    is_lower = wrong.obstacle.role is :numbered(a) and right.obstacle.role is :numbered(b) and a < b
+    return if is_lower { ["a dead heat goes to the lower number"] } else { [] }
+  }
+
+  is_pointed_at = (leg.heard == :left and wrong.turn < 0)
+    or (leg.heard == :right and wrong.turn > 0)
+    or (leg.heard == :go and wrong.turn == 0)
+  is_closer = leg.view == :in_view
+    and leg.handler.squares_to(wrong.obstacle.cell) < leg.handler.squares_to(right.obstacle.cell)
+  is_straighter = wrong.turn.abs() < right.turn.abs()
+  is_nearer = wrong.distance < right.distance
+  kind = wrong.obstacle.kind
+  is_more_fun = kind != right.obstacle.kind and (kind == :tunnel or right.obstacle.kind == :poles)
+
+  (theirs, ours) = (wrong.pull, right.pull)
+  reasons: List<(Bool, Int, Text)> = [
+    (is_pointed_at, theirs.cue - ours.cue, "{name}'s cue pointed that way"),
+    (is_closer, theirs.handler - ours.handler, "{name}, at {leg.handler}, was closer to it"),
+    (is_straighter, theirs.line - ours.line, "it was the straighter line at a {leg.speed.name}"),
+    (is_nearer, theirs.nearness - ours.nearness, "it was nearer"),
+    (is_more_fun, theirs.appeal - ours.appeal, "no collie can resist a {kind.name}"),
+  ]
+  reasons
+    .filter(((is_true, lead, _)) => is_true and reasons.all(other => other.1 <= lead))
+    .map(each => each.2)
+}
+
+fn on_clock(ms: Int) -> Text { seconds(1ms * ms) }
+
+// Checks what the story says of one team's cues and wrong turns.
+fn expect_true_account(story: [Str], team: Team, book: [rulebook.Leg]) {
+  (name, dog) = (team.handler, team.collie)
+  expect story.count(line => line.contains("WRONG TURN! {dog}")) == book.count(leg => leg.is_wrong)
+  for leg in book {
+    (wrong, right) = (leg.rival, leg.right)
+    committed = on_clock(leg.committed_at)
+    is_late = leg.called_at is some(at) and at > leg.committed_at
+    too_late = "Too late for {right.obstacle}: {dog} committed at {committed}."
+    expect story.any(line => line.ends_with(too_late)) == is_late
+    if not leg.is_wrong { continue }
+
+    news = "{committed}  WRONG TURN! {dog} takes {wrong.obstacle}, not {right.obstacle}. 5 faults."
+    at = story.find(news) else panic("never told: {news}")
+    aside = match leg.view {
+      :in_view => ""
+      :behind_collie => ", and {name} was out of sight behind, at {leg.handler}"
+      :behind_hedge => ", and {name} was hidden by a hedge, at {leg.handler}"
+    }
+
+    expect true_reasons(name, leg)
+      .map(why => "Pull {wrong.total} to {right.total}: {why}{aside}.")
+      .has(story[at + 1])
+  }
+
+  faults = rulebook.faults_of(book)
+  verdict = if faults == 0 { "CLEAR ROUND!" } else { "{faults} faults." }
+  expect story.has("{on_clock(book[5].cleared_at)}  {dog} is home for {name}. {verdict}")
+}
+
+// Two teams run together, so that each reason has to stay with its own wrong turn.
+fn expect_true_story(edit rng: random.Rng, field: Field) -> Text {
+  plans = [random_plan(edit rng, field), random_plan(edit rng, field)]
+  teams = [
+    Team { handler: "ann", collie: "Fly", run: run.simulate_run(field, plans[0]) },
+    Team { handler: "cy", collie: "Moss", run: run.simulate_run(field, plans[1]) },
+  ]
+  story = narrate(teams)
+  lines = story.lines().map(line => line.trim())
+  for i, team in teams {
+    expect_true_account(lines, team, rulebook.work_out(field, plans[i]))
+  }
+
+  story
+}
+
+test "the reason for any wrong turn is the true one" (seed: u32) {
+  var rng = random.new(seed)
+  field = random_field(edit rng)
+  _ = expect_true_story(edit rng, field)
+}
+
+test "every kind of reason is given, and only where it's true" {
+  set_time_limit(120s)
+  var rng = random.new(2), stories = ""
+  for _ in 0..60 {
+    field = random_field(edit rng)
+    for _ in 0..6 { stories.add(expect_true_story(edit rng, field)) }
+  }
+
+  for words in ["a tie", "a dead heat", "pointed", "closer", "straighter", "was nearer", "resist"] {
+    expect stories.contains(words)
+  }
+
+  for words in ["out of sight", "by a hedge", "Too late", "CLEAR ROUND"] {
+    expect stories.contains(words)
+  }
 }
 
 test "an analysis shows the sums" {
