@@ -23,12 +23,50 @@ fn standing_of(team: Team, teams: [Team]) -> Standing {
 // Teams with the same score share a place.
 fn place_of(standing: Standing, standings: [Standing]) -> Int {
   claim (result == 1) == every other in standings { standing.score <= other.score }
+  claim result == standings.size + 1 - standings.count(other => standing.score <= other.score)
 
   1 + standings.count(other => other.score < standing.score)
 }
 
+// Of any two teams, the one with the lower score has the better place.
+pub proof fn places_follow_scores(standings: [Standing], a: Standing, b: Standing) {
+  require standings.has(a), standings.has(b)
+  claim (place_of(a, standings) < place_of(b, standings)) == (a.score < b.score)
+}
+
+// How often the other teams' collies took one of this handler's decoys.
+spec fn rivals_lured(owner: Str, teams: [Team]) -> Int {
+  teams.filter(team => team.handler != owner).sum(team => team.run.legs.count(leg => {
+    leg.choice.is_wrong and leg.choice.rival?.obstacle.role is some(:decoy(name)) and name == owner
+  }))
+}
+
+spec fn mistakes(team: Team) -> Int {
+  team.run.legs.count(leg => leg.choice.is_wrong)
+    + team.run.legs.count(leg => leg.spill is not none)
+}
+
+// The best score comes first.
+fn rank(teams: [Team]) -> List<Standing> {
+  claim result.size == teams.size
+  claim every team in teams {
+    any standing in result { standing.team == team }
+  }
+
+  claim every i in 1..result.size { result[i - 1].score <= result[i].score }
+
+  // A score is the time, plus five seconds for each mistake, less two for each lure.
+  claim every standing in result {
+    standing.lures == rivals_lured(standing.team.handler, teams)
+      and standing.score
+        == standing.team.run.time + 5s * mistakes(standing.team) - 2s * standing.lures
+  }
+
+  teams.map(team => standing_of(team, teams)).sorted_by(standing => standing.score)
+}
+
 pub fn announce(teams: [Team]) -> Text {
-  standings = teams.map(team => standing_of(team, teams)).sorted_by(standing => standing.score)
+  standings = rank(teams)
   var text = row("", "team", ["time", "faults", "lures", "score"])
   for standing in standings {
     Standing { team, lures, score } = standing
