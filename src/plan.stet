@@ -26,7 +26,14 @@ pub fn Plan.spot_for(self, field: Field, leg: Number) -> Cell {
   @spots.get(leg - 1) else (@spots.last() else field.course.start())
 }
 
-pub fn Plan.cue_for(self, leg: Number) -> Cue? { @cards.first_where(card => card.leg == leg)?.cue }
+pub fn Plan.cue_for(self, leg: Number) -> Cue? {
+  claim if result is some(cue) { @cards.has(Card { cue, leg }) }
+  claim every card in @cards {
+    if card.leg == leg { result == card.cue }
+  }
+
+  @cards.first_where(card => card.leg == leg)?.cue
+}
 
 pub fn Plan.set_path(edit self, field: Field, spots: [Cell]) fails Refusal {
   if spots.size > course.obstacle_count {

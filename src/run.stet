@@ -1,9 +1,11 @@
 // Runs a collie round a field. Every time here is measured from the start of the run.
+part run_proofs
+
 import ./collie { Collie, Cue, Option, View }
 import ./course { Kind, Number }
 import ./field { Field }
 import ./grid { Cell }
-import ./handler
+import ./handler { Handler }
 import ./plan { Plan }
 
 pub const faults_per_mistake = 5
@@ -73,37 +75,75 @@ pub fn simulate_run(field: Field, plan: Plan) -> Run uses nothing {
     if leg.call is some(call) and call.at <= leg.committed_at { leg.choice.heard == call.cue }
   }
 
-  var dog = Collie { cell: field.course.start(), heading: field.course.heading, speed: :trot }
-  var person = handler.standing_at(plan.spot_for(field, 1))
-  var now = 0s, legs = List<Leg>()
-  for i in 0..course.obstacle_count {
-    number: Number = i + 1
-    committed_at = now + dog.speed.look
-
-    // A handler who is early waits for the collie to clear the obstacle before.
-    call = plan.cue_for(number).map(cue => Call { cue, at: max(person.arrives_at(), now) })
-    handler_cell = person.cell_at(committed_at)
-    choice = choose(field, dog, number, handler_cell, heard_by(committed_at, call))
-    dash = follow(dog, choice)
-    now = committed_at + dash.time
-    legs.push(Leg {
-      number,
-      collie: dog,
-      handler: handler_cell,
-      call,
-      committed_at,
-      choice,
-      spill: dash.spill,
-      cleared_at: now,
-    })
-
-    dog = dash.collie_after
-    if number < course.obstacle_count {
-      person.run_to(field.ground, plan.spot_for(field, number + 1), committed_at)
-    }
+  // Each leg begins where the one before it left off. The proofs in run_proofs.stet build on this.
+  claim first_stage(field, plan) returns _
+  claim every i in 0..course.obstacle_count {
+    run_leg(field, plan, i + 1, stage_after(field, plan, i)) returns _
+      and result.legs[i] == run_leg(field, plan, i + 1, stage_after(field, plan, i)).0
   }
 
-  Run { legs, time: now }
+  claim result.time == result.legs[course.obstacle_count - 1].cleared_at
+
+  var stage = first_stage(field, plan), legs = List<Leg>()
+  for i in 0..course.obstacle_count {
+    invariant legs.size == i and identical(stage, stage_after(field, plan, i))
+    invariant if i > 0 { stage.now == legs[i - 1].cleared_at }
+    invariant every j in 0..i {
+      run_leg(field, plan, j + 1, stage_after(field, plan, j)) returns _
+        and legs[j] == run_leg(field, plan, j + 1, stage_after(field, plan, j)).0
+    }
+
+    (leg, next) = run_leg(field, plan, i + 1, stage)
+    legs.push(leg)
+    stage = next
+  }
+
+  Run { legs, time: stage.now }
+}
+
+// How things stand when a leg begins. The handler is on their way to that leg's spot, or at it.
+data Stage { dog: Collie, person: Handler, now: Duration }
+
+spec fn stage_after(field: Field, plan: Plan, legs_run: Int) -> Stage {
+  if legs_run <= 0 or legs_run > course.obstacle_count { return first_stage(field, plan) }
+  run_leg(field, plan, legs_run, stage_after(field, plan, legs_run - 1)).1
+}
+
+fn first_stage(field: Field, plan: Plan) -> Stage {
+  Stage {
+    dog: Collie { cell: field.course.start(), heading: field.course.heading, speed: :trot },
+    person: handler.standing_at(plan.spot_for(field, 1)),
+    now: 0s,
+  }
+}
+
+fn run_leg(field: Field, plan: Plan, number: Number, take stage: Stage) -> (Leg, Stage) {
+  dog = stage.dog
+  now = stage.now
+  var person = take stage.person
+  committed_at = now + dog.speed.look
+
+  // A handler who is early waits for the collie to clear the obstacle before.
+  call = plan.cue_for(number).map(cue => Call { cue, at: max(person.arrives_at(), now) })
+  handler_cell = person.cell_at(committed_at)
+  choice = choose(field, dog, number, handler_cell, heard_by(committed_at, call))
+  dash = follow(dog, choice)
+  leg = Leg {
+    number,
+    collie: dog,
+    handler: handler_cell,
+    call,
+    committed_at,
+    choice,
+    spill: dash.spill,
+    cleared_at: committed_at + dash.time,
+  }
+
+  if number < course.obstacle_count {
+    person.run_to(field.ground, plan.spot_for(field, number + 1), committed_at)
+  }
+
+  (leg, Stage { dog: dash.collie_after, person, now: leg.cleared_at })
 }
 
 fn heard_by(committed_at: Duration, call: Call?) -> Cue? {
