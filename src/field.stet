@@ -42,6 +42,8 @@ pub type Field {
   claim every hedge in @hedges { not @ground.is_grass(hedge) }
 
 pub fn new(chosen: Course) -> Field {
+  claim every name: Name { result.decoys_of(name) == 0 }
+
   hedges = chosen.hedges()
   var grass = ground.all_grass()
   for hedge in hedges { grass.cover(hedge) }
@@ -59,6 +61,10 @@ pub fn new(chosen: Course) -> Field {
 }
 
 pub fn Field.numbered(self, number: Number) -> Obstacle { @obstacles[number - 1] }
+
+pub spec fn Field.decoys_of(self, owner: Name) -> Int {
+  @obstacles.count(obstacle => obstacle.role == :decoy(owner))
+}
 
 pub fn Field.obstacle_at(self, cell: Cell) -> Obstacle? {
   @obstacles.first_where(obstacle => obstacle.cell == cell)

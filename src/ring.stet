@@ -14,8 +14,6 @@ import ./run
 // Each player gets the first of these that's free, so a ring holds this many players.
 const collies: List<Text> = ["Fly", "Moss", "Jess", "Cap"]
 
-pub const decoys_each = 2
-
 // How long a player has, once a rival asks them to hurry.
 const time_to_place = 1m
 const time_to_plan = 5m
@@ -43,6 +41,35 @@ pub type Ring {
   // If someone has asked for the current turn or the planning to end, when it may be ended.
   deadline: MonotonicTime? = none,
 }
+  claim every i in 0..@players.size {
+    every j in 0..i {
+      @players[i].id != @players[j].id and @players[i].name != @players[j].name
+    }
+  }
+  claim if @phase is not :placing { @turns.is_empty() }
+  // Nobody has more than two decoys, or has the turns left to get more.
+  claim every name: Name { @field.decoys_of(name) <= 2 }
+  claim every player in @players {
+    @field.decoys_of(player.name) + @turns.count_of(player.id) <= 2
+  }
+  // During a game, the field only ever changes by one decoy, which belongs to the player whose turn
+  // it was, and uses that turn up.
+  claim every pub method {
+    old @phase is :gathering or identical(@field, old @field) or is_decoy_in_turn(old self, self)
+  }
+
+spec fn is_decoy_in_turn(before: Ring, after: Ring) -> Bool {
+  (was, now) = (before.field.obstacles, after.field.obstacles)
+  before.turns.size > 0
+    and after.turns == before.turns[1..]
+    and after.field.stops == before.field.stops
+    and after.field.hedges == before.field.hedges
+    and now.size == was.size + 1
+    and now[..was.size] == was
+    and any player in before.players {
+      player.id == before.turns[0] and now[was.size].role == :decoy(player.name)
+    }
+}
 
 // What an action has to say, and who may hear it.
 pub type Said = to_player(Text) | to_ring(Text)
@@ -59,6 +86,10 @@ fn Ring.name_of(self, id: ClientId) -> Name { @players[@seat_of(id)].name }
 
 // Returns the news for the ring.
 pub fn Ring.join(edit self, id: ClientId, name: Name) -> Text fails Refusal {
+  require @players.all(player => player.id != id)
+  claim identical(@field, old @field) and @turns == old @turns
+  claim if succeeds { old @phase is :gathering }
+
   if @phase is not :gathering { fail refusal("That ring is in the middle of a game.") }
   if @players.any(player => player.name == name) {
     fail refusal("Someone in that ring is already called {name}.")
@@ -72,8 +103,11 @@ pub fn Ring.join(edit self, id: ClientId, name: Name) -> Text fails Refusal {
 
 // Returns the news for those who are left. The player's decoys stay on the field.
 pub fn Ring.leave(edit self, id: ClientId) -> Text {
+  // Everyone else keeps their turns, in the same order.
+  claim identical(@field, old @field) and @turns == (old @turns).filter(turn => turn != id)
+
   player = @players.remove(@seat_of(id))
-  if @turns.first() == id { @end_turn() }
+  if @turns.first() == id { end_turn(edit @turns, edit @deadline) }
   @turns.retain(turn => turn != id)
   news = "{player.name} leaves with {player.collie}."
   if @phase is :gathering or @players.is_empty() { news } else { "{news}\n{@move_on()}" }
@@ -83,9 +117,25 @@ pub fn Ring.act(edit self, id: ClientId, action: Action, now: MonotonicTime) -> 
   // What a player does to their plan is only told to them.
   claim if succeeds and action is :secret(_) { result is :to_player(_) }
 
-  // A decoy is only placed in turn, and it uses that turn up.
-  claim if succeeds and action is :decoy(_, _) {
+  // A decoy or a pass is only taken in turn, and it uses that turn up.
+  claim if succeeds and action is :decoy(_, _) | :pass {
     (old @turns).first() == id and @turns == (old @turns)[1..]
+  }
+
+  // Whoever's turn it is may always pass.
+  claim if action is :pass and (old @turns).first() == id { succeeds }
+
+  // A game only starts between games, with no decoys, and with two turns for everyone.
+  claim if succeeds and action is :start(_) {
+    old @phase is :gathering
+      and (every name: Name { @field.decoys_of(name) == 0 })
+      and (every player in @players { @turns.count_of(player.id) == 2 })
+  }
+
+  // Nothing else changes the field. Nor the turns, unless a clock has run out on the current one.
+  claim if action is not :start(_) | :decoy(_, _) { identical(@field, old @field) }
+  claim if action is not :start(_) | :decoy(_, _) | :pass and @turns != old @turns {
+    action is :hurry and (old self).is_out_of_time(now) and @turns == (old @turns)[1..]
   }
 
   match action {
@@ -100,6 +150,10 @@ pub fn Ring.act(edit self, id: ClientId, action: Action, now: MonotonicTime) -> 
     :ready => :to_ring(@declare_ready(id))
     :hurry => :to_ring(@hurry(id, now))
   }
+}
+
+spec fn Ring.is_out_of_time(self, now: MonotonicTime) -> Bool {
+  @deadline is some(deadline) and deadline <= now
 }
 
 // What the ring is waiting for.
@@ -139,21 +193,36 @@ fn Ring.move_on(edit self) -> Text {
 
 // Each game has the next course unless one is chosen, and the next player places first.
 fn Ring.start(edit self, id: ClientId, chosen: Course?) -> Text fails Refusal {
+  claim if succeeds {
+    every player in @players { @turns.count_of(player.id) == 2 }
+  }
+
   @expect_phase(:gathering)
   course = chosen else Course.all[@games_started % Course.all.size]
-  @field = field.new(course)
-  @turns = List.filled_by(
-    decoys_each * @players.size,
-    turn => @players[(@games_started + turn) % @players.size].id,
-  )
   for edit player in @players {
     player.plan = plan.empty()
     player.is_ready = false
   }
 
+  @turns = two_rounds(@members(), @games_started % @players.size)
+  @field = field.new(course)
   @games_started += 1
   @phase = :placing
   "{@name_of(id)} starts a game on the {course.name}: {course.about}.\n{picture.draw(@field)}\n{@status()}"
+}
+
+fn two_rounds(ids: [ClientId], first: Size) -> List<ClientId> {
+  require first < ids.size
+  proved require every i in 0..ids.size {
+    every j in 0..i { ids[i] != ids[j] }
+  }
+
+  claim every id in ids { result.count_of(id) == 2 }
+
+  prove every id in ids { ids.count_of(id) == 1 }
+  round = ids[first..] + ids[..first]
+  prove every id in ids { round.count_of(id) == 1 }
+  round + round
 }
 
 fn Ring.expect_turn(self, id: ClientId) fails Refusal {
@@ -161,9 +230,11 @@ fn Ring.expect_turn(self, id: ClientId) fails Refusal {
   if @turns[0] != id { fail refusal("It's {@name_of(@turns[0])}'s turn.") }
 }
 
-fn Ring.end_turn(edit self) {
-  _ = @turns.remove(0)
-  @deadline = none
+// This takes just two of a ring's fields, since a ring's claims don't hold between placing a decoy
+// and using up its turn.
+fn end_turn(edit turns: List<ClientId>, edit deadline: MonotonicTime?) {
+  _ = turns.remove(0)
+  deadline = none
 }
 
 fn Ring.place_decoy(edit self, id: ClientId, kind: Kind, cell: Cell) -> Text fails Refusal {
@@ -174,13 +245,13 @@ fn Ring.place_decoy(edit self, id: ClientId, kind: Kind, cell: Cell) -> Text fai
   }
 
   @field.add_decoy(kind, cell, name) catch objection { fail refusal(@field.explain(objection)) }
-  @end_turn()
+  end_turn(edit @turns, edit @deadline)
   "{name} sets down the decoy {kind.name} at {cell}.\n{picture.draw(@field)}\n{@move_on()}"
 }
 
 fn Ring.pass(edit self, id: ClientId) -> Text fails Refusal {
   @expect_turn(id)
-  @end_turn()
+  end_turn(edit @turns, edit @deadline)
   "{@name_of(id)} passes.\n{@move_on()}"
 }
 

@@ -45,6 +45,28 @@ test "players place two decoys each, in turn" {
   expect ring.field.obstacles.size == 9
 }
 
+test "the turns go round the ring twice, and each game begins one seat further on" {
+  count = each(1..=4)
+  var ring = ring_of(count)
+  for game in 0..5 {
+    _ = ring.types(ann, "start")
+    for turn in 0..2 * count {
+      next = (game + turn) % count
+      for id in 0..count {
+        if id != next {
+          expect ring.types(id, "pass") == "No. It's {names[next]}'s turn."
+        }
+      }
+
+      expect ring.types(next, "pass").starts_with("{names[next]} passes.")
+    }
+
+    for id in 0..count {
+      expect ring.types(id, "ready").starts_with("{names[id]} is ready.")
+    }
+  }
+}
+
 test "a decoy that blocks the only path is refused, and doesn't cost the turn" {
   var ring = ring_of(2)
   _ = ring.types(ann, "start fold")
