@@ -1,4 +1,5 @@
 // These tests run the real main on a simulated network and clock.
+import random
 import tasks
 import server/scenarios { checkpoint, close, send_sigterm, wait, write_bytes }
 import ./help
@@ -51,6 +52,8 @@ test "a bad line is refused, and the connection carries on" with scenarios {
     gather("park", ["ann"])
     expect send("ann", "sit\n\n") == "No. That isn't a command. Type help for the list.\n"
     expect send("ann", "{"x".repeat(5000)}\n") == "No. A line can't be longer than 256 bytes.\n"
+    expect send("ann", "{"leave".pad_end(257)}\n") == "No. A line can't be longer than 256 bytes.\n"
+    expect send("ann", "{"look".pad_end(256)}\r\n").contains("In the ring: ann.")
     expect send("ann", "join barn ann\n") == "No. You're in the ring park. Leave it first.\n"
     expect send("other", "join park ANN\n").ends_with("is already called ann.\n")
 
@@ -139,4 +142,141 @@ test "a player who stops reading is dropped, and holds nobody up" with scenarios
     wait(2m)
     expect (heard.join("") + receive("ann")).contains("bob leaves with Moss.")
   })
+}
+
+const seats: List<Text> = ["ann", "bob", "cy"]
+
+// A line that a player types, unless it's `hang_up`.
+data Move { seat: Int, line: Text }
+
+const hang_up: Str = "(drops the connection)"
+
+// Returns what each seat hears after each move. The moves are seven seconds apart, however long
+// their replies take, so that a clock runs out at the same move in two games that are compared.
+fn play(moves: [Move]) -> List<List<Text>> {
+  var heard = List<List<Text>>()
+  with_server(() => {
+    for name in seats { _ = receive(name) }
+    began = Clock.monotonic()
+    for i, move in moves {
+      wait(began + 7s * (i + 1) - Clock.monotonic())
+      if move.line == hang_up { close(seats[move.seat]) }
+      reply = send(seats[move.seat], if move.line == hang_up { "" } else { "{move.line}\n" })
+      heard.push(List.filled_by(3, seat => if seat == move.seat {
+        reply
+      } else {
+        receive(seats[seat])
+      }))
+    }
+  })
+
+  heard
+}
+
+const bad_lines: List<Text> = [
+  "sit",
+  "join",
+  "join park a:b",
+  "start lawn",
+  "decoy",
+  "decoy ramp a1",
+  "decoy jump z9",
+  "path",
+  "path a1 a2 a3 a4 a5 a6 a7",
+  "cue",
+  "cue sit 1",
+  "cue go 7",
+  "uncue",
+  "leave".pad_end(300),
+]
+
+fn one_of(edit rng: random.Rng, words: Str) -> Text {
+  choices = words.split(',').list()
+  choices[rng.below(choices.size)]
+}
+
+// These squares include both of the paddock's gates, a hedge, an obstacle and one that's beside it.
+fn random_square(edit rng: random.Rng) -> Text { one_of(edit rng, "k3,k9,k9,k1,g3,h3,e6,q7,u1,m6") }
+
+fn random_planning(edit rng: random.Rng) -> Text {
+  match rng.below(8) {
+    0 | 1 => "path {random_square(edit rng)} {random_square(edit rng)}"
+    2..=5 => "cue {one_of(edit rng, "left,right,here,go,steady")} {1 + rng.below(6)}"
+    6 => "uncue {1 + rng.below(6)}"
+    else => one_of(edit rng, "plan,walk,scout")
+  }
+}
+
+// The moves come in spells that suit each part of a game, so that games get finished.
+fn random_moves(seed: u32) -> List<Move> {
+  var rng = random.new(seed)
+  List.filled_by(120, i => {
+    seat = if i < 3 { i } else { rng.below(3) }
+    line = match rng.below(20) {
+      _ if i < 3 => "join park {seats[seat]}"
+      0 => bad_lines[rng.below(bad_lines.size)]
+      1 => one_of(edit rng, "join park {seats[seat]},join park ann,join barn ann,start,look,plan")
+      2 if rng.below(3) == 0 => one_of(edit rng, "leave,{hang_up}")
+      2..=4 => "hurry"
+      _ if i < 6 => "start paddock"
+      5..=14 if i < 36 => "decoy {one_of(edit rng, "jump,tunnel")} {random_square(edit rng)}"
+      _ if i < 36 => "pass"
+      5 => one_of(edit rng, "pass,ready")
+      6..=10 if i >= 100 => one_of(edit rng, "ready,start")
+      else => random_planning(edit rng)
+    }
+
+    Move { seat, line }
+  })
+}
+
+// Plays the moves again without the ones that were refused, and returns those refusals.
+fn expect_refusals_change_nothing(moves: [Move]) -> List<Text> {
+  var heard = play(moves), accepted = copy moves, refusals = List<Text>()
+  for i, move in moves {
+    if not heard[i][move.seat].starts_with("No. ") { continue }
+    refusals.push(replace(edit heard[i][move.seat], ""))
+    accepted[i].line = ""
+  }
+
+  for i, again in play(accepted) { expect again == heard[i] }
+  refusals
+}
+
+test "any game goes the same without its refused lines" (seed: u32) with scenarios {
+  set_time_limit(120s)
+  _ = expect_refusals_change_nothing(random_moves(seed))
+}
+
+test "no kind of refusal changes anything, or is heard by anyone else" with scenarios {
+  set_time_limit(120s)
+  var refusals = ""
+  for seed in 0..12 {
+    refusals.add(expect_refusals_change_nothing(random_moves(u32(seed))).join(""))
+  }
+
+  for words in [
+    "isn't a command",
+    "longer than",
+    "Join a ring first",
+    "Leave it first",
+    "middle of a game",
+    "Not now",
+    "'s turn.\n",
+    "already placed",
+    "already on that square",
+    "too close",
+    "would block",
+    "can't stand",
+    "6 at most",
+    "Take it back",
+    "only spend",
+    "no cue",
+    "is locked",
+    "already said so",
+    "waiting for you",
+    "The clock has",
+  ] {
+    if not refusals.contains(words) { panic("never refused with: {words}") }
+  }
 }

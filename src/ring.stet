@@ -52,6 +52,10 @@ pub type Ring {
   claim every player in @players {
     @field.decoys_of(player.name) + @turns.count_of(player.id) <= 2
   }
+  // Whatever is refused changes nothing.
+  claim every pub method {
+    if fails { identical(self, old self) }
+  }
   // During a game, the field only ever changes by one decoy, which belongs to the player whose turn
   // it was, and uses that turn up.
   claim every pub method {
