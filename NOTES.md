@@ -29,6 +29,6 @@ The game's `rules` command (src/help.stet) gives the numbers for pulls, looks, c
 - After a wrong turn, the collie is called back and sent to the right obstacle, so every run finishes. It comes back and goes on at a run, with no more turns or faults on that leg. The handler keeps running meanwhile.
 - A card is for one obstacle only. If it's late, it doesn't carry over to the next.
 - A handler with a short path stays at its last spot, and one with no path stays at the start.
-- `ready` locks a plan. All plans are shown when the collies run. Equal scores share a place, and lures can take a score below zero.
+- `ready` locks a plan. The plans of those who are still in the ring are shown when the collies run. Equal scores share a place, and lures can take a score below zero.
 - Nobody is on a clock until a waiting rival says `hurry`. After one minute for a decoy, or five for planning, a second `hurry` passes that turn or runs the plans as they stand.
 - A player who leaves or loses their connection is out of that game, and their decoys stay. One who falls 64 KB behind in reading is disconnected.

@@ -151,15 +151,19 @@ data Move { seat: Int, line: Text }
 
 const hang_up: Str = "(drops the connection)"
 
-// Returns what each seat hears after each move. The moves are seven seconds apart, however long
-// their replies take, so that a clock runs out at the same move in two games that are compared.
+// Moves are this far apart, however long their replies take, so that a clock reads the same in two
+// games that are compared. The simulation runs each move a little late, so with a whole number of
+// seconds here, a reading could round either way.
+const time_per_move = 7020ms
+
+// Returns what each seat hears after each move.
 fn play(moves: [Move]) -> List<List<Text>> {
   var heard = List<List<Text>>()
   with_server(() => {
     for name in seats { _ = receive(name) }
     began = Clock.monotonic()
     for i, move in moves {
-      wait(began + 7s * (i + 1) - Clock.monotonic())
+      wait(began + time_per_move * (i + 1) - Clock.monotonic())
       if move.line == hang_up { close(seats[move.seat]) }
       reply = send(seats[move.seat], if move.line == hang_up { "" } else { "{move.line}\n" })
       heard.push(List.filled_by(3, seat => if seat == move.seat {
@@ -279,4 +283,57 @@ test "no kind of refusal changes anything, or is heard by anyone else" with scen
   ] {
     if not refusals.contains(words) { panic("never refused with: {words}") }
   }
+}
+
+fn is_planning(line: Str) -> Bool {
+  ["path", "cue", "uncue", "plan", "walk", "scout"].has(line.cut(' ').0)
+}
+
+// Leaves out the runs, if this collie is in them. They come after the first blank line.
+fn apart_from_runs_of(collie: Str, news: Str) -> Text {
+  if news.contains("{collie} is home for") { news.cut_text("\n\n").0 } else { news }
+}
+
+// Plays the moves again with ann making no plan, and returns all that bob heard the first time.
+fn expect_plan_kept_secret(moves: [Move]) -> Text {
+  heard = play(moves)
+  unplanned = play(moves.map(move => {
+    if move.seat == 0 and is_planning(move.line) { Move { seat: 0, line: "" } } else { move }
+  }))
+
+  var collie = "Fly"
+  for i in 0..moves.size {
+    arrival = heard[i][0].cut_text(" arrives with ").1
+    if moves[i].seat == 0 and arrival is some(rest) { collie = rest.cut('.').0 }
+    for rival in [1, 2] {
+      expect apart_from_runs_of(collie, heard[i][rival])
+        == apart_from_runs_of(collie, unplanned[i][rival])
+    }
+  }
+
+  heard.map(each => each[1]).join("")
+}
+
+test "in any game, rivals hear the same whatever ann plans" (seed: u32) with scenarios {
+  set_time_limit(120s)
+  _ = expect_plan_kept_secret(random_moves(seed))
+}
+
+test "rivals hear nothing of ann's plan, however the planning ends" with scenarios {
+  ending = each("ready", "look", "leave", hang_up)
+  var moves = List.filled_by(3, seat => Move { seat, line: "join park {seats[seat]}" })
+  moves.push(Move { seat: 0, line: "start paddock" })
+  for turn in 0..6 { moves.push(Move { seat: turn % 3, line: "pass" }) }
+  for line in ["path e6 q7", "cue go 1", "cue go 2", "walk", ending] {
+    moves.push(Move { seat: 0, line })
+  }
+
+  for line in ["plan", "walk", "scout", "look", "ready"] + List.filled(44, "hurry") {
+    moves.push(Move { seat: 1, line })
+  }
+
+  heard = expect_plan_kept_secret(moves)
+  (before, runs) = heard.cut_text("Time's up. Every plan runs as it stands.")
+  expect not before.contains("e6")
+  expect runs?.contains("ann runs Fly: path e6 q7, cue go 1") == (ending is "ready" | "look")
 }

@@ -1,4 +1,6 @@
 // One ring: its players, and the game that they're playing. Nothing here waits or uses a port.
+part ring_proofs
+
 import ./command { Action, Name, Planning }
 import ./commentary { Team }
 import ./course { Course, Kind }
@@ -20,18 +22,14 @@ const time_to_plan = 5m
 
 pub type ClientId = Int
 
-type Player {
-  id: ClientId,
-  name: Name,
-  collie: Text,
-  plan: Plan = plan.empty(),
-  is_ready: Bool = false,
-}
+type Player { id: ClientId, name: Name, collie: Text, is_ready: Bool = false }
 
 type Phase = gathering | placing | planning
 
 pub type Ring {
   players: List<Player> = [],
+  // The plans are secret, so they're kept apart from the rest, which anyone in the ring may know.
+  plans: Map<ClientId, Plan> = Map(),
   phase: Phase = :gathering,
   // Between games, this is the last game's field.
   field: Field,
@@ -87,6 +85,8 @@ fn Ring.seat_of(self, id: ClientId) -> Size {
 }
 
 fn Ring.name_of(self, id: ClientId) -> Name { @players[@seat_of(id)].name }
+
+fn Ring.plan_of(self, id: ClientId) -> Plan { @plans.get(id) else plan.empty() }
 
 // Returns the news for the ring.
 pub fn Ring.join(edit self, id: ClientId, name: Name) -> Text fails Refusal {
@@ -149,7 +149,10 @@ pub fn Ring.act(edit self, id: ClientId, action: Action, now: MonotonicTime) -> 
     :pass => :to_ring(@pass(id))
     :secret(step) => {
       @expect_phase(:planning)
-      :to_player(@players[@seat_of(id)].work_on_plan(@field, step))
+      var draft = @plan_of(id)
+      reply = @players[@seat_of(id)].work_on_plan(edit draft, @field, step)
+      @plans[id] = draft
+      :to_player(reply)
     }
     :ready => :to_ring(@declare_ready(id))
     :hurry => :to_ring(@hurry(id, now))
@@ -189,7 +192,8 @@ fn Ring.move_on(edit self) -> Text {
   if @phase is :planning and @players.all(player => player.is_ready) {
     @phase = :gathering
     @deadline = none
-    return "{@run_collies()}\n\nFor another game, type: start"
+    plans = @players.map(player => @plan_of(player.id))
+    return "{run_collies(@field, @players, plans)}\n\nFor another game, type: start"
   }
 
   @status()
@@ -203,11 +207,8 @@ fn Ring.start(edit self, id: ClientId, chosen: Course?) -> Text fails Refusal {
 
   @expect_phase(:gathering)
   course = chosen else Course.all[@games_started % Course.all.size]
-  for edit player in @players {
-    player.plan = plan.empty()
-    player.is_ready = false
-  }
-
+  @players = @players.map(player => Player { ..player, is_ready: false })
+  @plans = Map()
   @turns = two_rounds(@members(), @games_started % @players.size)
   @field = field.new(course)
   @games_started += 1
@@ -260,22 +261,23 @@ fn Ring.pass(edit self, id: ClientId) -> Text fails Refusal {
 }
 
 // This can't see the other players, so its reply can't give away a plan of theirs.
-fn Player.work_on_plan(edit self, laid_out: Field, step: Planning) -> Text fails Refusal {
-  claim if old @is_ready { @plan == old @plan }
+fn Player.work_on_plan(self, edit own: Plan, laid_out: Field, step: Planning) -> Text
+    fails Refusal {
+  claim if @is_ready { own == old own }
 
   if @is_ready and step is :path(_) | :cue(_) | :uncue(_) {
     fail refusal("You've said that you're ready, so your plan is locked.")
   }
 
   match step {
-    :path(spots) => @plan.set_path(laid_out, spots)
-    :cue(card) => @plan.add_card(card)
-    :uncue(leg) => @plan.remove_card(leg)
+    :path(spots) => own.set_path(laid_out, spots)
+    :cue(card) => own.add_card(card)
+    :uncue(leg) => own.remove_card(leg)
     :show_plan => {}
 
     // Neither rehearsal has both the plan and the decoys. That's left for the run.
     :walk => {
-      trial = run.simulate_run(field.new(laid_out.course), @plan)
+      trial = run.simulate_run(field.new(laid_out.course), own)
       return "Your plan, as it would go WITHOUT the decoys:\n{commentary.analyze(trial)}"
     }
     :scout => {
@@ -284,7 +286,7 @@ fn Player.work_on_plan(edit self, laid_out: Field, step: Planning) -> Text fails
     }
   }
 
-  @plan.describe(laid_out)
+  own.describe(laid_out)
 }
 
 fn Ring.declare_ready(edit self, id: ClientId) -> Text fails Refusal {
@@ -318,17 +320,18 @@ fn Ring.hurry(edit self, id: ClientId, now: MonotonicTime) -> Text fails Refusal
   }
 
   if @phase is :placing { return "Time's up. {@pass(@turns[0])}" }
-  for edit player in @players { player.is_ready = true }
+  @players = @players.map(player => Player { ..player, is_ready: true })
   "Time's up. Every plan runs as it stands.\n{@move_on()}"
 }
 
-fn Ring.run_collies(self) -> Text {
-  teams = @players.map(player => Team {
-    handler: player.name,
-    collie: player.collie,
-    run: run.simulate_run(@field, player.plan),
-  })
+// `plans` has one for each player, in the same order.
+fn run_collies(laid_out: Field, players: [Player], plans: [Plan]) -> Text {
+  var teams = List<Team>(), entries = List<Text>()
+  for i, player in players {
+    ran = run.simulate_run(laid_out, plans[i])
+    teams.push(Team { handler: player.name, collie: player.collie, run: ran })
+    entries.push("{player.name} runs {player.collie}: {plans[i].summary()}")
+  }
 
-  plans = @players.map(player => "{player.name} runs {player.collie}: {player.plan.summary()}")
-  "\n{plans.join("\n")}\n\nThey're off!\n{commentary.narrate(teams)}\n\n{results.announce(teams)}"
+  "\n{entries.join("\n")}\n\nThey're off!\n{commentary.narrate(teams)}\n\n{results.announce(teams)}"
 }

@@ -1,7 +1,9 @@
 import random
 import tasks
 import ./collie { Cue }
+import ./helpers { random_plan }
 import ./plan { Card }
+import ./rulebook
 
 const names: List<Text> = ["ann", "bob", "cy", "dee"]
 const ann = 0
@@ -170,6 +172,47 @@ test "nothing that bob can do shows him anything of ann's plan" (
   expect planned.types(ann, "ready") == untouched.types(ann, "ready")
   for action in probes {
     expect planned.answer(bob, action) == untouched.answer(bob, action)
+  }
+}
+
+// Gives the player a drawn plan, by the commands that they would type.
+fn Ring.plan_at_random(edit self, edit rng: random.Rng, id: ClientId) -> Plan {
+  made = random_plan(edit rng, @field)
+  _ = @answer(id, :secret(:path(made.spots)))
+  for card in made.cards { _ = @answer(id, :secret(:cue(card))) }
+  made
+}
+
+test "a plan stays secret until the clock runs out, and for good if its owner leaves" (seed: u32) {
+  var rng = random.new(seed), untouched = planning_ring(3), planned = copy untouched
+  _ = planned.plan_at_random(edit rng, ann)
+  for line in ["ready", "hurry", "hurry", "look"] {
+    expect planned.types(bob, line) == untouched.types(bob, line)
+  }
+
+  _ = tasks.sleep(299s)
+  for ring in [planned, untouched] {
+    var early = copy ring
+    expect early.types(bob, "hurry") == "No. The clock has 1 second left."
+  }
+
+  expect planned.leave(ann) == untouched.leave(ann)
+  _ = tasks.sleep(1s)
+  story = planned.types(bob, "hurry")
+  expect story.contains("They're off!") and story == untouched.types(bob, "hurry")
+}
+
+test "each collie runs its own handler's plan, whoever has left" (seed: u32) {
+  var rng = random.new(seed), ring = planning_ring(4), story = ""
+  plans = List.filled_by(4, id => ring.plan_at_random(edit rng, id))
+  _ = ring.leave(rng.below(4))
+  for id in ring.members() { story = ring.types(id, "ready") }
+
+  expect story.count(" is home for ") == 3
+  for id in ring.members() {
+    home_at = commentary.seconds(1ms * rulebook.work_out(ring.field, plans[id])[5].cleared_at)
+    expect story.contains("{names[id]} runs {collies[id]}: {plans[id].summary()}\n")
+    expect story.contains(" {home_at}  {collies[id]} is home for {names[id]}.")
   }
 }
 
