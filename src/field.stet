@@ -43,6 +43,9 @@ pub type Field {
 
 pub fn new(chosen: Course) -> Field {
   claim every name: Name { result.decoys_of(name) == 0 }
+  claim result.course == chosen
+    and result.stops.first() == chosen.start()
+    and result.hedges == chosen.hedges()
 
   hedges = chosen.hedges()
   var grass = ground.all_grass()
@@ -78,15 +81,19 @@ pub fn Field.add_decoy(edit self, kind: Kind, cell: Cell, owner: Name) fails Obj
     @obstacles == old @obstacles + [Obstacle { cell, kind, role: :decoy(owner) }]
   }
 
-  claim @stops == old @stops and @hedges == old @hedges
+  claim @stops == old @stops and @hedges == old @hedges and @course == old @course
+
+  // A decoy is only called a block if it would leave no way round.
+  claim if fails Objection.blocks(from, to) {
+    @stops.has(from) and @stops.has(to) and not @ground.covering(cell).has_route(from, to)
+  }
 
   if not @ground.is_grass(cell) { fail Objection.not_grass }
   if @stops.first_where(stop => stop.squares_to(cell) < min_spacing) is some(stop) {
     fail Objection.too_close(stop)
   }
 
-  var proposed = copy @ground
-  proposed.cover(cell)
+  proposed = @ground.covering(cell)
   if find_cut(proposed, @stops) is some((from, to)) { fail Objection.blocks(from, to) }
 
   @ground = proposed
@@ -100,6 +107,10 @@ fn find_cut(grass: Ground, stops: [Cell]) -> (Cell, Cell)? {
     every from in stops {
       every to in stops { grass.has_route(from, to) }
     }
+  }
+
+  claim if result is some((from, to)) {
+    stops.has(from) and stops.has(to) and not grass.has_route(from, to)
   }
 
   for i in 1..stops.size {

@@ -13,6 +13,16 @@ pub fn Ground.is_grass(self, cell: Cell) -> Bool { @is_open[cell.index()] }
 
 pub fn Ground.cover(edit self, cell: Cell) { @is_open[cell.index()] = false }
 
+pub fn Ground.covering(self, cell: Cell) -> Ground {
+  claim every other: Cell {
+    result.is_grass(other) == (other != cell and @is_grass(other))
+  }
+
+  var covered = copy self
+  covered.cover(cell)
+  covered
+}
+
 // A route goes from square to touching square, and never cuts the corner of anything. Only its
 // two ends may be off the grass, since those may be obstacles.
 pub spec fn Ground.is_route(self, from: Cell, to: Cell, cells: [Cell]) -> Bool {
@@ -35,9 +45,16 @@ pub spec fn Ground.has_route(self, from: Cell, to: Cell) -> Bool {
   any cells: List<Cell> { @is_route(from, to, cells) }
 }
 
+spec fn leads(direction: Direction, from: Cell, to: Cell) -> Bool {
+  to.x == from.x + direction.dx and to.y == from.y + direction.dy
+}
+
 // The square that one step leads to, unless the step would leave the field or cut a corner.
 fn Ground.step(self, from: Cell, direction: Direction) -> Cell? {
   claim if result is some(next) { @is_step(from, next) }
+  claim every to: Cell {
+    if @is_step(from, to) and leads(direction, from, to) { result == to }
+  }
 
   to = try from.neighbor(direction)
   if from.x == to.x or from.y == to.y { return to }
@@ -55,13 +72,59 @@ pub type Distances { lengths: List<Int?> }
 // Returns none if there's no route.
 pub fn Distances.to(self, cell: Cell) -> Int? { @lengths[cell.index()] }
 
+spec fn is_reached(lengths: [Int?], cell: Cell) -> Bool {
+  cell.index() < lengths.size and lengths[cell.index()] is not none
+}
+
+spec fn Ground.has_spread_from(self, lengths: [Int?], cell: Cell) -> Bool {
+  every next: Cell {
+    if @is_step(cell, next) { is_reached(lengths, next) }
+  }
+}
+
+spec fn Ground.is_flooded(self, lengths: [Int?], origin: Cell) -> Bool {
+  lengths.size == grid.cell_count and is_reached(lengths, origin) and every cell: Cell {
+    if is_reached(lengths, cell) and (cell == origin or @is_grass(cell)) {
+      @has_spread_from(lengths, cell)
+    }
+  }
+}
+
 pub fn Ground.distances_from(self, origin: Cell) -> Distances {
+  claim @is_flooded(result.lengths, origin)
+
   var lengths: List<Int?> = List.filled(grid.cell_count, none)
   var pending = Deque<(Cell, Int)>()
   lengths[origin.index()] = 0
   pending.push_back((origin, 0))
   while pending.pop_front() is some((cell, length)) {
-    for direction in Direction.all {
+    invariant lengths.size == grid.cell_count and is_reached(lengths, origin)
+    invariant every item in pending.items() { is_reached(lengths, item.0) }
+    invariant every other: Cell {
+      if is_reached(lengths, other) and (other == origin or @is_grass(other)) {
+        @has_spread_from(lengths, other) or any item in pending.items() { item.0 == other }
+      }
+    }
+
+    for tried, direction in Direction.all {
+      invariant lengths.size == grid.cell_count
+        and is_reached(lengths, origin)
+        and is_reached(lengths, cell)
+      invariant every item in pending.items() { is_reached(lengths, item.0) }
+      invariant every other: Cell {
+        if other != cell and is_reached(lengths, other) and (other == origin or @is_grass(other)) {
+          @has_spread_from(lengths, other) or any item in pending.items() { item.0 == other }
+        }
+      }
+
+      invariant every other: Cell {
+        every i in 0..tried {
+          if @is_step(cell, other) and leads(Direction.all[i], cell, other) {
+            is_reached(lengths, other)
+          }
+        }
+      }
+
       next = @step(cell, direction) else continue
       next_length = length + step_length(cell, next)
       if lengths[next.index()] is some(known) and known <= next_length { continue }
@@ -75,9 +138,15 @@ pub fn Ground.distances_from(self, origin: Cell) -> Distances {
 
 // A shortest route, with both of its ends.
 pub fn Ground.route(self, from: Cell, to: Cell) -> List<Cell>? {
-  claim if result is some(found) { @is_route(from, to, found) }
+  claim if result is some(found) { @is_route(from, to, found) } else { not @has_route(from, to) }
 
   remaining = @distances_from(to)
+  prove every cells: List<Cell> {
+    if @is_route(from, to, cells) { is_reached(remaining.lengths, from) }
+  } by {
+    flood_follows_route(self, remaining.lengths, from, to, cells, 0)
+  }
+
   if remaining.to(from) is none { return none }
 
   var cells: List<Cell> = [from], at = from
@@ -90,6 +159,24 @@ pub fn Ground.route(self, from: Cell, to: Cell) -> List<Cell>? {
   }
 
   cells
+}
+
+proof fn flood_follows_route(
+  grass: Ground,
+  lengths: [Int?],
+  from: Cell,
+  to: Cell,
+  cells: [Cell],
+  i: Int,
+) {
+  require grass.is_flooded(lengths, to), grass.is_route(from, to, cells), 0 <= i < cells.size
+  decreases cells.size - i
+  claim is_reached(lengths, cells[i])
+
+  if i + 1 < cells.size {
+    flood_follows_route(grass, lengths, from, to, cells, i + 1)
+    prove grass.is_step(cells[i + 1], cells[i])
+  }
 }
 
 // Of the steps along a shortest route, this takes the one that heads most directly for the goal.
@@ -112,7 +199,7 @@ fn Ground.step_toward(self, from: Cell, goal: Cell, remaining: Distances) -> Cel
 fn squared_gap(a: Cell, b: Cell) -> Int { (a.x - b.x).pow(2) + (a.y - b.y).pow(2) }
 
 pub fn Ground.connects(self, from: Cell, to: Cell) -> Bool {
-  claim if result { @has_route(from, to) }
+  claim result == @has_route(from, to)
 
   @route(from, to) is not none
 }
