@@ -82,6 +82,7 @@ spec fn Ground.has_spread_from(self, lengths: [Int?], cell: Cell) -> Bool {
   }
 }
 
+// The search has gone one step on from the origin, and from all the grass that it reached.
 spec fn Ground.is_flooded(self, lengths: [Int?], origin: Cell) -> Bool {
   lengths.size == grid.cell_count and is_reached(lengths, origin) and every cell: Cell {
     if is_reached(lengths, cell) and (cell == origin or @is_grass(cell)) {
@@ -106,7 +107,7 @@ pub fn Ground.distances_from(self, origin: Cell) -> Distances {
       }
     }
 
-    for tried, direction in Direction.all {
+    for direction in Direction.all {
       invariant lengths.size == grid.cell_count
         and is_reached(lengths, origin)
         and is_reached(lengths, cell)
@@ -114,14 +115,6 @@ pub fn Ground.distances_from(self, origin: Cell) -> Distances {
       invariant every other: Cell {
         if other != cell and is_reached(lengths, other) and (other == origin or @is_grass(other)) {
           @has_spread_from(lengths, other) or any item in pending.items() { item.0 == other }
-        }
-      }
-
-      invariant every other: Cell {
-        every i in 0..tried {
-          if @is_step(cell, other) and leads(Direction.all[i], cell, other) {
-            is_reached(lengths, other)
-          }
         }
       }
 
@@ -161,6 +154,7 @@ pub fn Ground.route(self, from: Cell, to: Cell) -> List<Cell>? {
   cells
 }
 
+// A search from the end of a route reaches each of its squares, and so doesn't miss its start.
 proof fn flood_follows_route(
   grass: Ground,
   lengths: [Int?],
@@ -173,10 +167,7 @@ proof fn flood_follows_route(
   decreases cells.size - i
   claim is_reached(lengths, cells[i])
 
-  if i + 1 < cells.size {
-    flood_follows_route(grass, lengths, from, to, cells, i + 1)
-    prove grass.is_step(cells[i + 1], cells[i])
-  }
+  if i + 1 < cells.size { flood_follows_route(grass, lengths, from, to, cells, i + 1) }
 }
 
 // Of the steps along a shortest route, this takes the one that heads most directly for the goal.

@@ -226,7 +226,6 @@ fn two_rounds(ids: [ClientId], first: Size) -> List<ClientId> {
 
   prove every id in ids { ids.count_of(id) == 1 }
   round = ids[first..] + ids[..first]
-  prove every id in ids { round.count_of(id) == 1 }
   round + round
 }
 

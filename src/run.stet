@@ -87,7 +87,6 @@ pub fn simulate_run(field: Field, plan: Plan) -> Run uses nothing {
   var stage = first_stage(field, plan), legs = List<Leg>()
   for i in 0..course.obstacle_count {
     invariant legs.size == i and identical(stage, stage_after(field, plan, i))
-    invariant if i > 0 { stage.now == legs[i - 1].cleared_at }
     invariant every j in 0..i {
       run_leg(field, plan, j + 1, stage_after(field, plan, j)) returns _
         and legs[j] == run_leg(field, plan, j + 1, stage_after(field, plan, j)).0

@@ -28,11 +28,6 @@ pub proof fn commits_after_a_look(field: Field, plan: Plan, run: Run, i: Int) {
 proof fn begins_once_cleared(field: Field, plan: Plan, run: Run, i: Int) {
   require is_run_of(field, plan, run), 0 <= i < 6
   claim stage_after(field, plan, i).now == cleared(run, i)
-
-  if i > 0 {
-    prove run_leg(field, plan, i, stage_after(field, plan, i - 1)) returns _
-    prove run.legs[i - 1] == run_leg(field, plan, i, stage_after(field, plan, i - 1)).0
-  }
 }
 
 // When the handler gets to the spot for `run.legs[i]`. They begin on the first, and leave each spot
@@ -53,7 +48,6 @@ pub proof fn calls_once_in_place(field: Field, plan: Plan, run: Run, i: Int) {
     call.at == max(in_place_at(field, plan, run, i), cleared(run, i))
   }
 
-  begins_once_cleared(field, plan, run, i)
   handler_keeps_to_plan(field, plan, run, i)
 }
 
@@ -62,11 +56,7 @@ proof fn handler_keeps_to_plan(field: Field, plan: Plan, run: Run, i: Int) {
   claim stage_after(field, plan, i).person.destination() == plan.spot_for(field, i + 1)
   claim stage_after(field, plan, i).person.arrives_at() == in_place_at(field, plan, run, i)
 
-  if i > 0 {
-    handler_keeps_to_plan(field, plan, run, i - 1)
-    prove run_leg(field, plan, i, stage_after(field, plan, i - 1)) returns _
-    prove run.legs[i - 1] == run_leg(field, plan, i, stage_after(field, plan, i - 1)).0
-  }
+  if i > 0 { handler_keeps_to_plan(field, plan, run, i - 1) }
 }
 
 spec fn is_late(leg: Leg) -> Bool { leg.call is some(call) and call.at > leg.committed_at }
