@@ -45,6 +45,10 @@ pub type Ring {
     }
   }
   claim if @phase is not :placing { @turns.is_empty() }
+  // Nobody begins their planning as ready, even if they were in the last game.
+  claim if @phase is :placing {
+    every player in @players { not player.is_ready }
+  }
   // Nobody has more than two decoys, or has the turns left to get more.
   claim every name: Name { @field.decoys_of(name) <= 2 }
   claim every player in @players {
