@@ -32,16 +32,27 @@ Players connect with any line-by-line client, such as `nc 127.0.0.1 9000`. Those
 That "go!" left ann behind. Leave it out, and Fly runs a clear round.
 
 ## What's proved
-- **A late cue can't change a choice.** On every leg of every run, if the cue comes after the collie commits, it chooses exactly as it would with no cue. A cue that's in time is always heard. Working out those two times is only tested.
-- **No decoy blocks the only path.** On every field there's a path over open grass between any two numbered obstacles, and from the start to each. A decoy that the field refuses leaves it unchanged. That a decoy is only called a block when it is one is tested, against a plain search.
-- **A decoy is only placed in turn,** and uses that turn up. That each player gets just two is tested.
+Each proof is about the calls that return. That the game never panics is only tested.
+
+- **A late cue can't change a choice.** Take any of the late cards out of a plan, and every choice, time and fault of the run is the same. A cue that's in time is always heard.
+- **When a cue is late.** A collie commits one look after it clears the obstacle before. A card is called as soon as the collie has cleared that obstacle and the handler has run the route to their spot. That the route is the shortest, which spot goes with which leg, and the collie's speed and time over each leg are only tested.
+- **No decoy blocks the only path.** On every field there's a path over open grass between any two numbered obstacles, and from the start to each. A decoy is only called a block if it would leave no way round. That the other decoys are accepted, given grass and room, is tested.
+- **A decoy is only placed in turn.** Everyone starts a game with two turns, and nobody ever has a third decoy. During a game, the field only changes by one decoy that belongs to the player whose turn it is, and that uses the turn up. The only other ways to lose a turn are to pass, to leave, or to be hurried once a clock has run out. The order of the turns and the length of the clocks are only tested.
 - **A plan has three cue cards at most,** with no card twice and no two for one obstacle.
-- **The answer to a planning command is addressed to that player alone.** Delivering it, and that no other command gives a plan away, are tested.
-- **A team is placed first exactly when nobody has a lower score.** Adding up the scores is only tested.
+- **A ring gives nothing of your plan away until your collie runs.** The answer to a planning command is addressed to you alone. Every other reply and refusal, including those for joining, leaving and `hurry`, is the same whatever you've planned, and if you leave, so are the runs. The collies only run once everyone who's left has said `ready`, or a clock has run out. Delivering each reply to the right players is only tested, and nothing checks how long a reply takes.
+- **What a ring refuses changes nothing in it.** That the same goes for the whole server, and for lines that aren't commands, is tested.
+- **The lowest score wins.** A score is the run's time, plus five seconds for each mistake, less two for each time that a rival's collie takes your decoy. Every team is ranked, a lower score always has a better place, and equal scores share one. Printing the table and naming the winners are only tested.
 
-The same course and plan always give the same run, because the compiler checks that a run uses no clock, no random numbers and nothing else from outside.
+The same course and plan always give the same run, because the compiler checks that a run uses no clock, no random numbers and nothing else from outside. That each collie is given its own handler's plan is tested.
 
-The rest is tested: how obstacles pull, times and faults, the reasons for wrong turns, players who act at once, leave, go quiet or stop reading, and 50 full rings at once on the built server.
+One rule is checked at run time: a client can't take two seats in a ring.
+
+## What's only tested
+- **Pulls, times and faults.** Drawn runs on all three courses are compared, leg by leg, with a separate model of `rules` and NOTES.md.
+- **The reason for each wrong turn** has to be true in that model, and be the part of the pull that counted most.
+- **The results table** is worked out word for word, for one to four teams, up to 18 lures, ties and scores below zero.
+- **Drawn games on the whole server** are played twice. Without the refused lines, everyone hears the same. Without one player's planning, their rivals hear the same, apart from the runs that it's in.
+- **Nobody can hold up a game:** players who act at once, leave, go quiet or stop reading, and 50 full rings at once on the built server.
 
 ## The code
 Each module in src/ has its tests beside it.
@@ -53,3 +64,5 @@ Each module in src/ has its tests beside it.
 | picture, commentary, results, help | what players read |
 | command, ring | a typed line, and one ring's game |
 | hall, talk, main | all the rings, one connection, and starting up |
+| run_proofs, ring_proofs | the proofs about late cues and secret plans |
+| rulebook.tests | the model that runs are compared with |
