@@ -233,6 +233,25 @@ test "the same plan gets the same run, whoever makes it and whenever" (steps: [P
   }
 }
 
+test "a rematch with the same decoys and plans has the same runs, though bob now places first" {
+  var ring = ring_of(2), stories = List<Text>()
+  for order in [[ann, bob], [bob, ann]] {
+    _ = ring.types(ann, "start meadow")
+
+    // These pull equally hard at the start, and are equally near it.
+    for id in order {
+      _ = ring.types(id, if id == ann { "decoy tunnel e1" } else { "decoy tunnel e3" })
+    }
+
+    for id in order { _ = ring.types(id, "pass") }
+    _ = ring.types(ann, "ready")
+    stories.push(ring.types(bob, "ready"))
+  }
+
+  expect stories.all(story => story.contains("Moss takes ann's tunnel at e1, not jump 1."))
+  expect stories[0] == stories[1]
+}
+
 test "a quiet player loses the turn a minute after a rival says hurry, and no sooner" {
   var ring = ring_of(2)
   _ = ring.types(ann, "start")
