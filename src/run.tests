@@ -1,6 +1,7 @@
 import random
 import ./course { Course }
-import ./helpers { cell, cells, field_with, plan_with, random_field, random_plan }
+import ./helpers { cell, cells, field_with, plan_with, random_cell_near, random_field, random_plan }
+import ./picture
 import ./plan { Card }
 import ./rulebook
 
@@ -165,4 +166,27 @@ test "runs with every turn of play are the ones that the rules describe" {
   expect View.all.all(view => legs.any(leg => leg.choice.view == view))
   expect Spill.all.all(spill => legs.any(leg => leg.spill == spill))
   for turn in -3..=4 { expect legs.any(leg => leg.wrong_turn()?.turn == turn) }
+}
+
+// Two fields that look the same on the map, though their decoys went down in different orders. The
+// decoys crowd round one stop, so that some of them pull alike.
+fn look_alike_fields(edit rng: random.Rng) -> (Field, Field) {
+  bare = field.new(Course.all[rng.below(3)])
+  stop = bare.stops[rng.below(6)]
+  tries = List.filled_by(8, _ => (Kind.all[rng.below(3)], random_cell_near(edit rng, stop, 3)))
+  first = field_with(bare.course, tries)
+
+  var decoys = first.obstacles[6..].map(decoy => (decoy.kind, decoy.cell))
+  rng.shuffle(edit decoys)
+  (first, field_with(bare.course, decoys))
+}
+
+test "a run depends on nothing but the map and the plan" (seed: u32) {
+  var rng = random.new(seed)
+  for _ in 0..10 {
+    (first, second) = look_alike_fields(edit rng)
+    plan = random_plan(edit rng, first)
+    expect picture.draw(first) == picture.draw(second)
+    expect simulate_run(first, plan) == simulate_run(second, plan)
+  }
 }
