@@ -6,7 +6,7 @@
 - **When is a cue given?** When the handler reaches the spot that goes with it, so a handler who plans too long a run speaks late. A cue at the very moment of commitment is in time.
 
 ## Rules that must always hold
-1. The same course and plan always give me the same run.
+1. The same course, decoys and plan always give me the same run, in whatever order the decoys were placed.
 2. A cue that I give after my collie has committed to an obstacle can't change that choice.
 3. No decoy ever blocks the only path between two numbered obstacles, and mine is never called a block when there's a way round.
 4. Nobody learns anything about my plan before the runs, except that I'm ready.
@@ -25,7 +25,7 @@ The game's `rules` command (src/help.stet) gives the numbers for pulls, looks, c
 - A collie starts at a trot, and speeds up one gait at a time. A half turn is an eighth of a circle. A hairpin, and "behind", are more than a right angle. Straight behind is neither left nor right. `go` and `steady` set its speed for both the choice and the way there, whatever the turn.
 - Nearness rounds its loss down, and can go below 0. The handler's distance is counted in a chess king's moves. A hedge hides them if it's on a square of the straight line from the collie, with halves rounded to the south and east.
 - A collie's heading is the nearest of eight directions from the obstacle before to the one that it has just cleared.
-- A tie in pull goes to the nearer obstacle, and then to the lower number or the earlier decoy, with numbered obstacles before decoys.
+- A tie in pull goes to the nearer obstacle, and then to a numbered obstacle before a decoy. After that it goes to the lower number, or to the decoy that's further north, and then further west.
 - After a wrong turn, the collie is called back and sent to the right obstacle, so every run finishes. It comes back and goes on at a run, with no more turns or faults on that leg. The handler keeps running meanwhile.
 - A card is for one obstacle only. If it's late, it doesn't carry over to the next.
 - A handler with a short path stays at its last spot, and one with no path stays at the start.

@@ -43,7 +43,7 @@ Each proof is about the calls that return. That the game never panics is only te
 - **What a ring refuses changes nothing in it.** That the same goes for the whole server, and for lines that aren't commands, is tested.
 - **The lowest score wins.** A score is the run's time, plus five seconds for each mistake, less two for each time that a rival's collie takes your decoy. Every team is ranked, a lower score always has a better place, and equal scores share one. Printing the table and naming the winners are only tested.
 
-The same course and plan always give the same run, because the compiler checks that a run uses no clock, no random numbers and nothing else from outside. That each collie is given its own handler's plan is tested.
+The same field and plan always give the same run, because the compiler checks that a run uses no clock, no random numbers and nothing else from outside. That the order in which the decoys were placed makes no difference is only tested, and so is that each collie is given its own handler's plan.
 
 One rule is checked at run time: a client can't take two seats in a ring.
 

@@ -79,8 +79,8 @@ pub fn Collie.speed_after(self, turn: Turn, cue: Cue?) -> Speed {
   }
 }
 
-// Every obstacle that the collie could run to, with the one that it picks first. It can't read the
-// numbers, so a tie goes to the nearer obstacle, and then to the one that was on the field first.
+// Every obstacle that the collie could run to, with the one that it picks first. A tie in pull goes
+// to the nearer obstacle.
 pub fn Collie.options(self, field: Field, handler: Cell, cue: Cue?) -> List<Option> {
   distances = field.ground.distances_from(@cell)
   sees_handler = @view_of(field, handler, cue) is :in_view
@@ -104,7 +104,18 @@ pub fn Collie.options(self, field: Field, handler: Cell, cue: Cue?) -> List<Opti
     Option { obstacle, turn, distance, pull }
   })
 
-  options.sorted_by(option => (-option.pull.total(), option.distance))
+  options.sorted_by(
+    option => (-option.pull.total(), option.distance, dead_heat_rank(option.obstacle))
+  )
+}
+
+// The numbered obstacles come first, and then the decoys as they're read off the map. No two share
+// a rank, so the order in which the decoys were placed makes no difference.
+fn dead_heat_rank(obstacle: Obstacle) -> Int {
+  match obstacle.role {
+    :numbered(number) => number
+    :decoy(_) => course.obstacle_count + 1 + obstacle.cell.index()
+  }
 }
 
 fn pull_of_handler(squares_away: Int, cue: Cue?) -> Int {

@@ -163,13 +163,22 @@ fn lure_of(
   Lure { obstacle, turn, distance, pull, total: appeal + nearness + line + company + cue }
 }
 
-// The hardest pull, then the nearest, and then the first on the field.
+fn beats(a: Lure, b: Lure) -> Bool {
+  if a.total != b.total { return a.total > b.total }
+  if a.distance != b.distance { return a.distance < b.distance }
+  (here, there) = (a.obstacle.cell, b.obstacle.cell)
+  match (a.obstacle.role, b.obstacle.role) {
+    (:numbered(ours), :numbered(theirs)) => ours < theirs
+    (:numbered(_), :decoy(_)) => true
+    (:decoy(_), :numbered(_)) => false
+    (:decoy(_), :decoy(_)) => here.y < there.y or (here.y == there.y and here.x < there.x)
+  }
+}
+
 fn strongest(lures: [Lure]) -> Lure {
   var best = lures[0]
   for lure in lures {
-    if lure.total > best.total or (lure.total == best.total and lure.distance < best.distance) {
-      best = lure
-    }
+    if beats(lure, best) { best = lure }
   }
 
   best
