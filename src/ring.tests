@@ -69,6 +69,38 @@ test "the turns go round the ring twice, and each game begins one seat further o
   }
 }
 
+// Starts a game and plays it out with no decoys or plans. Returns the news of its start.
+fn Ring.play_game(edit self, start: Str) -> Text {
+  news = @types(@members()[0], start)
+  while @turns.first() is some(id) { _ = @types(id, "pass") }
+  for id in @members() { _ = @types(id, "ready") }
+  news
+}
+
+test "the game after a named course is on the course after that one" {
+  (named, next) = each(("meadow", "paddock"), ("paddock", "fold"), ("fold", "meadow"))
+  var ring = ring_of(1)
+  _ = ring.play_game("start {named}")
+  expect ring.play_game("start").starts_with("ann starts a game on the {next}:")
+}
+
+test "nobody places first twice running because someone has joined" {
+  var ring = ring_of(2)
+  for name in ["ann", "bob", "ann"] {
+    expect ring.play_game("start").contains("It's {name}'s turn.")
+  }
+
+  _ = ring.join(cy, "cy")
+  expect ring.play_game("start").contains("It's bob's turn.")
+}
+
+test "nobody misses placing first because someone has left" {
+  var ring = ring_of(3)
+  expect ring.play_game("start").contains("It's ann's turn.")
+  _ = ring.leave(ann)
+  expect ring.play_game("start").contains("It's bob's turn.")
+}
+
 test "a decoy that blocks the only path is refused, and doesn't cost the turn" {
   var ring = ring_of(2)
   _ = ring.types(ann, "start fold")
