@@ -101,6 +101,38 @@ test "nobody misses placing first because someone has left" {
   expect ring.play_game("start").contains("It's bob's turn.")
 }
 
+type BetweenGames = joins | leaves(u8) | plays(Course?)
+
+// Each newcomer has a higher id than those before, so the ids go up round the ring.
+test "each game follows on from the last, whoever comes and goes" (steps: [BetweenGames; 24]) {
+  var ring = ring_of(2), newcomer = 2, last_first = -1, last_course: Course? = none
+  for step in steps {
+    ids = ring.members()
+    match step {
+      :joins if ids.size < 4 => {
+        _ = ring.join(newcomer, "p{newcomer}")
+        newcomer += 1
+      }
+      :leaves(seat) if ids.size > 1 => _ = ring.leave(ids[seat % ids.size])
+      :joins | :leaves(_) => {}
+      :plays(named) => {
+        first = ids.first_where(id => id > last_first) else ids[0]
+        course = named else match last_course {
+          some(:meadow) => Course.paddock
+          some(:paddock) => :fold
+          some(:fold) | none => :meadow
+        }
+
+        news = ring.play_game("start {named?.name else ""}")
+        expect news.contains("on the {course.name}:")
+        expect news.contains("It's {ring.name_of(first)}'s turn.")
+        last_first = first
+        last_course = course
+      }
+    }
+  }
+}
+
 test "a decoy that blocks the only path is refused, and doesn't cost the turn" {
   var ring = ring_of(2)
   _ = ring.types(ann, "start fold")
