@@ -18,7 +18,7 @@
 The game's `rules` command (src/help.stet) gives the numbers for pulls, looks, cards, faults and scores. Beyond those:
 - A ring holds one to four players. Any of them can start a game, and nobody can join during one.
 - Names are 1 to 16 letters or digits, and commands and names ignore case. A line is 256 bytes at most. A bad line gets a reply that begins with "No.", and changes nothing, so a refused decoy doesn't cost the turn.
-- Each game is on the next course unless one is named, and the next player places first.
+- Unless a course is named, each game is on the one after the last game's. Placing first passes round the ring, in the order that the players joined.
 - A path goes from square to touching square, and can't cut the corner of a hedge or an obstacle.
 - A step is one square, or 1.4 on a diagonal. Of equally short ways, a handler takes the step that ends nearest their spot, and then the first clockwise from north. They count as on a square once they've reached it.
 - A square takes 0.4 s at a trot, 0.3 s at a run and 0.2 s at a sprint, and each eighth of a circle that the collie turns takes 0.1 s. A jump takes 0.3 s, a tunnel 0.9 s and poles 2 s. A close choice loses 0.08 s for each point short of 10.

@@ -61,6 +61,8 @@ const fold_sketch: Str = """
   .....................
   """
 
+pub fn Course.next(self) -> Course { Course.all[(Int(self) + 1) % Course.all.size] }
+
 // The cells that have this mark in the sketch.
 fn Course.cells_marked(self, mark: u8) -> List<Cell> {
   var cells = List<Cell>()

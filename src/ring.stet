@@ -35,7 +35,10 @@ pub type Ring {
   field: Field,
   // Whose turns are still to come while decoys are placed, beginning with the current one.
   turns: List<ClientId> = [],
-  games_started: Size = 0,
+  next_course: Course = Course.all[0],
+  // The seat after that of whoever last placed first. One past the end is the next newcomer's seat,
+  // or the first seat if nobody comes.
+  next_first_seat: Size = 0,
   // If someone has asked for the current turn or the planning to end, when it may be ended.
   deadline: MonotonicTime? = none,
 }
@@ -114,7 +117,9 @@ pub fn Ring.leave(edit self, id: ClientId) -> Text {
   // Everyone else keeps their turns, in the same order.
   claim identical(@field, old @field) and @turns == (old @turns).filter(turn => turn != id)
 
-  player = @players.remove(@seat_of(id))
+  seat = @seat_of(id)
+  player = @players.remove(seat)
+  if seat < @next_first_seat { @next_first_seat -= 1 }
   if @turns.first() == id { end_turn(edit @turns, edit @deadline) }
   @turns.retain(turn => turn != id)
   news = "{player.name} leaves with {player.collie}."
@@ -210,12 +215,14 @@ fn Ring.start(edit self, id: ClientId, chosen: Course?) -> Text fails Refusal {
   }
 
   @expect_phase(:gathering)
-  course = chosen else Course.all[@games_started % Course.all.size]
+  course = chosen else @next_course
+  first_seat = @next_first_seat % @players.size
   @players = @players.map(player => Player { ..player, is_ready: false })
   @plans = Map()
-  @turns = two_rounds(@members(), @games_started % @players.size)
+  @turns = two_rounds(@members(), first_seat)
   @field = field.new(course)
-  @games_started += 1
+  @next_course = course.next()
+  @next_first_seat = first_seat + 1
   @phase = :placing
   "{@name_of(id)} starts a game on the {course.name}: {course.about}.\n{picture.draw(@field)}\n{@status()}"
 }
