@@ -40,6 +40,10 @@ pub type Field {
   // Such a path keeps to the grass, so it never goes through an obstacle or a hedge.
   claim every obstacle in @obstacles { not @ground.is_grass(obstacle.cell) }
   claim every hedge in @hedges { not @ground.is_grass(hedge) }
+  // Every other square is grass, so nothing is in the way but what the map shows.
+  claim every cell: Cell {
+    @ground.is_grass(cell) or @hedges.has(cell) or @obstacles.any(obstacle => obstacle.cell == cell)
+  }
 
 pub fn new(chosen: Course) -> Field {
   claim every name: Name { result.decoys_of(name) == 0 }
@@ -88,6 +92,13 @@ pub fn Field.add_decoy(edit self, kind: Kind, cell: Cell, owner: Name) fails Obj
     @stops.has(from) and @stops.has(to) and not @ground.covering(cell).has_route(from, to)
   }
 
+  // The other objections are true too, so any decoy that has grass, room and a way round is taken.
+  claim (fails Objection.not_grass) == not (old @ground).is_grass(cell)
+  claim if fails Objection.too_close(stop) { @stops.has(stop) and touches(cell, stop) }
+  claim if succeeds {
+    every stop in @stops { not touches(cell, stop) }
+  }
+
   if not @ground.is_grass(cell) { fail Objection.not_grass }
   if @stops.first_where(stop => stop.squares_to(cell) < min_spacing) is some(stop) {
     fail Objection.too_close(stop)
@@ -99,6 +110,8 @@ pub fn Field.add_decoy(edit self, kind: Kind, cell: Cell, owner: Name) fails Obj
   @ground = proposed
   @obstacles.push(Obstacle { cell, kind, role: :decoy(owner) })
 }
+
+spec fn touches(a: Cell, b: Cell) -> Bool { -1 <= a.x - b.x <= 1 and -1 <= a.y - b.y <= 1 }
 
 // Two stops with no path between them. It tries the legs of the course first, since those make the
 // clearest reason to give a player.
