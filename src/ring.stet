@@ -48,6 +48,7 @@ pub type Ring {
     }
   }
   claim if @phase is not :placing { @turns.is_empty() }
+  claim if @phase is :gathering { @deadline is none }
   // Nobody begins their planning as ready, even if they were in the last game.
   claim if @phase is :placing {
     every player in @players { not player.is_ready }
@@ -117,6 +118,10 @@ pub fn Ring.leave(edit self, id: ClientId) -> Text {
   // Everyone else keeps their turns, in the same order.
   claim identical(@field, old @field) and @turns == (old @turns).filter(turn => turn != id)
 
+  // A clock ends with the turn or the planning that it was started for, and no sooner.
+  claim @deadline
+    == if (old @turns).first() == id or @phase is :gathering { none } else { old @deadline }
+
   seat = @seat_of(id)
   player = @players.remove(seat)
   if seat < @next_first_seat { @next_first_seat -= 1 }
@@ -151,6 +156,28 @@ pub fn Ring.act(edit self, id: ClientId, action: Action, now: MonotonicTime) -> 
     action is :hurry and (old self).is_out_of_time(now) and @turns == (old @turns)[1..]
   }
 
+  // Only `hurry` starts a clock, with a minute for a turn or five for planning. It ends with that
+  // turn or planning, and nothing else stops it or moves it.
+  claim @deadline
+    == if @turns != old @turns or @phase != old @phase {
+      none
+    } else if action is :hurry and succeeds {
+      now + if @phase is :placing { 1m } else { 5m }
+    } else {
+      old @deadline
+    }
+
+  // A player who is kept waiting can always start a clock, and move the game on once it runs out.
+  claim if action is :hurry and (old self).keeps_waiting(id) {
+    if old @deadline is none {
+      succeeds
+    } else if (old self).is_out_of_time(now) {
+      succeeds and (@turns.size < old @turns.size or @phase is :gathering)
+    } else {
+      fails
+    }
+  }
+
   match action {
     :look => :to_player("{picture.draw(@field)}\n{@status()}")
     :start(chosen) => :to_ring(@start(id, chosen))
@@ -170,6 +197,11 @@ pub fn Ring.act(edit self, id: ClientId, action: Action, now: MonotonicTime) -> 
 
 spec fn Ring.is_out_of_time(self, now: MonotonicTime) -> Bool {
   @deadline is some(deadline) and deadline <= now
+}
+
+spec fn Ring.keeps_waiting(self, id: ClientId) -> Bool {
+  (@phase is :placing and @turns.first() != id)
+    or (@phase is :planning and @players.any(player => player.id == id and player.is_ready))
 }
 
 // What the ring is waiting for.
