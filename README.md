@@ -39,7 +39,7 @@ Each proof is about the calls that return. That the game never panics is only te
 - **No decoy blocks the only path.** On every field there's a path over open grass between any two numbered obstacles, and from the start to each. Every square without a hedge or an obstacle is open grass. A field only refuses a decoy if its square is taken, if it touches the start or a numbered obstacle, or if it would leave no way round. The wording of a refusal is only tested, and so is that a ring has no objections of its own but the turn and the kind.
 - **A decoy is only placed in turn.** Everyone starts a game with two turns, and nobody ever has a third decoy. During a game, the field only changes by one decoy that belongs to the player whose turn it is, and that uses the turn up. The only other ways to lose a turn are to pass, to leave, or to be hurried once a clock has run out. The order of the turns is only tested.
 - **A clock is fair, and it works.** Only `hurry` starts one, with a minute for a turn or five for planning. It ends with that turn or planning, and nothing else stops it or moves it. A player who's kept waiting can always start one, and move the game on once it has run out.
-- **A plan has three cue cards at most,** with no card twice and no two for one obstacle.
+- **A plan has three cue cards at most,** with no card twice and no two for one obstacle. During a game, nothing changes it but your own planning.
 - **A ring gives nothing of your plan away until your collie runs.** The answer to a planning command is addressed to you alone. Every other reply and refusal, including those for joining, leaving and `hurry`, is the same whatever you've planned, and if you leave, so are the runs. The collies only run once everyone who's left has said `ready`, or a clock has run out. Delivering each reply to the right players is only tested, and nothing checks how long a reply takes.
 - **What a ring refuses changes nothing in it.** That the same goes for the whole server, and for lines that aren't commands, is tested.
 - **The lowest score wins.** A score is the run's time, plus five seconds for each mistake, less two for each time that a rival's collie takes your decoy. Every team is ranked, a lower score always has a better place, and equal scores share one. Printing the table and naming the winners are only tested.

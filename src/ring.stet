@@ -115,6 +115,8 @@ pub fn Ring.join(edit self, id: ClientId, name: Name) -> Text fails Refusal {
 
 // Returns the news for those who are left. The player's decoys stay on the field.
 pub fn Ring.leave(edit self, id: ClientId) -> Text {
+  claim identical(@plans, old @plans)
+
   // Everyone else keeps their turns, in the same order.
   claim identical(@field, old @field) and @turns == (old @turns).filter(turn => turn != id)
 
@@ -134,6 +136,9 @@ pub fn Ring.leave(edit self, id: ClientId) -> Text {
 pub fn Ring.act(edit self, id: ClientId, action: Action, now: MonotonicTime) -> Said fails Refusal {
   // What a player does to their plan is only told to them.
   claim if succeeds and action is :secret(_) { result is :to_player(_) }
+
+  // During a game, a plan only changes by its owner's planning.
+  claim if action is not :start(_) | :secret(_) { identical(@plans, old @plans) }
 
   // A decoy or a pass is only taken in turn, and it uses that turn up.
   claim if succeeds and action is :decoy(_, _) | :pass {

@@ -1,7 +1,8 @@
 // Proves that nothing in a ring gives a plan away before the runs. Nothing calls this code.
 part of ring
 
-// All that can happen to a ring. Add a case for each new `pub` method that edits one.
+// All that can happen to a ring. Nothing checks that this list is whole, so add a case for each new
+// `pub` method that edits a ring or has something to tell a player.
 pub type Event = joins(Name) | leaves | acts(Action)
 
 type Outcome = said(Said) | refused(Refusal)
