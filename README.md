@@ -40,7 +40,7 @@ Each proof is about the calls that return. That the game never panics is only te
 - **A decoy is only placed in turn.** Everyone starts a game with two turns, and nobody ever has a third decoy. During a game, the field only changes by one decoy that belongs to the player whose turn it is, and that uses the turn up. The only other ways to lose a turn are to pass, to leave, or to be hurried once a clock has run out. The order of the turns is only tested.
 - **A clock is fair, and it works.** Only `hurry` starts one, with a minute for a turn or five for planning. It ends with that turn or planning, and nothing else stops it or moves it. A player who's kept waiting can always start one, and move the game on once it has run out.
 - **A plan has three cue cards at most,** with no card twice and no two for one obstacle. During a game, nothing changes it but your own planning.
-- **A ring gives nothing of your plan away until your collie runs.** The answer to a planning command is addressed to you alone. Every other reply and refusal, including those for joining, leaving and `hurry`, is the same whatever you've planned, and if you leave, so are the runs. The collies only run once everyone who's left has said `ready`, or a clock has run out. Delivering each reply to the right players is only tested, and nothing checks how long a reply takes.
+- **A ring gives nothing of your plan away until your collie runs.** The answer to a planning command is addressed to you alone. Every other reply and refusal, including those for joining, leaving and `hurry`, is the same whatever you've planned, and if you leave, so are the runs. The collies only run once everyone who's left has said `ready`, or a clock has run out. Delivering each reply to the right players is only tested, and how long a reply takes does depend very slightly on the plans (see NOTES.md).
 - **What a ring refuses changes nothing in it.** That the same goes for the whole server, and for lines that aren't commands, is tested.
 - **The lowest score wins.** A score is the run's time, plus five seconds for each mistake, less two for each time that a rival's collie takes your decoy. Every team is ranked, a lower score always has a better place, and equal scores share one. Printing the table and naming the winners are only tested.
 
