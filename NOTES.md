@@ -5,7 +5,7 @@
 - **Does a decoy tempt its owner's collie too?** Yes. Otherwise two players with the same plan on the same field would get different runs.
 - **When is a cue given?** When the handler reaches the spot that goes with it, so a handler who plans too long a run speaks late. A cue at the very moment of commitment is in time.
 - **Is the server meant for strangers?** We assume friends, so anyone who knows a ring's name can join it, and nothing limits how fast a client sends. Between games, one client that joins and leaves in a loop can push a waiting player 64 KB behind, which disconnects them. A thousand clients that repeat `courses` delay other replies by over half a second. The alternative is a password for each ring, and a limit on each address's pace.
-- **Does a plan have to be secret from a stopwatch?** We assume not. On the same machine, over 20,000 tries, a rival's replies take about 0.2 microseconds longer when a plan has cards in it. The alternative is to send every reply on a fixed tick.
+- **Does a plan have to be secret from a stopwatch?** We assume not. On the same machine, over 20,000 tries, a rival's replies take about 0.2 microseconds longer beside a full plan than beside one of a single spot. The alternative is to send every reply on a fixed tick.
 - **May one decoy score again and again?** We count every time that it's taken, so one decoy can earn 30 seconds and take a score below zero. The alternative is to count each rival's collie once.
 
 ## Rules that must always hold
