@@ -173,8 +173,11 @@ pub fn Ring.act(edit self, id: ClientId, action: Action, now: MonotonicTime) -> 
     }
 
   // A player who is kept waiting can always start a clock, and move the game on once it runs out.
-  claim if action is :hurry and (old self).keeps_waiting(id) {
-    if old @deadline is none {
+  // Nobody else can say `hurry`, so a slow player can't wind their own clock back.
+  claim if action is :hurry {
+    if not (old self).keeps_waiting(id) {
+      fails
+    } else if old @deadline is none {
       succeeds
     } else if (old self).is_out_of_time(now) {
       succeeds and (@turns.size < old @turns.size or @phase is :gathering)
