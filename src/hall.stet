@@ -4,7 +4,7 @@ import shared_state { SharedState, Table, Tx, Visitor }
 import tasks
 import ./command { Action, Name }
 import ./refusal { Refusal, refusal }
-import ./ring { ClientId, Ring }
+import ./ring { PlayerId, Ring }
 
 // A client that falls further behind than this is disconnected.
 pub const max_outbox_size = 64 << 10
@@ -16,18 +16,25 @@ pub shared port Shared = SharedState<Hall>
 // If `is_last` is set, the connection ends once the text is sent.
 pub data Outbox { text: Text = "", is_last: Bool = false }
 
-type Client { outbox: Outbox = Outbox {}, ring_name: Name? = none }
+pub type ClientId = Int
 
-// A ring only exists while it has a player, so the listener's limit on connections bounds both
+type Seat { ring_name: Name, player: PlayerId }
+
+type Client { outbox: Outbox = Outbox {}, seat: Seat? = none }
+
+// A ring only exists while it has a player, so the listener's limit on connections bounds all the
 // tables.
 pub type Hall {
-  next_id: ClientId = 0,
+  // Clients and players share this count, so the id of one is never that of the other.
+  next_id: Int = 0,
   clients: Table<ClientId, Client> = Table(),
+  client_of: Table<PlayerId, ClientId> = Table(),
   rings: Table<Text, Ring> = Table(),
 }
 
 fn Hall.visit_tables(edit self, edit visitor: Visitor) {
   @clients.visit(edit visitor)
+  @client_of.visit(edit visitor)
   @rings.visit(edit visitor)
 }
 
@@ -36,15 +43,19 @@ pub fn new() -> SharedState<Hall> { shared_state.new(Hall {}, Hall.visit_tables)
 // This is woken whenever the client's outbox grows.
 pub fn output_signal(id: ClientId) -> tasks.Notify { output_added.derive(id) }
 
-pub fn Hall.connect(edit self) -> ClientId {
-  id = @next_id
+fn Hall.new_id(edit self) -> Int {
   @next_id += 1
+  @next_id
+}
+
+pub fn Hall.connect(edit self) -> ClientId {
+  id = @new_id()
   @clients.put(id, Client {})
   id
 }
 
 pub fn Hall.disconnect(edit self, edit tx: Tx, id: ClientId) {
-  if @clients.at(id).ring_name is some(ring_name) { @leave_ring(edit tx, id, ring_name) }
+  if @clients.at(id).seat is some(seat) { @leave_ring(edit tx, seat) }
   @clients.remove(id)
 }
 
@@ -63,41 +74,54 @@ pub fn Hall.tell(edit self, edit tx: Tx, id: ClientId, text: Str) {
 }
 
 fn Hall.announce(edit self, edit tx: Tx, ring_name: Name, news: Str) {
-  for id in @rings.at(ring_name).members() { @tell(edit tx, id, news) }
+  for player in @rings.at(ring_name).members() { @tell(edit tx, @client_of.at(player), news) }
 }
 
-fn Hall.ring_name_of(self, id: ClientId) -> Name fails Refusal {
-  @clients.at(id).ring_name else fail refusal("Join a ring first, as in: join park ann")
+fn Hall.seat_of(self, id: ClientId) -> Seat fails Refusal {
+  @clients.at(id).seat else fail refusal("Join a ring first, as in: join park ann")
+}
+
+fn Hall.attach(edit self, id: ClientId, seat: Seat) {
+  @client_of.put(seat.player, id)
+  @clients.at_to_edit(id).seat = seat
+}
+
+fn Hall.detach(edit self, player: PlayerId) {
+  id = @client_of.at(player)
+  @clients.at_to_edit(id).seat = none
+  @client_of.remove(player)
 }
 
 pub fn Hall.join(edit self, edit tx: Tx, id: ClientId, ring_name: Name, name: Name) fails Refusal {
-  if @clients.at(id).ring_name is some(current) {
-    fail refusal("You're in the ring {current}. Leave it first.")
+  if @clients.at(id).seat is some(seat) {
+    fail refusal("You're in the ring {seat.ring_name}. Leave it first.")
   }
 
   if not @rings.has(ring_name) { @rings.put(ring_name, ring.new()) }
-  news = @rings.at_to_edit(ring_name).join(id, name)
-  @clients.at_to_edit(id).ring_name = ring_name
+  player = @new_id()
+  news = @rings.at_to_edit(ring_name).join(player, name)
+  @attach(id, Seat { ring_name, player })
   @announce(edit tx, ring_name, news)
 }
 
 pub fn Hall.act(edit self, edit tx: Tx, id: ClientId, action: Action) fails Refusal {
-  ring_name = @ring_name_of(id)
-  match @rings.at_to_edit(ring_name).act(id, action, Clock.monotonic()) {
+  Seat { ring_name, player } = @seat_of(id)
+  match @rings.at_to_edit(ring_name).act(player, action, Clock.monotonic()) {
     :to_player(reply) => @tell(edit tx, id, reply)
     :to_ring(news) => @announce(edit tx, ring_name, news)
   }
 }
 
 pub fn Hall.leave(edit self, edit tx: Tx, id: ClientId) fails Refusal {
-  ring_name = @ring_name_of(id)
-  @leave_ring(edit tx, id, ring_name)
-  @tell(edit tx, id, "You leave the ring {ring_name}.")
+  seat = @seat_of(id)
+  @leave_ring(edit tx, seat)
+  @tell(edit tx, id, "You leave the ring {seat.ring_name}.")
 }
 
-fn Hall.leave_ring(edit self, edit tx: Tx, id: ClientId, ring_name: Name) {
-  news = @rings.at_to_edit(ring_name).leave(id)
-  @clients.at_to_edit(id).ring_name = none
+fn Hall.leave_ring(edit self, edit tx: Tx, seat: Seat) {
+  Seat { ring_name, player } = seat
+  news = @rings.at_to_edit(ring_name).leave(player)
+  @detach(player)
   @announce(edit tx, ring_name, news)
   if @rings.at(ring_name).members().is_empty() { @rings.remove(ring_name) }
 }

@@ -4,7 +4,7 @@ test "nothing is kept of a client or a ring once everyone has gone" {
   for id in ids { hall.join(edit tx, id, "park", "p{id}") }
   hall.act(edit tx, ids[0], :start(none))
   for id in ids { hall.disconnect(edit tx, id) }
-  expect hall.clients.is_empty() and hall.rings.is_empty()
+  expect hall.clients.is_empty() and hall.client_of.is_empty() and hall.rings.is_empty()
 }
 
 test "an outbox that isn't emptied stops growing" {

@@ -20,21 +20,21 @@ const collies: List<Text> = ["Fly", "Moss", "Jess", "Cap"]
 const time_to_place = 1m
 const time_to_plan = 5m
 
-pub type ClientId = Int
+pub type PlayerId = Int
 
-type Player { id: ClientId, name: Name, collie: Text, is_ready: Bool = false }
+type Player { id: PlayerId, name: Name, collie: Text, is_ready: Bool = false }
 
 type Phase = gathering | placing | planning
 
 pub type Ring {
   players: List<Player> = [],
   // The plans are secret, so they're kept apart from the rest, which anyone in the ring may know.
-  plans: Map<ClientId, Plan> = Map(),
+  plans: Map<PlayerId, Plan> = Map(),
   phase: Phase = :gathering,
   // Between games, this is the last game's field.
   field: Field,
   // Whose turns are still to come while decoys are placed, beginning with the current one.
-  turns: List<ClientId> = [],
+  turns: List<PlayerId> = [],
   next_course: Course = Course.all[0],
   // The seat after that of whoever last placed first. One past the end is the next newcomer's seat,
   // or the first seat if nobody comes.
@@ -86,18 +86,18 @@ pub type Said = to_player(Text) | to_ring(Text)
 
 pub fn new() -> Ring { Ring { field: field.new(Course.all[0]) } }
 
-pub fn Ring.members(self) -> List<ClientId> { @players.map(player => player.id) }
+pub fn Ring.members(self) -> List<PlayerId> { @players.map(player => player.id) }
 
-fn Ring.seat_of(self, id: ClientId) -> Size {
+fn Ring.seat_of(self, id: PlayerId) -> Size {
   @players.find_where(player => player.id == id) else panic("only members act in a ring")
 }
 
-fn Ring.name_of(self, id: ClientId) -> Name { @players[@seat_of(id)].name }
+fn Ring.name_of(self, id: PlayerId) -> Name { @players[@seat_of(id)].name }
 
-fn Ring.plan_of(self, id: ClientId) -> Plan { @plans.get(id) else plan.empty() }
+fn Ring.plan_of(self, id: PlayerId) -> Plan { @plans.get(id) else plan.empty() }
 
 // Returns the news for the ring.
-pub fn Ring.join(edit self, id: ClientId, name: Name) -> Text fails Refusal {
+pub fn Ring.join(edit self, id: PlayerId, name: Name) -> Text fails Refusal {
   require @players.all(player => player.id != id)
   claim identical(@field, old @field) and @turns == old @turns
   claim if succeeds { old @phase is :gathering }
@@ -114,7 +114,7 @@ pub fn Ring.join(edit self, id: ClientId, name: Name) -> Text fails Refusal {
 }
 
 // Returns the news for those who are left. The player's decoys stay on the field.
-pub fn Ring.leave(edit self, id: ClientId) -> Text {
+pub fn Ring.leave(edit self, id: PlayerId) -> Text {
   claim identical(@plans, old @plans)
 
   // Everyone else keeps their turns, in the same order.
@@ -133,7 +133,7 @@ pub fn Ring.leave(edit self, id: ClientId) -> Text {
   if @phase is :gathering or @players.is_empty() { news } else { "{news}\n{@move_on()}" }
 }
 
-pub fn Ring.act(edit self, id: ClientId, action: Action, now: MonotonicTime) -> Said fails Refusal {
+pub fn Ring.act(edit self, id: PlayerId, action: Action, now: MonotonicTime) -> Said fails Refusal {
   // What a player does to their plan is only told to them.
   claim if succeeds and action is :secret(_) { result is :to_player(_) }
 
@@ -207,7 +207,7 @@ spec fn Ring.is_out_of_time(self, now: MonotonicTime) -> Bool {
   @deadline is some(deadline) and deadline <= now
 }
 
-spec fn Ring.keeps_waiting(self, id: ClientId) -> Bool {
+spec fn Ring.keeps_waiting(self, id: PlayerId) -> Bool {
   (@phase is :placing and @turns.first() != id)
     or (@phase is :planning and @players.any(player => player.id == id and player.is_ready))
 }
@@ -249,7 +249,7 @@ fn Ring.move_on(edit self) -> Text {
 }
 
 // Each game has the next course unless one is chosen, and the next player places first.
-fn Ring.start(edit self, id: ClientId, chosen: Course?) -> Text fails Refusal {
+fn Ring.start(edit self, id: PlayerId, chosen: Course?) -> Text fails Refusal {
   claim if succeeds {
     every player in @players { @turns.count_of(player.id) == 2 }
   }
@@ -267,7 +267,7 @@ fn Ring.start(edit self, id: ClientId, chosen: Course?) -> Text fails Refusal {
   "{@name_of(id)} starts a game on the {course.name}: {course.about}.\n{picture.draw(@field)}\n{@status()}"
 }
 
-fn two_rounds(ids: [ClientId], first: Size) -> List<ClientId> {
+fn two_rounds(ids: [PlayerId], first: Size) -> List<PlayerId> {
   require first < ids.size
   proved require every i in 0..ids.size {
     every j in 0..i { ids[i] != ids[j] }
@@ -280,19 +280,19 @@ fn two_rounds(ids: [ClientId], first: Size) -> List<ClientId> {
   round + round
 }
 
-fn Ring.expect_turn(self, id: ClientId) fails Refusal {
+fn Ring.expect_turn(self, id: PlayerId) fails Refusal {
   @expect_phase(:placing)
   if @turns[0] != id { fail refusal("It's {@name_of(@turns[0])}'s turn.") }
 }
 
 // This takes just two of a ring's fields, since a ring's claims don't hold between placing a decoy
 // and using up its turn.
-fn end_turn(edit turns: List<ClientId>, edit deadline: MonotonicTime?) {
+fn end_turn(edit turns: List<PlayerId>, edit deadline: MonotonicTime?) {
   _ = turns.remove(0)
   deadline = none
 }
 
-fn Ring.place_decoy(edit self, id: ClientId, kind: Kind, cell: Cell) -> Text fails Refusal {
+fn Ring.place_decoy(edit self, id: PlayerId, kind: Kind, cell: Cell) -> Text fails Refusal {
   @expect_turn(id)
   name = @name_of(id)
   if @field.obstacles.any(other => other.kind == kind and other.role == :decoy(name)) {
@@ -304,7 +304,7 @@ fn Ring.place_decoy(edit self, id: ClientId, kind: Kind, cell: Cell) -> Text fai
   "{name} sets down the decoy {kind.name} at {cell}.\n{picture.draw(@field)}\n{@move_on()}"
 }
 
-fn Ring.pass(edit self, id: ClientId) -> Text fails Refusal {
+fn Ring.pass(edit self, id: PlayerId) -> Text fails Refusal {
   @expect_turn(id)
   end_turn(edit @turns, edit @deadline)
   "{@name_of(id)} passes.\n{@move_on()}"
@@ -339,7 +339,7 @@ fn Player.work_on_plan(self, edit own: Plan, laid_out: Field, step: Planning) ->
   own.describe(laid_out)
 }
 
-fn Ring.declare_ready(edit self, id: ClientId) -> Text fails Refusal {
+fn Ring.declare_ready(edit self, id: PlayerId) -> Text fails Refusal {
   @expect_phase(:planning)
   edit player = @players[@seat_of(id)]
   if player.is_ready { fail refusal("You've already said so. {@status()}") }
@@ -349,7 +349,7 @@ fn Ring.declare_ready(edit self, id: ClientId) -> Text fails Refusal {
 
 // The first call starts a clock, and one after it has run out moves the game on. So nobody is on a
 // clock unless a rival is tired of waiting.
-fn Ring.hurry(edit self, id: ClientId, now: MonotonicTime) -> Text fails Refusal {
+fn Ring.hurry(edit self, id: PlayerId, now: MonotonicTime) -> Text fails Refusal {
   is_waiting = match @phase {
     :gathering => false
     :placing => @turns[0] != id

@@ -20,14 +20,14 @@ fn ring_of(count: Int) -> Ring {
 }
 
 // Returns what the player hears.
-fn Ring.answer(edit self, id: ClientId, action: Action) -> Text {
+fn Ring.answer(edit self, id: PlayerId, action: Action) -> Text {
   said = @act(id, action, Clock.monotonic()) catch Refusal { reason } { return "No. {reason}" }
   match said {
     :to_player(text) | :to_ring(text) => text
   }
 }
 
-fn Ring.types(edit self, id: ClientId, line: Str) -> Text {
+fn Ring.types(edit self, id: PlayerId, line: Str) -> Text {
   parsed = command.parse(line) catch _ { panic("not a command") }
   :in_ring(action) = parsed else panic("not a ring's command")
   @answer(id, action)
@@ -240,7 +240,7 @@ test "nothing that bob can do shows him anything of ann's plan" (
 }
 
 // Gives the player a drawn plan, by the commands that they would type.
-fn Ring.plan_at_random(edit self, edit rng: random.Rng, id: ClientId) -> Plan {
+fn Ring.plan_at_random(edit self, edit rng: random.Rng, id: PlayerId) -> Plan {
   made = random_plan(edit rng, @field)
   _ = @answer(id, :secret(:path(made.spots)))
   for card in made.cards { _ = @answer(id, :secret(:cue(card))) }

@@ -7,7 +7,7 @@ pub type Event = joins(Name) | leaves | acts(Action)
 
 type Outcome = said(Said) | refused(Refusal)
 
-fn outcome_of(edit ring: Ring, id: ClientId, event: Event, now: MonotonicTime) -> Outcome {
+fn outcome_of(edit ring: Ring, id: PlayerId, event: Event, now: MonotonicTime) -> Outcome {
   said: Said = match event {
     :joins(name) => :to_ring(ring.join(id, name) catch why { return :refused(why) })
     :leaves => :to_ring(ring.leave(id))
@@ -18,15 +18,15 @@ fn outcome_of(edit ring: Ring, id: ClientId, event: Event, now: MonotonicTime) -
 }
 
 // Two rings that differ in nothing but the owner's plan.
-spec fn are_alike(a: Ring, b: Ring, owner: ClientId) -> Bool {
+spec fn are_alike(a: Ring, b: Ring, owner: PlayerId) -> Bool {
   identical(Ring { ..a, plans: b.plans }, b)
-    and every id: ClientId { id == owner or a.plans.get(id) == b.plans.get(id) }
+    and every id: PlayerId { id == owner or a.plans.get(id) == b.plans.get(id) }
 }
 
 // Whatever the owner does to their plan, the reply is for them alone and nothing else changes.
 pub fn planning_leaves_no_trace(
   edit ring: Ring,
-  owner: ClientId,
+  owner: PlayerId,
   step: Planning,
   now: MonotonicTime,
 ) -> ProofOnly<Bool> fails nothing {
@@ -41,8 +41,8 @@ pub fn planning_leaves_no_trace(
 pub fn plan_changes_no_reply(
   edit a: Ring,
   edit b: Ring,
-  owner: ClientId,
-  id: ClientId,
+  owner: PlayerId,
+  id: PlayerId,
   event: Event,
   now: MonotonicTime,
 ) -> ProofOnly<Bool> fails nothing {
@@ -75,7 +75,7 @@ pub fn plan_changes_no_reply(
 // The collies only run once each player has said that they're ready, or a clock has run out.
 pub fn runs_wait_for_everyone(
   edit ring: Ring,
-  id: ClientId,
+  id: PlayerId,
   event: Event,
   now: MonotonicTime,
 ) -> ProofOnly<Bool> fails nothing {

@@ -4,11 +4,10 @@ import shared_state
 import tasks
 import server/listener
 import ./command
-import ./hall { Shared }
+import ./hall { ClientId, Shared }
 import ./help
 import ./picture
 import ./refusal { Refusal }
-import ./ring { ClientId }
 
 const max_line_size = 256
 
