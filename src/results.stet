@@ -20,6 +20,11 @@ fn standing_of(team: Team, teams: [Team]) -> Standing {
   Standing { team, lures, score }
 }
 
+pub fn score_of(handler: Str, teams: [Team]) -> Duration {
+  team = teams.first_where(team => team.handler == handler) else panic("every handler has run")
+  standing_of(team, teams).score
+}
+
 // Teams with the same score share a place.
 fn place_of(standing: Standing, standings: [Standing]) -> Int {
   claim (result == 1) == every other in standings { standing.score <= other.score }
@@ -77,9 +82,13 @@ pub fn announce(teams: [Team]) -> Text {
   winners = standings
     .filter(standing => place_of(standing, standings) == 1)
     .map(standing => standing.team.handler)
-  "{text}The rosette {if winners.size == 1 { "goes to" } else { "is shared by" }} {winners.join(" and ")}."
+  text + award("rosette", winners)
 }
 
-fn row(place: Str, team: Str, figures: [Text]) -> Text {
+pub fn award(prize: Str, winners: [Text]) -> Text {
+  "The {prize} {if winners.size == 1 { "goes to" } else { "is shared by" }} {winners.join(" and ")}."
+}
+
+pub fn row(place: Str, team: Str, figures: [Text]) -> Text {
   "{place.pad_end(3)}{team.pad_end(26)}{figures.map(figure => figure.pad_start(8)).join("")}\n"
 }

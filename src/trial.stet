@@ -1,0 +1,61 @@
+// A trial's scores, from its first round to the cup. The ring plays the rounds.
+import ./command { Name }
+import ./commentary { Team, seconds }
+import ./course { Course }
+import ./results
+
+pub const round_count = 3
+
+// There's a score for each round that has run.
+type Entry { name: Name, collie: Text, scores: List<Duration> = [] }
+
+pub type Trial {
+  // The courses of the rounds that have run.
+  courses: List<Course> = [],
+  // These are in joining order.
+  entries: List<Entry> = [],
+}
+
+pub fn new() -> Trial { Trial {} }
+
+pub fn Trial.enter(edit self, name: Name, collie: Str) {
+  require @courses.is_empty()
+
+  @entries.push(Entry { name, collie })
+}
+
+pub fn Trial.withdraw(edit self, name: Name) { @entries.retain(entry => entry.name != name) }
+
+pub fn Trial.rounds_run(self) -> Size { @courses.size }
+
+pub fn Trial.record_round(edit self, ran_on: Course, teams: [Team]) {
+  for edit entry in @entries { entry.scores.push(results.score_of(entry.name, teams)) }
+  @courses.push(ran_on)
+}
+
+fn Entry.total(self) -> Duration { @scores.sum() }
+
+pub fn Trial.total_of(self, name: Name) -> Duration {
+  @entries.first_where(entry => entry.name == name)?.total() else panic("every player is entered")
+}
+
+// Equal totals share a place.
+fn Trial.place_of(self, entry: Entry) -> Int {
+  1 + @entries.count(other => other.total() < entry.total())
+}
+
+pub fn Trial.standings(self) -> Text {
+  var text = results.row("", "team", @courses.map(each => "{each.name}") + ["total"])
+  for entry in @entries.sorted_by(entry => entry.total()) {
+    figures = (entry.scores + [entry.total()]).map(score => seconds(score))
+    text.add(results.row("{@place_of(entry)}.", "{entry.name} and {entry.collie}", figures))
+  }
+
+  text.trim_end()
+}
+
+fn Trial.leaders(self) -> List<Text> {
+  @entries.filter(entry => @place_of(entry) == 1).map(entry => entry.name)
+}
+
+pub fn Trial.award_cup(self) -> Text { results.award("cup", @leaders()) }
