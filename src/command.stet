@@ -13,6 +13,7 @@ pub type Command =
   | rules
   | courses
   | join(ring: Name, name: Name)
+  | trial(Course?)
   | leave
   | quit
   | in_ring(Action)
@@ -20,6 +21,7 @@ pub type Command =
 // What a player can only do once they've joined a ring.
 pub type Action =
   | look
+  | standings
   | start(Course?)
   | decoy(Kind, Cell)
   | pass
@@ -39,6 +41,8 @@ pub fn parse(line: Str) -> Command fails Refusal {
     ["courses"] => :courses
     ["join", ring, name] => :join(parse_name(ring), parse_name(name))
     ["join", ..] => fail refusal("Name a ring and yourself, as in: join park ann")
+    ["trial"] => :trial(none)
+    ["trial", name] => :trial(parse_course(name))
     ["leave"] => :leave
     ["quit"] => :quit
     else => :in_ring(parse_action(words))
@@ -48,8 +52,9 @@ pub fn parse(line: Str) -> Command fails Refusal {
 fn parse_action(words: [Str]) -> Action fails Refusal {
   match words {
     ["look"] => :look
+    ["standings"] => :standings
     ["start"] => :start(none)
-    ["start", name] => :start(Course.from_name(name) else fail one_of(Course.all.map(c => c.name)))
+    ["start", name] => :start(parse_course(name))
     ["decoy", kind, square] =>
       :decoy(Kind.from_name(kind) else fail one_of(Kind.all.map(k => k.name)), parse_square(square))
     ["decoy", ..] => fail refusal("Name a kind and a square, as in: decoy tunnel s2")
@@ -82,6 +87,10 @@ fn parse_name(word: Str) -> Name {
   Name.of(word) else fail refusal("A name is 1 to 16 letters or digits, from a-z and 0-9.")
 }
 
+fn parse_course(word: Str) -> Course {
+  Course.from_name(word) else fail one_of(Course.all.map(c => c.name))
+}
+
 fn parse_square(word: Str) -> Cell {
   grid.parse_cell(word) else fail refusal("A square is a letter and a number, from a1 to u11.")
 }
@@ -98,6 +107,7 @@ expect parse(each("cue left 0", "cue left 7", "cue sit 1", "path a1 z9")) fails 
 expect parse("decoy poles B3") == :in_ring(:decoy(:poles, Cell { x: 1, y: 2 }))
 expect parse("decoy ramp b3") fails Refusal { reason: "Pick one of: jump, tunnel, poles." }
 expect parse("  JOIN Park  ann ") == :join("park", "ann")
+expect parse("trial lawn") fails Refusal { reason: "Pick one of: meadow, paddock, fold." }
 expect parse("join park") fails Refusal { .. }
 expect parse("join park a:b") fails Refusal { .. }
 expect parse("join park abcdefghijklmnopq") fails Refusal { .. }

@@ -3,6 +3,7 @@
 import shared_state { SharedState, Table, Tx, Visitor }
 import tasks
 import ./command { Action, Name }
+import ./course { Course }
 import ./refusal { Refusal, refusal }
 import ./ring { PlayerId, Ring }
 
@@ -110,6 +111,12 @@ pub fn Hall.act(edit self, edit tx: Tx, id: ClientId, action: Action) fails Refu
     :to_player(reply) => @tell(edit tx, id, reply)
     :to_ring(news) => @announce(edit tx, ring_name, news)
   }
+}
+
+pub fn Hall.start_trial(edit self, edit tx: Tx, id: ClientId, chosen: Course?) fails Refusal {
+  Seat { ring_name, player } = @seat_of(id)
+  news = @rings.at_to_edit(ring_name).start_trial(player, chosen)
+  @announce(edit tx, ring_name, news)
 }
 
 pub fn Hall.leave(edit self, edit tx: Tx, id: ClientId) fails Refusal {

@@ -14,6 +14,8 @@ pub const commands: Str = """
   courses           look at the courses
   join RING NAME    enter a ring, which is opened if it's new
   start [COURSE]    start a game with everyone who's in the ring
+  trial [COURSE]    start a trial, which is a game on each course, for the cup
+  standings         show the trial's scores so far
   look              show the field, and what the ring is waiting for
   decoy KIND SQUARE on your turn, place a jump, tunnel or poles
   pass              on your turn, place nothing

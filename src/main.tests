@@ -337,3 +337,138 @@ test "rivals hear nothing of ann's plan, however the planning ends" with scenari
   expect not before.contains("e6")
   expect runs?.contains("ann runs Fly: path e6 q7, cue go 1") == (ending is "ready" | "look")
 }
+
+// Returns what the player hears after this line, without any news that came before it.
+fn types(name: Str, line: Str) -> Text {
+  _ = receive(name)
+  send(name, "{line}\n")
+}
+
+fn pass_in_turn(names: [Str]) {
+  for name in names { expect types(name, "pass").starts_with("{name} passes.") }
+}
+
+// Returns what the last player hears, which is the runs and all that follows them.
+fn get_ready(names: [Str]) -> Text {
+  var heard = ""
+  for name in names { heard = types(name, "ready") }
+  heard
+}
+
+// Plays a game in which nobody places or plans anything.
+fn play_idly(order: [Str]) -> Text {
+  for _ in 0..2 { pass_in_turn(order) }
+  get_ready(order)
+}
+
+const clear_meadow: Str = "path h2 n3 p5 p10 k10 e8"
+
+test "a trial has three rounds, with standings after each, and then a cup" with scenarios {
+  with_server(() => {
+    gather("park", ["ann", "bob"])
+    expect types("ann", "trial").starts_with("Round 1 of 3. ann starts a game on the meadow:")
+    _ = types("ann", "decoy tunnel s2")
+    pass_in_turn(["bob", "ann", "bob"])
+    _ = types("ann", clear_meadow)
+    standings = """
+         team                        meadow   total
+      1. ann and Fly                  21.74   21.74
+      2. bob and Moss                 24.22   24.22
+      """
+    ending = "The rosette goes to ann.\n\n{standings}\n\nFor the next round, type: start\n"
+    expect get_ready(["ann", "bob"]).ends_with(ending)
+    expect receive("ann").ends_with(ending)
+
+    expect types("cy", "join park cy") == "No. That ring is in the middle of a trial.\n"
+    expect types("bob", "trial") == "No. There's already a trial under way.\n"
+    expect types("bob", "start fold").starts_with("No. A trial takes the courses in order.")
+    expect types("bob", "look").ends_with("ann, bob. For the next round, type: start\n")
+    expect types("bob", "standings") == "{standings}\n" and receive("ann") == ""
+
+    expect types("bob", "start").starts_with("Round 2 of 3. bob starts a game on the paddock:")
+    pass_in_turn(["ann", "bob", "ann", "bob"])
+    _ = types("bob", "path h3 n3 r5 p9 i9 e6")
+    expect get_ready(["ann", "bob"])
+      .contains("45.94\n2. ann and Fly                  21.74   30.64   52.38\n")
+
+    expect types("ann", "start").starts_with("Round 3 of 3. ann starts a game on the fold:")
+    expect play_idly(["bob", "ann"]).ends_with("""
+         team                        meadow paddock    fold   total
+      1. bob and Moss                 24.22   21.72   21.10   67.04
+      2. ann and Fly                  21.74   30.64   21.10   73.48
+      The cup goes to bob.
+
+      For another game, type: start, or for all three courses: trial
+
+      """)
+
+    expect types("ann", "standings") == "No. There's no trial under way.\n"
+    single = types("ann", "start")
+    expect single.starts_with("ann starts a game on the meadow:") and single.contains("ann's turn")
+    expect types("ann", "trial").starts_with("No. Not now.")
+    expect not play_idly(["ann", "bob"]).contains("total")
+  })
+}
+
+test "equal totals share a place and go in joining order, and a leaver's row goes" with scenarios {
+  cy_leaves = each(false, true)
+  with_server(() => {
+    players = ["ann", "bob", "cy"]
+    gather("park", players)
+    _ = types("ann", "trial")
+    for _ in 0..2 { pass_in_turn(players) }
+    for name in ["ann", "cy"] { _ = types(name, clear_meadow) }
+    expect get_ready(players).contains("""
+      1. ann and Fly                  13.44   13.44
+      1. cy and Jess                  13.44   13.44
+      3. bob and Moss                 13.76   13.76
+      """)
+
+    if cy_leaves {
+      _ = types("cy", "leave")
+      expect types("ann", "standings").lines()[1..] == [
+        "1. ann and Fly                  13.44   13.44",
+        "2. bob and Moss                 13.76   13.76",
+      ]
+    }
+
+    _ = types("bob", "start")
+    order: List<Str> = if cy_leaves { ["ann", "bob"] } else { ["ann", "cy", "bob"] }
+    expect play_idly(order).contains("meadow paddock   total")
+  })
+}
+
+test "a trial can begin on any course, and its cup can be shared" with scenarios {
+  with_server(() => {
+    gather("park", ["ann", "bob"])
+    expect types("ann", "look").ends_with("type: start, or for all three courses: trial\n")
+    _ = types("ann", "trial fold")
+    expect types("bob", "standings").lines() == [
+      "   team                         total",
+      "1. ann and Fly                   0.00",
+      "1. bob and Moss                  0.00",
+    ]
+
+    for _ in 0..2 {
+      _ = play_idly(["ann", "bob"])
+      _ = types("bob", "start")
+    }
+
+    expect play_idly(["ann", "bob"]).contains("""
+         team                          fold  meadow paddock   total
+      1. ann and Fly                  21.10   13.76   30.64   65.50
+      1. bob and Moss                 21.10   13.76   30.64   65.50
+      The cup is shared by ann and bob.
+      """)
+  })
+}
+
+test "a trial's first round follows on from the last game" with scenarios {
+  with_server(() => {
+    gather("park", ["ann", "bob"])
+    _ = types("ann", "start")
+    _ = play_idly(["ann", "bob"])
+    expect types("ann", "trial").contains("on the paddock:")
+    pass_in_turn(["bob", "ann", "bob", "ann"])
+  })
+}

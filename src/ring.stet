@@ -1,4 +1,5 @@
-// One ring: its players, and the game that they're playing. Nothing here waits or uses a port.
+// One ring: its players, and the game or trial that they're playing. Nothing here waits or uses a
+// port.
 part ring_proofs
 
 import ./command { Action, Name, Planning }
@@ -12,6 +13,7 @@ import ./plan { Plan }
 import ./refusal { Refusal, refusal }
 import ./results
 import ./run
+import ./trial { Trial, round_count }
 
 // Each player gets the first of these that's free, so a ring holds this many players.
 const collies: List<Text> = ["Fly", "Moss", "Jess", "Cap"]
@@ -19,6 +21,9 @@ const collies: List<Text> = ["Fly", "Moss", "Jess", "Cap"]
 // How long a player has, once a rival asks them to hurry.
 const time_to_place = 1m
 const time_to_plan = 5m
+
+const how_to_begin: Str = "type: start, or for all three courses: trial"
+const next_round: Str = "For the next round, type: start"
 
 pub type PlayerId = Int
 
@@ -41,6 +46,8 @@ pub type Ring {
   next_first_seat: Size = 0,
   // If someone has asked for the current turn or the planning to end, when it may be ended.
   deadline: MonotonicTime? = none,
+  // Each of a trial's rounds is a game, and the ring is gathering between them.
+  trial: Trial? = none,
 }
   claim every i in 0..@players.size {
     every j in 0..i {
@@ -102,6 +109,7 @@ pub fn Ring.join(edit self, id: PlayerId, name: Name) -> Text fails Refusal {
   claim identical(@field, old @field) and @turns == old @turns
   claim if succeeds { old @phase is :gathering }
 
+  if @trial is not none { fail refusal("That ring is in the middle of a trial.") }
   if @phase is not :gathering { fail refusal("That ring is in the middle of a game.") }
   if @players.any(player => player.name == name) {
     fail refusal("Someone in that ring is already called {name}.")
@@ -127,6 +135,7 @@ pub fn Ring.leave(edit self, id: PlayerId) -> Text {
   seat = @seat_of(id)
   player = @players.remove(seat)
   if seat < @next_first_seat { @next_first_seat -= 1 }
+  if edit @trial is some(current) { current.withdraw(player.name) }
   if @turns.first() == id { end_turn(edit @turns, edit @deadline) }
   @turns.retain(turn => turn != id)
   news = "{player.name} leaves with {player.collie}."
@@ -188,6 +197,7 @@ pub fn Ring.act(edit self, id: PlayerId, action: Action, now: MonotonicTime) -> 
 
   match action {
     :look => :to_player("{picture.draw(@field)}\n{@status()}")
+    :standings => :to_player(@trial?.standings() else fail refusal("There's no trial under way."))
     :start(chosen) => :to_ring(@start(id, chosen))
     :decoy(kind, cell) => :to_ring(@place_decoy(id, kind, cell))
     :pass => :to_ring(@pass(id))
@@ -217,7 +227,7 @@ fn Ring.status(self) -> Text {
   match @phase {
     :gathering => {
       names = @players.map(player => player.name).join(", ")
-      "In the ring: {names}. When everyone's here, type: start"
+      "In the ring: {names}. {if @trial is none { "When everyone's here, {how_to_begin}" } else { next_round }}"
     }
     :placing => "It's {@name_of(@turns[0])}'s turn. Type: decoy jump|tunnel|poles SQUARE, or: pass"
     :planning => {
@@ -238,46 +248,78 @@ fn Ring.move_on(edit self) -> Text {
     return help.planning
   }
 
-  if @phase is :planning and @players.all(player => player.is_ready) {
-    @phase = :gathering
-    @deadline = none
-    plans = @players.map(player => @plan_of(player.id))
-    return "{run_collies(@field, @players, plans)}\n\nFor another game, type: start"
-  }
+  if @phase is :planning and @players.all(player => player.is_ready) { return @finish_game() }
 
   @status()
 }
 
-// Each game has the next course unless one is chosen, and the next player places first.
-fn Ring.start(edit self, id: PlayerId, chosen: Course?) -> Text fails Refusal {
-  claim if succeeds {
-    every player in @players { @turns.count_of(player.id) == 2 }
-  }
+// Runs the collies, and in a trial, adds their scores to the standings.
+fn Ring.finish_game(edit self) -> Text {
+  @phase = :gathering
+  @deadline = none
+  plans = @players.map(player => @plan_of(player.id))
+  (teams, story) = run_collies(@field, @players, plans)
+  another_game = "For another game, {how_to_begin}"
+  edit current = @trial else return "{story}\n\n{another_game}"
 
-  @expect_phase(:gathering)
-  course = chosen else @next_course
-  first_seat = @next_first_seat % @players.size
-  @players = @players.map(player => Player { ..player, is_ready: false })
-  @plans = Map()
-  @turns = two_rounds(@members(), first_seat)
-  @field = field.new(course)
-  @next_course = course.next()
-  @next_first_seat = first_seat + 1
-  @phase = :placing
-  "{@name_of(id)} starts a game on the {course.name}: {course.about}.\n{picture.draw(@field)}\n{@status()}"
+  current.record_round(@field.course, teams)
+  news = "{story}\n\n{current.standings()}"
+  if current.rounds_run() < round_count { return "{news}\n\n{next_round}" }
+
+  cup = current.award_cup()
+  @trial = none
+  "{news}\n{cup}\n\n{another_game}"
 }
 
-fn two_rounds(ids: [PlayerId], first: Size) -> List<PlayerId> {
-  require first < ids.size
-  proved require every i in 0..ids.size {
-    every j in 0..i { ids[i] != ids[j] }
+// Begins the first round, and returns the news for the ring.
+pub fn Ring.start_trial(edit self, id: PlayerId, chosen: Course?) -> Text fails Refusal {
+  if @trial is not none { fail refusal("There's already a trial under way.") }
+  @expect_phase(:gathering)
+
+  var entered = trial.new()
+  for player in @players { entered.enter(player.name, player.collie) }
+  @trial = entered
+  @begin_game(id, chosen else @next_course)
+}
+
+// Each game has the next course unless one is chosen.
+fn Ring.start(edit self, id: PlayerId, chosen: Course?) -> Text fails Refusal {
+  @expect_phase(:gathering)
+  if @trial is not none and chosen is not none {
+    fail refusal("A trial takes the courses in order. {next_round}")
   }
 
-  claim every id in ids { result.count_of(id) == 2 }
+  @begin_game(id, chosen else @next_course)
+}
 
+fn Ring.begin_game(edit self, id: PlayerId, course: Course) -> Text {
+  proved require @phase is :gathering
+  claim every player in @players { @turns.count_of(player.id) == 2 }
+
+  order = @placing_order()
+  @next_first_seat = @seat_of(order[0]) + 1
+  @players = @players.map(player => Player { ..player, is_ready: false })
+  @plans = Map()
+  @turns = order + order
+  @field = field.new(course)
+  @next_course = course.next()
+  @phase = :placing
+  round = @trial.map(current => "Round {current.rounds_run() + 1} of {round_count}. ") else ""
+  "{round}{@name_of(id)} starts a game on the {course.name}: {course.about}.\n{picture.draw(@field)}\n{@status()}"
+}
+
+// The next player places first, except that a trial's later rounds go by the totals.
+fn Ring.placing_order(self) -> List<PlayerId> {
+  claim every player in @players { result.count_of(player.id) == 1 }
+
+  ids = @members()
   prove every id in ids { ids.count_of(id) == 1 }
-  round = ids[first..] + ids[..first]
-  round + round
+  if @trial is some(current) and current.rounds_run() > 0 {
+    return ids.sorted_by(id => current.total_of(@name_of(id)))
+  }
+
+  first = @next_first_seat % ids.size
+  ids[first..] + ids[..first]
 }
 
 fn Ring.expect_turn(self, id: PlayerId) fails Refusal {
@@ -327,12 +369,12 @@ fn Player.work_on_plan(self, edit own: Plan, laid_out: Field, step: Planning) ->
 
     // Neither rehearsal has both the plan and the decoys. That's left for the run.
     :walk => {
-      trial = run.simulate_run(field.new(laid_out.course), own)
-      return "Your plan, as it would go WITHOUT the decoys:\n{commentary.analyze(trial)}"
+      ran = run.simulate_run(field.new(laid_out.course), own)
+      return "Your plan, as it would go WITHOUT the decoys:\n{commentary.analyze(ran)}"
     }
     :scout => {
-      trial = run.simulate_run(laid_out, plan.empty())
-      return "The decoys, if you stayed at the start and said nothing:\n{commentary.analyze(trial)}"
+      ran = run.simulate_run(laid_out, plan.empty())
+      return "The decoys, if you stayed at the start and said nothing:\n{commentary.analyze(ran)}"
     }
   }
 
@@ -374,8 +416,8 @@ fn Ring.hurry(edit self, id: PlayerId, now: MonotonicTime) -> Text fails Refusal
   "Time's up. Every plan runs as it stands.\n{@move_on()}"
 }
 
-// `plans` has one for each player, in the same order.
-fn run_collies(laid_out: Field, players: [Player], plans: [Plan]) -> Text {
+// `plans` has one for each player, in the same order. Returns the runs, and the story of them.
+fn run_collies(laid_out: Field, players: [Player], plans: [Plan]) -> (List<Team>, Text) {
   var teams = List<Team>(), entries = List<Text>()
   for i, player in players {
     ran = run.simulate_run(laid_out, plans[i])
@@ -383,5 +425,6 @@ fn run_collies(laid_out: Field, players: [Player], plans: [Plan]) -> Text {
     entries.push("{player.name} runs {player.collie}: {plans[i].summary()}")
   }
 
-  "\n{entries.join("\n")}\n\nThey're off!\n{commentary.narrate(teams)}\n\n{results.announce(teams)}"
+  story = "\n{entries.join("\n")}\n\nThey're off!\n{commentary.narrate(teams)}\n\n{results.announce(teams)}"
+  (teams, story)
 }

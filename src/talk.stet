@@ -74,6 +74,8 @@ fn run_line(id: ClientId, line: Str) -> Next fails Refusal {
     :join(ring_name, name) => {
       shared_state.change(Shared, (state, tx) => state.join(edit tx, id, ring_name, name))
     }
+    :trial(chosen) =>
+      shared_state.change(Shared, (state, tx) => state.start_trial(edit tx, id, chosen))
     :leave => shared_state.change(Shared, (state, tx) => state.leave(edit tx, id))
     :in_ring(action) => shared_state.change(Shared, (state, tx) => state.act(edit tx, id, action))
     :quit => return :hang_up
