@@ -23,12 +23,13 @@ type Seat { ring_name: Name, player: PlayerId }
 
 type Client { outbox: Outbox = Outbox {}, seat: Seat? = none }
 
-// A ring only exists while it has a player, so the listener's limit on connections bounds all the
-// tables.
+// A ring only exists while one of its players is connected, so the listener's limit on connections
+// bounds all the tables.
 pub type Hall {
   // Clients and players share this count, so the id of one is never that of the other.
   next_id: Int = 0,
   clients: Table<ClientId, Client> = Table(),
+  // A player who's away isn't listed.
   client_of: Table<PlayerId, ClientId> = Table(),
   rings: Table<Text, Ring> = Table(),
 }
@@ -56,7 +57,11 @@ pub fn Hall.connect(edit self) -> ClientId {
 }
 
 pub fn Hall.disconnect(edit self, edit tx: Tx, id: ClientId) {
-  if @clients.at(id).seat is some(seat) { @leave_ring(edit tx, seat) }
+  if @clients.at(id).seat is some(seat) {
+    news = @rings.at_to_edit(seat.ring_name).hang_up(seat.player)
+    @see_off(edit tx, seat, news)
+  }
+
   @clients.remove(id)
 }
 
@@ -75,7 +80,7 @@ pub fn Hall.tell(edit self, edit tx: Tx, id: ClientId, text: Str) {
 }
 
 fn Hall.announce(edit self, edit tx: Tx, ring_name: Name, news: Str) {
-  for player in @rings.at(ring_name).members() { @tell(edit tx, @client_of.at(player), news) }
+  for player in @rings.at(ring_name).listeners() { @tell(edit tx, @client_of.at(player), news) }
 }
 
 fn Hall.seat_of(self, id: ClientId) -> Seat fails Refusal {
@@ -121,14 +126,15 @@ pub fn Hall.start_trial(edit self, edit tx: Tx, id: ClientId, chosen: Course?) f
 
 pub fn Hall.leave(edit self, edit tx: Tx, id: ClientId) fails Refusal {
   seat = @seat_of(id)
-  @leave_ring(edit tx, seat)
+  news = @rings.at_to_edit(seat.ring_name).leave(seat.player)
+  @see_off(edit tx, seat, news)
   @tell(edit tx, id, "You leave the ring {seat.ring_name}.")
 }
 
-fn Hall.leave_ring(edit self, edit tx: Tx, seat: Seat) {
+// Tells the others that this seat's client has gone, or closes the ring if there are none.
+fn Hall.see_off(edit self, edit tx: Tx, seat: Seat, news: Str) {
   Seat { ring_name, player } = seat
-  news = @rings.at_to_edit(ring_name).leave(player)
   @detach(player)
   @announce(edit tx, ring_name, news)
-  if @rings.at(ring_name).members().is_empty() { @rings.remove(ring_name) }
+  if @rings.at(ring_name).listeners().is_empty() { @rings.remove(ring_name) }
 }

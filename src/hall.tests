@@ -2,7 +2,12 @@ test "nothing is kept of a client or a ring once everyone has gone" {
   var hall = Hall {}, tx = Tx.for_test()
   ids = [hall.connect(), hall.connect()]
   for id in ids { hall.join(edit tx, id, "park", "p{id}") }
-  hall.act(edit tx, ids[0], :start(none))
+  if each(false, true) {
+    hall.start_trial(edit tx, ids[0], none)
+  } else {
+    hall.act(edit tx, ids[0], :start(none))
+  }
+
   for id in ids { hall.disconnect(edit tx, id) }
   expect hall.clients.is_empty() and hall.client_of.is_empty() and hall.rings.is_empty()
 }

@@ -472,3 +472,42 @@ test "a trial's first round follows on from the last game" with scenarios {
     pass_in_turn(["bob", "ann", "bob", "ann"])
   })
 }
+
+test "hurry finishes a trial without a player who never returns, who then leaves" with scenarios {
+  with_server(() => {
+    gather("park", ["ann", "bob"])
+    _ = types("ann", "trial")
+    expect types("bob", "quit") == "Goodbye.\n"
+    close("bob")
+    expect receive("ann") == "bob is away.\n"
+    expect types("ann", "look").contains("\nbob is away.\nIt's ann's turn.")
+
+    var heard = ""
+    for round in 1..=3 {
+      if round > 1 { _ = types("ann", "start") }
+      for _ in 0..2 {
+        expect types("ann", "hurry").starts_with("No. The ring is waiting for you.")
+        pass_in_turn(["ann"])
+        expect types("ann", "hurry").starts_with("Time's up. bob passes.")
+      }
+
+      expect types("ann", "ready") == "ann is ready.\nStill planning: bob.\n"
+      heard = types("ann", "hurry")
+    }
+
+    expect heard.contains("65.50\nThe cup is shared by ann and bob.\nbob leaves with Moss.\n")
+    expect types("ann", "look").contains("hedge\nIn the ring: ann. ")
+    expect types("bob", "join park bob").starts_with("bob arrives with Moss.")
+  })
+}
+
+test "a ring with nobody connected closes, trial and all" with scenarios {
+  ann_leaves = each(false, true)
+  with_server(() => {
+    gather("park", ["ann", "bob"])
+    _ = types("ann", "trial")
+    close("bob")
+    _ = types("ann", if ann_leaves { "leave" } else { "quit" })
+    expect types("cy", "join park cy").starts_with("cy arrives with Fly. In the ring: cy. When")
+  })
+}

@@ -27,7 +27,16 @@ const next_round: Str = "For the next round, type: start"
 
 pub type PlayerId = Int
 
-type Player { id: PlayerId, name: Name, collie: Text, is_ready: Bool = false }
+// Only a player in a trial can be away, which means that they have no connection.
+type Player {
+  id: PlayerId,
+  name: Name,
+  collie: Text,
+  is_ready: Bool = false,
+  is_away: Bool = false,
+}
+
+fn Player.farewell(self) -> Text { "{@name} leaves with {@collie}." }
 
 type Phase = gathering | placing | planning
 
@@ -95,6 +104,11 @@ pub fn new() -> Ring { Ring { field: field.new(Course.all[0]) } }
 
 pub fn Ring.members(self) -> List<PlayerId> { @players.map(player => player.id) }
 
+// The members who aren't away.
+pub fn Ring.listeners(self) -> List<PlayerId> {
+  @players.filter(player => not player.is_away).map(player => player.id)
+}
+
 fn Ring.seat_of(self, id: PlayerId) -> Size {
   @players.find_where(player => player.id == id) else panic("only members act in a ring")
 }
@@ -138,8 +152,16 @@ pub fn Ring.leave(edit self, id: PlayerId) -> Text {
   if edit @trial is some(current) { current.withdraw(player.name) }
   if @turns.first() == id { end_turn(edit @turns, edit @deadline) }
   @turns.retain(turn => turn != id)
-  news = "{player.name} leaves with {player.collie}."
+  news = player.farewell()
   if @phase is :gathering or @players.is_empty() { news } else { "{news}\n{@move_on()}" }
+}
+
+// The player's connection has ended. Returns the news for the others.
+pub fn Ring.hang_up(edit self, id: PlayerId) -> Text {
+  if @trial is none { return @leave(id) }
+
+  @players[@seat_of(id)].is_away = true
+  "{@name_of(id)} is away."
 }
 
 pub fn Ring.act(edit self, id: PlayerId, action: Action, now: MonotonicTime) -> Said fails Refusal {
@@ -196,7 +218,7 @@ pub fn Ring.act(edit self, id: PlayerId, action: Action, now: MonotonicTime) -> 
   }
 
   match action {
-    :look => :to_player("{picture.draw(@field)}\n{@status()}")
+    :look => :to_player(@look())
     :standings => :to_player(@trial?.standings() else fail refusal("There's no trial under way."))
     :start(chosen) => :to_ring(@start(id, chosen))
     :decoy(kind, cell) => :to_ring(@place_decoy(id, kind, cell))
@@ -220,6 +242,11 @@ spec fn Ring.is_out_of_time(self, now: MonotonicTime) -> Bool {
 spec fn Ring.keeps_waiting(self, id: PlayerId) -> Bool {
   (@phase is :placing and @turns.first() != id)
     or (@phase is :planning and @players.any(player => player.id == id and player.is_ready))
+}
+
+fn Ring.look(self) -> Text {
+  absences = @players.filter(player => player.is_away).map(player => "{player.name} is away.\n")
+  "{picture.draw(@field)}\n{absences.join("")}{@status()}"
 }
 
 // What the ring is waiting for.
@@ -267,8 +294,16 @@ fn Ring.finish_game(edit self) -> Text {
   if current.rounds_run() < round_count { return "{news}\n\n{next_round}" }
 
   cup = current.award_cup()
+  "{news}\n{cup}{@end_trial()}\n\n{another_game}"
+}
+
+// Whoever is still away leaves the ring. Returns a line about each of them.
+fn Ring.end_trial(edit self) -> Text {
+  farewells = @players.filter(player => player.is_away).map(player => "\n{player.farewell()}")
+  @next_first_seat -= @players.first_items(@next_first_seat).count(player => player.is_away)
+  @players.retain(player => not player.is_away)
   @trial = none
-  "{news}\n{cup}\n\n{another_game}"
+  farewells.join("")
 }
 
 // Begins the first round, and returns the news for the ring.
@@ -390,7 +425,7 @@ fn Ring.declare_ready(edit self, id: PlayerId) -> Text fails Refusal {
 }
 
 // The first call starts a clock, and one after it has run out moves the game on. So nobody is on a
-// clock unless a rival is tired of waiting.
+// clock unless a rival is tired of waiting. Those who are away don't get one.
 fn Ring.hurry(edit self, id: PlayerId, now: MonotonicTime) -> Text fails Refusal {
   is_waiting = match @phase {
     :gathering => false
@@ -399,6 +434,8 @@ fn Ring.hurry(edit self, id: PlayerId, now: MonotonicTime) -> Text fails Refusal
   }
 
   if not is_waiting { fail refusal("The ring is waiting for you. {@status()}") }
+
+  if @waits_only_for_away_players() { return @call_time() }
 
   deadline = @deadline else {
     allowed = if @phase is :placing { time_to_place } else { time_to_plan }
@@ -411,6 +448,18 @@ fn Ring.hurry(edit self, id: PlayerId, now: MonotonicTime) -> Text fails Refusal
     fail refusal("The clock has {left.with_noun("second", "seconds")} left.")
   }
 
+  @call_time()
+}
+
+fn Ring.waits_only_for_away_players(self) -> Bool {
+  match @phase {
+    :gathering => false
+    :placing => @players[@seat_of(@turns[0])].is_away
+    :planning => @players.all(player => player.is_ready or player.is_away)
+  }
+}
+
+fn Ring.call_time(edit self) -> Text fails Refusal {
   if @phase is :placing { return "Time's up. {@pass(@turns[0])}" }
   @players = @players.map(player => Player { ..player, is_ready: true })
   "Time's up. Every plan runs as it stands.\n{@move_on()}"

@@ -382,3 +382,76 @@ test "whatever the others do, nobody gets a third decoy, and ann alone can finis
 
   expect ring.phase == :gathering
 }
+
+fn trial_ring(count: Int) -> Ring {
+  var ring = ring_of(count)
+  _ = ring.start_trial(ann, none) catch _ { panic("the ring is between games") }
+  ring
+}
+
+fn Ring.pass_all_turns(edit self) {
+  while @turns.first() is some(id) { _ = @types(id, "pass") }
+}
+
+test "hurry only skips the clock once everyone that the ring waits for is away" {
+  var ring = trial_ring(3)
+  _ = ring.hang_up(bob)
+  expect ring.types(cy, "hurry").starts_with("cy starts the clock. In 60 seconds")
+  ring.pass_all_turns()
+  _ = ring.types(ann, "ready")
+  expect ring.types(ann, "hurry").starts_with("ann starts the clock. In 300 seconds")
+  expect ring.types(cy, "hurry").starts_with("No. The ring is waiting for you.")
+  _ = if each(false, true) { ring.types(cy, "ready") } else { ring.hang_up(cy) }
+  expect ring.types(ann, "hurry").starts_with("Time's up. Every plan runs as it stands.")
+}
+
+test "a player who was ready stays ready while they're away" {
+  var ring = trial_ring(2)
+  ring.pass_all_turns()
+  for line in ["path h2 n3 p5 p10 k10 e8", "ready"] { _ = ring.types(bob, line) }
+  _ = ring.hang_up(bob)
+  expect ring.types(ann, "ready").contains("The rosette goes to bob.")
+}
+
+test "the game after a trial follows on from round 3, whoever was away at its end" {
+  var ring = trial_ring(4)
+  first = each(0..4)
+  for round in 1..=3 {
+    if round > 1 { _ = ring.types(ann, "start") }
+    ring.pass_all_turns()
+    if round == 1 { _ = ring.types(first, "path h2 n3 p5 p10 k10 e8") }
+    if round < 3 {
+      for id in 0..4 { _ = ring.types(id, "ready") }
+    }
+  }
+
+  var stayers = List<PlayerId>()
+  for id in 0..4 {
+    if each(false, true) { _ = ring.hang_up(id) } else { stayers.push(id) }
+  }
+
+  if stayers.is_empty() { return }
+  for id in stayers { _ = ring.types(id, "ready") }
+  _ = ring.types(stayers[0], "hurry")
+  expect ring.members() == stayers
+
+  next = stayers.first_where(id => id > first) else stayers[0]
+  news = ring.types(next, "start")
+  expect news.contains("on the meadow:") and news.contains("It's {names[next]}'s turn.")
+}
+
+test "a trial can end with a leave, even that of the last player who's connected" {
+  var ring = trial_ring(2)
+  for _ in 0..2 {
+    ring.pass_all_turns()
+    for line in ["ready", "start"] {
+      for id in [ann, bob] { _ = ring.types(id, line) }
+    }
+  }
+
+  ring.pass_all_turns()
+  _ = ring.types(bob, "ready")
+  if each(false, true) { _ = ring.hang_up(bob) }
+  expect ring.leave(ann).contains("65.50\nThe cup goes to bob.\n")
+  expect ring.members() == ring.listeners()
+}

@@ -3,7 +3,7 @@ part of ring
 
 // All that can happen to a ring. Nothing checks that this list is whole, so add a case for each new
 // `pub` method that edits a ring or has something to tell a player.
-pub type Event = joins(Name) | starts_trial(Course?) | leaves | acts(Action)
+pub type Event = joins(Name) | starts_trial(Course?) | leaves | hangs_up | acts(Action)
 
 type Outcome = said(Said) | refused(Refusal)
 
@@ -13,6 +13,7 @@ fn outcome_of(edit ring: Ring, id: PlayerId, event: Event, now: MonotonicTime) -
     :starts_trial(chosen) =>
       :to_ring(ring.start_trial(id, chosen) catch why { return :refused(why) })
     :leaves => :to_ring(ring.leave(id))
+    :hangs_up => :to_ring(ring.hang_up(id))
     :acts(action) => ring.act(id, action, now) catch why { return :refused(why) }
   }
 

@@ -20,7 +20,7 @@ pub const options: listener.Options = listener.Options {
   limits: tasks.Limits { cpu: :per_slice(10s), memory: 4 << 20 },
 }
 
-// However the connection ends, even in a panic, this is dropped, and the player leaves their ring.
+// However the connection ends, even in a panic, this is dropped, and the player's ring is told.
 unique type Visit { id: ClientId } cleanup disconnect(id)
 
 fn disconnect(id: ClientId) {
