@@ -13,6 +13,7 @@ pub type Command =
   | rules
   | courses
   | join(ring: Name, name: Name)
+  | back(ring: Text, name: Text, key: Text)
   | trial(Course?)
   | leave
   | quit
@@ -41,6 +42,9 @@ pub fn parse(line: Str) -> Command fails Refusal {
     ["courses"] => :courses
     ["join", ring, name] => :join(parse_name(ring), parse_name(name))
     ["join", ..] => fail refusal("Name a ring and yourself, as in: join park ann")
+    // These aren't checked here, so that whatever is wrong with them gets the same refusal.
+    ["back", ring, name, key] => :back(ring, name, key)
+    ["back", ..] => fail refusal("Name your ring, yourself and your key: back RING NAME KEY")
     ["trial"] => :trial(none)
     ["trial", name] => :trial(parse_course(name))
     ["leave"] => :leave

@@ -4,8 +4,9 @@ import shared_state { SharedState, Table, Tx, Visitor }
 import tasks
 import ./command { Action, Name }
 import ./course { Course }
+import ./key
 import ./refusal { Refusal, refusal }
-import ./ring { PlayerId, Ring }
+import ./ring { Comeback, PlayerId, Ring }
 
 // A client that falls further behind than this is disconnected.
 pub const max_outbox_size = 64 << 10
@@ -98,11 +99,14 @@ fn Hall.detach(edit self, player: PlayerId) {
   @client_of.remove(player)
 }
 
-pub fn Hall.join(edit self, edit tx: Tx, id: ClientId, ring_name: Name, name: Name) fails Refusal {
+fn Hall.expect_no_seat(self, id: ClientId) fails Refusal {
   if @clients.at(id).seat is some(seat) {
     fail refusal("You're in the ring {seat.ring_name}. Leave it first.")
   }
+}
 
+pub fn Hall.join(edit self, edit tx: Tx, id: ClientId, ring_name: Name, name: Name) fails Refusal {
+  @expect_no_seat(id)
   if not @rings.has(ring_name) { @rings.put(ring_name, ring.new()) }
   player = @new_id()
   news = @rings.at_to_edit(ring_name).join(player, name)
@@ -120,8 +124,36 @@ pub fn Hall.act(edit self, edit tx: Tx, id: ClientId, action: Action) fails Refu
 
 pub fn Hall.start_trial(edit self, edit tx: Tx, id: ClientId, chosen: Course?) fails Refusal {
   Seat { ring_name, player } = @seat_of(id)
-  news = @rings.at_to_edit(ring_name).start_trial(player, chosen)
+  edit held_in = @rings.at_to_edit(ring_name)
+  members = held_in.members()
+  names = members.map(member => held_in.name_of(member))
+  drawn = members.map(_ => key.draw())
+  news = held_in.start_trial(player, chosen, drawn.map(each => each.key))
   @announce(edit tx, ring_name, news)
+  for i, member in members {
+    line = "If you're cut off, type: back {ring_name} {names[i]} {drawn[i].text}"
+    @tell(edit tx, @client_of.at(member), line)
+  }
+}
+
+pub fn Hall.come_back(edit self, edit tx: Tx, id: ClientId, ring_word: Str, name: Str, guess: Str)
+    fails Refusal {
+  @expect_no_seat(id)
+  ring_name = Name.of(ring_word) else fail ring.no_such_seat()
+  edit held_in = @rings.get_to_edit(ring_name) else fail ring.no_such_seat()
+  Comeback { player, news, recap } = held_in.come_back(name, guess)
+  if @client_of.get(player) is some(replaced) {
+    @tell(
+      edit tx,
+      replaced,
+      "Another connection has taken your seat. You're no longer in the ring {ring_name}.",
+    )
+    @detach(player)
+  }
+
+  @attach(id, Seat { ring_name, player })
+  @announce(edit tx, ring_name, news)
+  @tell(edit tx, id, recap)
 }
 
 pub fn Hall.leave(edit self, edit tx: Tx, id: ClientId) fails Refusal {

@@ -27,8 +27,10 @@ pub const commands: Str = """
   scout             try the decoys without your plan
   ready             lock your plan; the collies run when everyone has
   hurry             put a slow rival on the clock, or move on once it runs out
-  leave             leave the ring
-  quit              hang up
+  leave             leave the ring, and any trial, for good
+  quit              hang up, which in a trial keeps your seat
+  back RING NAME KEY
+                    take your seat in a trial again, after you were cut off
   """
 
 pub const planning: Str = """

@@ -361,6 +361,19 @@ fn play_idly(order: [Str]) -> Text {
   get_ready(order)
 }
 
+// Seats the players in park, and has the first start a trial. Returns each player's key.
+fn begin_trial(names: [Str]) -> List<Text> {
+  gather("park", names)
+  names.map(name => {
+    heard = send(name, if name == names[0] { "trial\n" } else { "" })
+    expect heard.count("back park") == 1
+    copy (heard.cut_text("\nIf you're cut off, type: back park {name} ").1
+      else panic("no key")).trim()
+  })
+}
+
+const wrong_key: Str = "No. No seat has that ring, name and key.\n"
+
 const clear_meadow: Str = "path h2 n3 p5 p10 k10 e8"
 
 test "a trial has three rounds, with standings after each, and then a cup" with scenarios {
@@ -414,8 +427,7 @@ test "equal totals share a place and go in joining order, and a leaver's row goe
   cy_leaves = each(false, true)
   with_server(() => {
     players = ["ann", "bob", "cy"]
-    gather("park", players)
-    _ = types("ann", "trial")
+    keys = begin_trial(players)
     for _ in 0..2 { pass_in_turn(players) }
     for name in ["ann", "cy"] { _ = types(name, clear_meadow) }
     expect get_ready(players).contains("""
@@ -426,6 +438,7 @@ test "equal totals share a place and go in joining order, and a leaver's row goe
 
     if cy_leaves {
       _ = types("cy", "leave")
+      expect types("cy", "back park cy {keys[2]}") == wrong_key
       expect types("ann", "standings").lines()[1..] == [
         "1. ann and Fly                  13.44   13.44",
         "2. bob and Moss                 13.76   13.76",
@@ -475,8 +488,7 @@ test "a trial's first round follows on from the last game" with scenarios {
 
 test "hurry finishes a trial without a player who never returns, who then leaves" with scenarios {
   with_server(() => {
-    gather("park", ["ann", "bob"])
-    _ = types("ann", "trial")
+    keys = begin_trial(["ann", "bob"])
     expect types("bob", "quit") == "Goodbye.\n"
     close("bob")
     expect receive("ann") == "bob is away.\n"
@@ -497,17 +509,114 @@ test "hurry finishes a trial without a player who never returns, who then leaves
 
     expect heard.contains("65.50\nThe cup is shared by ann and bob.\nbob leaves with Moss.\n")
     expect types("ann", "look").contains("hedge\nIn the ring: ann. ")
+    expect types("bob", "back park bob {keys[1]}") == wrong_key
+    expect types("bob", "back park ann {keys[0]}") == wrong_key
     expect types("bob", "join park bob").starts_with("bob arrives with Moss.")
+
+    // The next trial has keys of its own.
+    expect not types("ann", "trial").contains(keys[0])
+    expect types("cy", "back park ann {keys[0]}") == wrong_key
   })
 }
 
 test "a ring with nobody connected closes, trial and all" with scenarios {
   ann_leaves = each(false, true)
   with_server(() => {
-    gather("park", ["ann", "bob"])
-    _ = types("ann", "trial")
+    keys = begin_trial(["ann", "bob"])
     close("bob")
     _ = types("ann", if ann_leaves { "leave" } else { "quit" })
+    expect types("cy", "back park ann {keys[0]}\nback park bob {keys[1]}") == wrong_key.repeat(2)
     expect types("cy", "join park cy").starts_with("cy arrives with Fly. In the ring: cy. When")
+  })
+}
+
+// bob makes a plan in round 1 and is cut off, and then ann is ready. Returns their keys.
+fn cut_bob_off() -> List<Text> {
+  keys = begin_trial(["ann", "bob"])
+  pass_in_turn(["ann", "bob", "ann", "bob"])
+  _ = types("bob", clear_meadow)
+  _ = receive("ann")
+  close("bob")
+  expect receive("ann") == "bob is away.\n"
+  expect types("ann", "ready") == "ann is ready.\nStill planning: bob.\n"
+  keys
+}
+
+test "only the right ring, name and key get a seat back, with its plan" with scenarios {
+  with_server(() => {
+    [anns, bobs] = cut_bob_off() else panic("there are two players")
+    for words in [
+      "park bob {anns}",
+      "park zed {bobs}",
+      "lawn bob {bobs}",
+      "park bob {bobs[..7]}",
+      "park b:b {bobs}",
+      "p:rk bob {bobs}",
+    ] {
+      expect types("bob", "back {words}") == wrong_key
+    }
+
+    expect send("ann", "back park bob {bobs}\n") == "No. You're in the ring park. Leave it first.\n"
+
+    recap = types("bob", "back park bob {bobs}".upper_ascii())
+    expect receive("ann") == "bob is back.\n"
+    expect recap == "bob is back.\n" + types("bob", "standings\nlook\nplan")
+    expect recap.contains("for jump 1, be at h2") and not recap.contains("away")
+    expect types("bob", "ready").contains("13.44\n2. ann and Fly                  13.76   13.76\n")
+  })
+}
+
+test "a key takes the seat from a connection that still seems open" with scenarios {
+  with_server(() => {
+    keys = begin_trial(["ann", "bob"])
+    expect types("second", "back park bob {keys[1]}").ends_with("SQUARE, or: pass\n")
+    expect send("ann", "pass\n").starts_with("bob is back.\nann passes.")
+    expect receive("bob")
+      == "Another connection has taken your seat. You're no longer in the ring park.\n"
+    expect types("bob", "look").starts_with("No. Join a ring first")
+    close("bob")
+    expect receive("ann") == "" and not types("ann", "look").contains("away")
+    expect types("second", "pass").starts_with("bob passes.")
+  })
+}
+
+test "a connection that lost its seat can join the same ring after the trial" with scenarios {
+  with_server(() => {
+    keys = begin_trial(["ann"])
+    _ = types(
+      "second",
+      "back park ann {keys[0]}\n{"pass\npass\nready\nstart\n".repeat(2)}pass\npass\nready",
+    )
+    expect types("ann", "join park bob").contains("In the ring: ann, bob.")
+  })
+}
+
+test "coming and going doesn't start, stop or move a clock" with scenarios {
+  with_server(() => {
+    keys = begin_trial(["ann", "bob"])
+    expect types("ann", "pass\nhurry").contains("In 60 seconds")
+    began = Clock.monotonic()
+    for _ in 0..5 {
+      close("bob")
+      expect types("bob", "back park bob {keys[1]}").starts_with("bob is back.")
+      expect types("ann", "hurry").starts_with("No. The clock has")
+      wait(5s)
+    }
+
+    wait(began + 60s - Clock.monotonic())
+    expect types("ann", "hurry").starts_with("Time's up. bob passes.")
+  })
+}
+
+test "of several connections that come back at once, one ends up with the seat" with scenarios {
+  with_server(() => {
+    keys = begin_trial(["ann", "bob"])
+    _ = simulate(only: [], () => tasks.map_index(4, i => {
+      if i == 0 { close("bob") } else { _ = send("p{i}", "back park bob {keys[1]}\n") }
+    }))
+
+    expect receive("ann").ends_with("bob is back.\n".repeat(3))
+    expect [1, 2, 3].count(i => types("p{i}", "look").contains("It's ann's turn.")) == 1
+    expect not types("ann", "look").contains("away")
   })
 }

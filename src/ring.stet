@@ -8,6 +8,7 @@ import ./course { Course, Kind }
 import ./field { Field }
 import ./grid { Cell }
 import ./help
+import ./key { Key }
 import ./picture
 import ./plan { Plan }
 import ./refusal { Refusal, refusal }
@@ -113,7 +114,7 @@ fn Ring.seat_of(self, id: PlayerId) -> Size {
   @players.find_where(player => player.id == id) else panic("only members act in a ring")
 }
 
-fn Ring.name_of(self, id: PlayerId) -> Name { @players[@seat_of(id)].name }
+pub fn Ring.name_of(self, id: PlayerId) -> Name { @players[@seat_of(id)].name }
 
 fn Ring.plan_of(self, id: PlayerId) -> Plan { @plans.get(id) else plan.empty() }
 
@@ -162,6 +163,25 @@ pub fn Ring.hang_up(edit self, id: PlayerId) -> Text {
 
   @players[@seat_of(id)].is_away = true
   "{@name_of(id)} is away."
+}
+
+// The ring hears the news, and only the player is shown the recap.
+pub data Comeback { player: PlayerId, news: Text, recap: Text }
+
+// This doesn't say which part was wrong.
+pub fn no_such_seat() -> Refusal { refusal("No seat has that ring, name and key.") }
+
+// The player needn't be away, since their old connection may still seem open.
+pub fn Ring.come_back(edit self, name: Str, guess: Str) -> Comeback fails Refusal {
+  seat = @players.find_where(player => player.name == name) else fail no_such_seat()
+  current = @trial else fail no_such_seat()
+  if not current.admits(name, guess) { fail no_such_seat() }
+
+  @players[seat].is_away = false
+  id = @players[seat].id
+  var recap = "{current.standings()}\n{@look()}"
+  if @phase is :planning { recap.add("\n{@plan_of(id).describe(@field)}") }
+  Comeback { player: id, news: "{name} is back.", recap }
 }
 
 pub fn Ring.act(edit self, id: PlayerId, action: Action, now: MonotonicTime) -> Said fails Refusal {
@@ -306,13 +326,17 @@ fn Ring.end_trial(edit self) -> Text {
   farewells.join("")
 }
 
-// Begins the first round, and returns the news for the ring.
-pub fn Ring.start_trial(edit self, id: PlayerId, chosen: Course?) -> Text fails Refusal {
+// Begins the first round, and returns the news for the ring. `keys` has one for each member, in the
+// same order.
+pub fn Ring.start_trial(edit self, id: PlayerId, chosen: Course?, keys: [Key]) -> Text
+    fails Refusal {
+  require keys.size == @players.size
+
   if @trial is not none { fail refusal("There's already a trial under way.") }
   @expect_phase(:gathering)
 
   var entered = trial.new()
-  for player in @players { entered.enter(player.name, player.collie) }
+  for i, player in @players { entered.enter(player.name, player.collie, keys[i]) }
   @trial = entered
   @begin_game(id, chosen else @next_course)
 }

@@ -385,7 +385,10 @@ test "whatever the others do, nobody gets a third decoy, and ann alone can finis
 
 fn trial_ring(count: Int) -> Ring {
   var ring = ring_of(count)
-  _ = ring.start_trial(ann, none) catch _ { panic("the ring is between games") }
+  _ = ring.start_trial(ann, none, List.filled_by(count, _ => key.draw().key)) catch _ {
+    panic("the ring is between games")
+  }
+
   ring
 }
 

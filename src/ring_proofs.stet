@@ -3,15 +3,15 @@ part of ring
 
 // All that can happen to a ring. Nothing checks that this list is whole, so add a case for each new
 // `pub` method that edits a ring or has something to tell a player.
-pub type Event = joins(Name) | starts_trial(Course?) | leaves | hangs_up | acts(Action)
+pub type Event = joins(Name) | starts_trial(Course?, List<Key>) | leaves | hangs_up | acts(Action)
 
 type Outcome = said(Said) | refused(Refusal)
 
 fn outcome_of(edit ring: Ring, id: PlayerId, event: Event, now: MonotonicTime) -> Outcome {
   said: Said = match event {
     :joins(name) => :to_ring(ring.join(id, name) catch why { return :refused(why) })
-    :starts_trial(chosen) =>
-      :to_ring(ring.start_trial(id, chosen) catch why { return :refused(why) })
+    :starts_trial(chosen, keys) =>
+      :to_ring(ring.start_trial(id, chosen, keys) catch why { return :refused(why) })
     :leaves => :to_ring(ring.leave(id))
     :hangs_up => :to_ring(ring.hang_up(id))
     :acts(action) => ring.act(id, action, now) catch why { return :refused(why) }

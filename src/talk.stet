@@ -74,6 +74,9 @@ fn run_line(id: ClientId, line: Str) -> Next fails Refusal {
     :join(ring_name, name) => {
       shared_state.change(Shared, (state, tx) => state.join(edit tx, id, ring_name, name))
     }
+    :back(ring_name, name, key) => {
+      shared_state.change(Shared, (state, tx) => state.come_back(edit tx, id, ring_name, name, key))
+    }
     :trial(chosen) =>
       shared_state.change(Shared, (state, tx) => state.start_trial(edit tx, id, chosen))
     :leave => shared_state.change(Shared, (state, tx) => state.leave(edit tx, id))

@@ -1,13 +1,14 @@
-// A trial's scores, from its first round to the cup. The ring plays the rounds.
+// A trial's keys and scores, from its first round to the cup. The ring plays the rounds.
 import ./command { Name }
 import ./commentary { Team, seconds }
 import ./course { Course }
+import ./key { Key }
 import ./results
 
 pub const round_count = 3
 
 // There's a score for each round that has run.
-type Entry { name: Name, collie: Text, scores: List<Duration> = [] }
+type Entry { name: Name, collie: Text, key: Key, scores: List<Duration> = [] }
 
 pub type Trial {
   // The courses of the rounds that have run.
@@ -18,13 +19,17 @@ pub type Trial {
 
 pub fn new() -> Trial { Trial {} }
 
-pub fn Trial.enter(edit self, name: Name, collie: Str) {
+pub fn Trial.enter(edit self, name: Name, collie: Str, seat_key: Key) {
   require @courses.is_empty()
 
-  @entries.push(Entry { name, collie })
+  @entries.push(Entry { name, collie, key: seat_key })
 }
 
 pub fn Trial.withdraw(edit self, name: Name) { @entries.retain(entry => entry.name != name) }
+
+pub fn Trial.admits(self, name: Str, guess: Str) -> Bool {
+  @entries.any(entry => entry.name == name and entry.key.matches(guess))
+}
 
 pub fn Trial.rounds_run(self) -> Size { @courses.size }
 

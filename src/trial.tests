@@ -1,4 +1,5 @@
 import arrays
+import ./key
 import ./run
 
 const names: List<Name> = ["bob", "ann", "abcdefghijklmnop", "cy"]
@@ -6,7 +7,7 @@ const names: List<Name> = ["bob", "ann", "abcdefghijklmnop", "cy"]
 // Each round has a score for each player, in hundredths of a second.
 fn trial_after(player_count: Int, rounds: [[Int; 4]]) -> Trial {
   var trial = new()
-  for name in names[..player_count] { trial.enter(name, "Fly") }
+  for name in names[..player_count] { trial.enter(name, "Fly", key.draw().key) }
   for i, scores in rounds {
     teams = List.filled_by(player_count, seat => Team {
       handler: names[seat],
