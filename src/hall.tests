@@ -20,3 +20,25 @@ test "an outbox that isn't emptied stops growing" {
   expect outbox.is_last and outbox.text.ends_with("x\nYou fell too far behind. Goodbye.\n")
   expect outbox.text.count("x\n") == 65
 }
+
+type Delivery = sent | left_in_outbox | fell_behind
+
+test "runs count as missed unless they were taken from the outbox" {
+  var hall = Hall {}, tx = Tx.for_test()
+  [ann, bob, bob_again] = [hall.connect(), hall.connect(), hall.connect()]
+  hall.join(edit tx, ann, "park", "ann")
+  hall.join(edit tx, bob, "park", "bob")
+  hall.start_trial(edit tx, ann, none)
+  bobs_key = hall.take_outbox(bob).text.trim().last_bytes(8)
+  for id in [ann, bob, ann, bob] { hall.act(edit tx, id, :pass) }
+  hall.act(edit tx, bob, :ready)
+
+  delivery = each(Delivery.all)
+  if delivery is :fell_behind { hall.tell(edit tx, bob, "x".repeat(max_outbox_size)) }
+  hall.act(edit tx, ann, :ready)
+  if delivery is not :left_in_outbox { _ = hall.take_outbox(bob) }
+  if each(false, true) { hall.disconnect(edit tx, bob) }
+
+  hall.come_back(edit tx, bob_again, "park", "bob", bobs_key)
+  expect hall.take_outbox(bob_again).text.contains("They're off!") == (delivery is not :sent)
+}

@@ -620,3 +620,22 @@ test "of several connections that come back at once, one ends up with the seat" 
     expect not types("ann", "look").contains("away")
   })
 }
+
+test "a player who comes back is shown the runs that they missed, once" with scenarios {
+  with_server(() => {
+    back = "back park bob {cut_bob_off()[1]}"
+    story = types("ann", "hurry")
+    expect story.contains("13.44\n2. ann and Fly                  13.76   13.76\n")
+    expect types("ann", "start").contains("It's bob's turn.")
+    expect types("ann", "hurry").starts_with("Time's up. bob passes.")
+
+    runs = story.cut_text("as it stands.\n").1?.cut_text("\nFor the next round").0 else ""
+    recap = types("bob", back)
+    expect recap == "bob is back.\nYou missed these runs:\n{runs}{types("bob", "look")}"
+    pass_in_turn(["ann"])
+    expect types("ann", "hurry").starts_with("ann starts the clock. In 60 seconds")
+
+    close("bob")
+    expect types("bob", back) == "bob is back.\n" + types("bob", "standings\nlook")
+  })
+}

@@ -179,9 +179,20 @@ pub fn Ring.come_back(edit self, name: Str, guess: Str) -> Comeback fails Refusa
 
   @players[seat].is_away = false
   id = @players[seat].id
-  var recap = "{current.standings()}\n{@look()}"
+  var recap = if @owes_runs(id) { "You missed these runs:\n{current.latest_runs}\n\n" } else { "" }
+  recap.add("{current.standings()}\n{@look()}")
   if @phase is :planning { recap.add("\n{@plan_of(id).describe(@field)}") }
   Comeback { player: id, news: "{name} is back.", recap }
+}
+
+// Whether the player has yet to be sent the trial's latest runs.
+pub fn Ring.owes_runs(self, id: PlayerId) -> Bool {
+  @trial is some(current) and current.owes_runs(@name_of(id))
+}
+
+pub fn Ring.mark_runs_sent(edit self, id: PlayerId) {
+  name = @name_of(id)
+  if edit @trial is some(current) { current.mark_runs_sent(name) }
 }
 
 pub fn Ring.act(edit self, id: PlayerId, action: Action, now: MonotonicTime) -> Said fails Refusal {
@@ -309,7 +320,7 @@ fn Ring.finish_game(edit self) -> Text {
   another_game = "For another game, {how_to_begin}"
   edit current = @trial else return "{story}\n\n{another_game}"
 
-  current.record_round(@field.course, teams)
+  current.record_round(@field.course, teams, story)
   news = "{story}\n\n{current.standings()}"
   if current.rounds_run() < round_count { return "{news}\n\n{next_round}" }
 

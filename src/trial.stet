@@ -7,14 +7,22 @@ import ./results
 
 pub const round_count = 3
 
-// There's a score for each round that has run.
-type Entry { name: Name, collie: Text, key: Key, scores: List<Duration> = [] }
+type Entry {
+  name: Name,
+  collie: Text,
+  key: Key,
+  // There's one for each round that has run.
+  scores: List<Duration> = [],
+}
 
 pub type Trial {
   // The courses of the rounds that have run.
   courses: List<Course> = [],
   // These are in joining order.
   entries: List<Entry> = [],
+  // The story of the last round that ran, and who has yet to be sent it.
+  pub readonly latest_runs: Text = "",
+  owed_runs: List<Name> = [],
 }
 
 pub fn new() -> Trial { Trial {} }
@@ -33,10 +41,16 @@ pub fn Trial.admits(self, name: Str, guess: Str) -> Bool {
 
 pub fn Trial.rounds_run(self) -> Size { @courses.size }
 
-pub fn Trial.record_round(edit self, ran_on: Course, teams: [Team]) {
+pub fn Trial.record_round(edit self, ran_on: Course, teams: [Team], story: Str) {
   for edit entry in @entries { entry.scores.push(results.score_of(entry.name, teams)) }
   @courses.push(ran_on)
+  @latest_runs = story
+  @owed_runs = @entries.map(entry => entry.name)
 }
+
+pub fn Trial.owes_runs(self, name: Name) -> Bool { @owed_runs.has(name) }
+
+pub fn Trial.mark_runs_sent(edit self, name: Name) { @owed_runs.retain(owed => owed != name) }
 
 fn Entry.total(self) -> Duration { @scores.sum() }
 

@@ -15,7 +15,7 @@ fn trial_after(player_count: Int, rounds: [[Int; 4]]) -> Trial {
       run: run.Run { legs: [], time: 10ms * scores[seat] },
     })
 
-    trial.record_round(Course.all[i], teams)
+    trial.record_round(Course.all[i], teams, "")
   }
 
   trial
