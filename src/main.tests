@@ -156,21 +156,37 @@ const hang_up: Str = "(drops the connection)"
 // seconds here, a reading could round either way.
 const time_per_move = 7020ms
 
+// Keys differ from one play to the next, so moves and what's heard have KEY0 for seat 0's latest
+// key, and so on. A key is only ever heard once, in the line that gives it out.
+fn hide_keys(edit heard: [Text], edit keys: [Text]) {
+  for seat, edit text in heard {
+    line = text.lines().first_where(line => line.starts_with("If you're cut off")) else continue
+    keys[seat] = line.last_bytes(8)
+    text = text.replace(line, line.replace(keys[seat], "KEY{seat}"))
+  }
+
+  expect not heard.any(text => keys.any(key => text.contains(key)))
+}
+
 // Returns what each seat hears after each move.
 fn play(moves: [Move]) -> List<List<Text>> {
-  var heard = List<List<Text>>()
+  var heard = List<List<Text>>(), keys: List<Text> = List.filled(3, "nokeyyet")
   with_server(() => {
     for name in seats { _ = receive(name) }
     began = Clock.monotonic()
     for i, move in moves {
       wait(began + time_per_move * (i + 1) - Clock.monotonic())
       if move.line == hang_up { close(seats[move.seat]) }
-      reply = send(seats[move.seat], if move.line == hang_up { "" } else { "{move.line}\n" })
+      var line = if move.line == hang_up { "" } else { "{move.line}\n" }
+      for seat, key in keys { line = line.replace("KEY{seat}", key) }
+      reply = send(seats[move.seat], line)
       heard.push(List.filled_by(3, seat => if seat == move.seat {
         reply
       } else {
         receive(seats[seat])
       }))
+
+      hide_keys(edit heard[i], edit keys)
     }
   })
 
@@ -638,4 +654,81 @@ test "a player who comes back is shown the runs that they missed, once" with sce
     close("bob")
     expect types("bob", back) == "bob is back.\n" + types("bob", "standings\nlook")
   })
+}
+
+fn back_move(seat: Int) -> Move { Move { seat, line: "back park {seats[seat]} KEY{seat}" } }
+
+// Now and then everyone types the same line, so that trials get finished.
+fn random_trial_moves(seed: u32) -> List<Move> {
+  var rng = random.new(seed)
+  var moves = List.filled_by(3, seat => Move { seat, line: "join park {seats[seat]}" })
+  moves.push(Move { seat: 0, line: "trial" })
+  while moves.size < 180 {
+    seat = rng.below(3)
+    line = match rng.below(24) {
+      0 => hang_up
+      1..=4 => back_move(seat).line
+      5 => one_of(edit rng, "back park {seats[seat]} KEY{(seat + 1) % 3},back lawn ann KEY0,back")
+      6..=8 => one_of(edit rng, "trial,start fold,standings,look,join park {seats[seat]}")
+      9 if rng.below(6) == 0 => "leave"
+      9..=12 => "hurry"
+      13 => "decoy tunnel {random_square(edit rng)}"
+      14..=16 => random_planning(edit rng)
+      else => {
+        for word in one_of(edit rng, "pass pass,ready,start").words() {
+          for each in 0..3 { moves.push(Move { seat: each, line: word }) }
+        }
+
+        continue
+      }
+    }
+
+    moves.push(Move { seat, line })
+  }
+
+  moves
+}
+
+test "any trial goes the same without its refused lines" (seed: u32) with scenarios {
+  set_time_limit(120s)
+  _ = expect_refusals_change_nothing(random_trial_moves(seed))
+}
+
+test "no refusal in a trial changes anything, or is heard by anyone else" with scenarios {
+  set_time_limit(120s)
+  var refusals = ""
+  for seed in 0..8 {
+    refusals.add(expect_refusals_change_nothing(random_trial_moves(u32(seed))).join(""))
+  }
+
+  for words in [
+    "middle of a trial",
+    "already a trial",
+    "courses in order",
+    "no trial under way",
+    "No seat has",
+    "Leave it first",
+    "back RING NAME KEY",
+  ] {
+    if not refusals.contains(words) { panic("never refused with: {words}") }
+  }
+}
+
+test "rivals hear nothing of ann's plan in a trial, whoever comes and goes" with scenarios {
+  var moves = List.filled_by(3, seat => Move { seat, line: "join park {seats[seat]}" })
+  moves.push(Move { seat: 0, line: "trial paddock" })
+  for turn in 0..6 { moves.push(Move { seat: turn % 3, line: "pass" }) }
+  for line in ["path e6 q7", "cue go 1"] { moves.push(Move { seat: 0, line }) }
+  for seat in 0..3 { moves += [Move { seat, line: hang_up }, back_move(seat)] }
+  moves.push(Move { seat: 0, line: each("leave", hang_up) })
+  for seat in 1..3 {
+    for line in [hang_up, "back park ann KEY{seat}", back_move(seat).line, "standings", "plan"] {
+      moves.push(Move { seat, line })
+    }
+  }
+
+  heard = expect_plan_kept_secret(moves)
+  expect heard.contains("ann is back.")
+    and heard.count("Your plan") == 3
+    and not heard.contains("e6")
 }

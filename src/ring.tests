@@ -458,3 +458,80 @@ test "a trial can end with a leave, even that of the last player who's connected
   expect ring.leave(ann).contains("65.50\nThe cup goes to bob.\n")
   expect ring.members() == ring.listeners()
 }
+
+// The last figure of a table's row for this player, in hundredths.
+fn figure_in(rows: Str, id: PlayerId) -> Int {
+  row = rows.lines().first_where(line => line.contains(". {names[id]} and ")) else panic("no row")
+  row.cut_last(' ').1?.replace(".", "").to_int() else panic("not a figure")
+}
+
+// Checks a piece of news against each player's total, as added up from the rounds' own results.
+fn Ring.expect_totals(self, edit totals: [Int; 4], entered: [PlayerId], news: Str) {
+  (round_results, after) = (news.cut_text("   score\n").1 else "").cut_text("The rosette")
+  if after is some(standings) {
+    for id in entered {
+      totals[id] += figure_in(round_results, id)
+      expect figure_in(standings, id) == totals[id]
+    }
+
+    if standings.cut_text("The cup ").1 is some(cup) {
+      for id in entered {
+        is_lowest = entered.all(other => totals[id] <= totals[other])
+        expect cup.cut('.').0.words().has(names[id]) == is_lowest
+      }
+    }
+  }
+
+  if news.starts_with("Round ") {
+    order = entered.sorted_by(id => (totals[id], id))
+    expect @turns == order + order
+  }
+}
+
+test "whatever the others do in a trial, the totals add up, and ann alone can finish it" (
+  seed: u32,
+  is_flapping: Bool,
+) {
+  var rng = random.new(seed), ring = ring_of(4), totals = [0; 4], rounds = 0, anns_steps = 0
+  drawn = List.filled_by(4, _ => key.draw())
+  _ = ring.start_trial(ann, none, drawn.map(each => each.key))
+  while ring.trial is not none {
+    var entered = ring.members(), news = ""
+    id = entered[rng.below(entered.size)]
+    if id == ann {
+      // Everyone's back before ann speaks, so that she always has to wait for a clock.
+      for other in entered {
+        if is_flapping { _ = ring.come_back(names[other], drawn[other].text) }
+      }
+
+      if ring.phase is :planning { _ = ring.plan_at_random(edit rng, ann) }
+      action: Action = match ring.phase {
+        :gathering => :start(none)
+        :placing if ring.turns[0] == ann => :pass
+        :planning if not ring.players[0].is_ready => :ready
+        :placing | :planning => :hurry
+      }
+
+      news = ring.answer(ann, action)
+      anns_steps += 1
+      _ = tasks.sleep(5m)
+    } else if not ring.listeners().has(id) {
+      if rng.below(3) == 0 { _ = ring.come_back(names[id], drawn[id].text) }
+    } else if rng.below(100) == 0 {
+      entered.retain(other => other != id)
+      news = ring.leave(id)
+    } else if rng.below(4) == 0 {
+      _ = ring.hang_up(id)
+    } else {
+      news = ring.answer(id, random_action(edit rng))
+    }
+
+    ring.expect_totals(edit totals, entered, news)
+    rounds += news.count("They're off!")
+
+    // A round is a start, her two passes and a ready, and two hurries for each of seven waits.
+    expect anns_steps <= 3 * 18
+  }
+
+  expect rounds == 3
+}
