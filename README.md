@@ -7,6 +7,8 @@ A dog agility game for up to four players, over TCP. You take turns setting deco
 
 Players connect with any line-by-line client, such as `nc 127.0.0.1 9000`. Those who join the same ring play together. `help` lists the commands, and `rules` explains how a collie decides. Nothing is saved, and there are no accounts.
 
+The server is for friends. Anyone who can reach it and knows a ring's name can join that ring, nothing limits how fast a client sends, and nothing is encrypted.
+
 ## A game by yourself
 
     join park ann
@@ -30,6 +32,16 @@ Players connect with any line-by-line client, such as `nc 127.0.0.1 9000`. Those
       4.48  ann calls "right!" Too late for tunnel 3: Fly committed at 4.20.
 
 That "go!" left ann behind. Leave it out, and Fly runs a clear round.
+
+## A trial
+Between games, `trial` or `trial fold` starts a trial for everyone in the ring. It has three rounds, one on each course, and any player begins the next with `start`. In rounds 2 and 3, the lowest total places first. Everyone sees the standings after each round, and `standings` shows them in between:
+
+       team                        meadow paddock    fold   total
+    1. bob and Moss                 24.22   21.72   21.10   67.04
+    2. ann and Fly                  21.74   30.64   21.10   73.48
+    The cup goes to bob.
+
+As a trial starts, you alone are told a line such as `back park ann k7m2x9qa`. If you `quit` or are cut off, you're away: you keep your seat, plan and scores, and your collie still runs. Connect again and type that line to carry on. The others can wait for you, or type `hurry` to move on at once. `leave` withdraws you for good, and a ring with nobody connected closes, trial and all.
 
 ## What's proved
 Each proof is about the calls that return. That the game never panics is only tested.
@@ -64,6 +76,7 @@ Each module in src/ has its tests beside it.
 | collie, handler, plan, run | the collie's choice, the handler's path, and one run |
 | picture, commentary, results, help | what players read |
 | command, ring | a typed line, and one ring's game |
+| trial, key | a trial's standings and cup, and the keys to its seats |
 | hall, talk, main | all the rings, one connection, and starting up |
 | run_proofs, ring_proofs | the proofs about late cues and secret plans |
 | rulebook.tests | the model that runs are compared with |

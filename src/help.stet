@@ -2,6 +2,7 @@
 import ./collie { Speed }
 import ./results
 import ./run
+import ./trial
 
 pub const welcome: Str = """
   THE COLLIE DECIDES
@@ -26,7 +27,8 @@ pub const commands: Str = """
   walk              try your plan without the decoys
   scout             try the decoys without your plan
   ready             lock your plan; the collies run when everyone has
-  hurry             put a slow rival on the clock, or move on once it runs out
+  hurry             put a slow rival on the clock, or move on once it runs out,
+                    or at once if they're away
   leave             leave the ring, and any trial, for good
   quit              hang up, which in a trial keeps your seat
   back RING NAME KEY
@@ -77,5 +79,16 @@ pub fn rules() -> Text {
       here         it looks round for you, and your pull is doubled
       go           it sprints, with +{collie.go_cue_pull} for what's straight ahead
       steady       it drops to a trot
+
+    A TRIAL
+    Between games, type: trial. It has {trial.round_count} rounds, each a game on the next course,
+    and any player begins the next with: start. Nobody can join until it ends.
+    After round 1, players place in order of their totals, lowest first, and then
+    in joining order. The lowest total wins the cup, and equal totals share it.
+    You're given a key as it starts. If you quit or are cut off, you're away, but
+    you keep your seat and plan, and your collie still runs. To return, connect
+    and type: back RING NAME KEY. The ring waits for you, but if it's waiting only
+    for players who are away, hurry moves it on at once. To withdraw for good,
+    type: leave. A ring with nobody connected closes, trial and all.
     """
 }

@@ -42,6 +42,7 @@ test "a visitor can read up on the game, but has to join a ring to play" with sc
   with_server(() => {
     expect send("ann", "help\n") == "{help.welcome}\n{help.commands}\n"
     expect send("ann", "rules\n").contains("appeal    tunnel 10, jump 5, poles 0\n")
+    expect send("ann", "rules\n").contains("type: trial. It has 3 rounds,")
     expect send("ann", "courses\n").starts_with("meadow: ")
     expect send("ann", "start\n").starts_with("No. Join a ring first")
   })
