@@ -1,5 +1,6 @@
 // Plays the largest game, with four players and eight decoys, in 50 rings at once on the built
-// server. Every ring has the same field and plans, so every player has to hear the same runs.
+// server. Every ring has the same field and plans, so every player has to hear the same runs. Then
+// every ring holds a trial, in which three players are cut off and come back in each round.
 //
 // The program's path is in PROGRAM, and a free port is in PORT.
 import exec
@@ -48,6 +49,57 @@ fn Player.read_past(edit self, marker: Str) -> Text {
   }
 }
 
+// `players` are one ring's four. Returns the line that gets each of the last three their seat back.
+fn start_trial(edit players: [Player]) -> List<Text> {
+  players[0].socket.add("trial\n".bytes)
+  var back_lines = List<Text>()
+  for edit player in players[1..] {
+    _ = player.read_past("If you're cut off, type: ")
+    back_lines.push(player.read_past("\n"))
+  }
+
+  back_lines
+}
+
+// The last three hang up, and ann hurries through a round without them.
+fn play_round_alone(edit players: [Player]) {
+  for seat in 1..4 {
+    players[seat].socket.add("quit\n".bytes)
+    _ = players[0].read_past(" is away.")
+  }
+
+  players[0].socket.add("start\n{"pass\nhurry\n".repeat(8)}ready\nhurry\n".bytes)
+  _ = players[0].read_past("The rosette")
+}
+
+fn hold_trials(edit players: [Player], port: net.Port) {
+  var back_lines = List<List<Text>>()
+  for ring in 0..ring_count {
+    back_lines.push(start_trial(edit players[4 * ring..4 * ring + 4]))
+  }
+
+  keys = back_lines.flat_map(lines => lines.map(line => copy line.last_bytes(8)))
+  if Set.of(keys).size != 3 * ring_count { panic("two players got the same key") }
+
+  for round in 1..=3 {
+    for ring, lines in back_lines {
+      edit seats = players[4 * ring..4 * ring + 4]
+      play_round_alone(edit seats)
+      if round == 3 {
+        _ = seats[0].read_past("The cup is shared by ann and bob and cy and abcdefghijklmnop.")
+        continue
+      }
+
+      for i, line in lines {
+        seats[i + 1] = Player { socket: net.connect("127.0.0.1", port) }
+        seats[i + 1].socket.add("{line}\n".bytes)
+        recap = seats[i + 1].read_past("For the next round")
+        if recap.count(" is home for ") != 4 { panic("a player wasn't shown the runs") }
+      }
+    }
+  }
+}
+
 fn main() {
   program = Env.get("PROGRAM") else panic("PROGRAM isn't set")
   port = settings.port("PORT") else panic("PORT isn't set")
@@ -78,6 +130,7 @@ fn main() {
   }
 
   if stories.size != 1 { panic("the same field and plans gave different runs") }
+  hold_trials(edit players, port)
   players.clear()
   if exec.stop(server, :term, 10s) is not :exited(0) { panic("the server didn't stop cleanly") }
 }
