@@ -66,6 +66,9 @@ pub type Ring {
   }
   claim if @phase is not :placing { @turns.is_empty() }
   claim if @phase is :gathering { @deadline is none }
+  claim if @trial is none {
+    every player in @players { not player.is_away }
+  }
   // Nobody begins their planning as ready, even if they were in the last game.
   claim if @phase is :placing {
     every player in @players { not player.is_ready }
@@ -159,10 +162,30 @@ pub fn Ring.leave(edit self, id: PlayerId) -> Text {
 
 // The player's connection has ended. Returns the news for the others.
 pub fn Ring.hang_up(edit self, id: PlayerId) -> Text {
+  // In a trial, nothing changes but that they're away: not a turn, a plan, a score or a clock.
+  claim if old @trial is not none { is_only_presence(old self, self, id, is_away: true) }
+
+  // Otherwise it's a leave.
+  claim identical(@plans, old @plans) and identical(@field, old @field)
+  claim if old @trial is none {
+    @turns == (old @turns).filter(turn => turn != id)
+      and @deadline
+        == if (old @turns).first() == id or @phase is :gathering { none } else { old @deadline }
+  }
+
   if @trial is none { return @leave(id) }
 
   @players[@seat_of(id)].is_away = true
   "{@name_of(id)} is away."
+}
+
+// The two rings are the same, apart from whether this one player is away.
+spec fn is_only_presence(before: Ring, after: Ring, id: PlayerId, is_away: Bool) -> Bool {
+  identical(after, Ring { ..before, players: after.players })
+    and after.players.size == before.players.size
+    and every seat, was in before.players {
+      after.players[seat] == if was.id == id { Player { ..was, is_away } } else { was }
+    }
 }
 
 // The ring hears the news, and only the player is shown the recap.
@@ -173,16 +196,32 @@ pub fn no_such_seat() -> Refusal { refusal("No seat has that ring, name and key.
 
 // The player needn't be away, since their old connection may still seem open.
 pub fn Ring.come_back(edit self, name: Str, guess: Str) -> Comeback fails Refusal {
+  // The right key always gets its player's seat, and nothing else does.
+  claim succeeds
+    == (old @players.any(player => player.name == name)
+      and old @trial is some(was)
+      and was.admits(name, guess))
+  claim if succeeds {
+    @players.any(player => player.id == result.player and player.name == name)
+  }
+
+  // Nothing changes but that they're back.
+  claim if succeeds {
+    is_only_presence(old self, self, result.player, is_away: false)
+  }
+
   seat = @players.find_where(player => player.name == name) else fail no_such_seat()
   current = @trial else fail no_such_seat()
   if not current.admits(name, guess) { fail no_such_seat() }
 
   @players[seat].is_away = false
   id = @players[seat].id
-  var recap = if @owes_runs(id) { "You missed these runs:\n{current.latest_runs}\n\n" } else { "" }
-  recap.add("{current.standings()}\n{@look()}")
-  if @phase is :planning { recap.add("\n{@plan_of(id).describe(@field)}") }
-  Comeback { player: id, news: "{name} is back.", recap }
+  own_plan = if @phase is :planning { "\n{@plan_of(id).describe(@field)}" } else { "" }
+  Comeback {
+    player: id,
+    news: "{name} is back.",
+    recap: "{current.recap(name)}\n{@look()}{own_plan}",
+  }
 }
 
 // Whether the player has yet to be sent the trial's latest runs.
@@ -217,10 +256,10 @@ pub fn Ring.act(edit self, id: PlayerId, action: Action, now: MonotonicTime) -> 
       and (every player in @players { @turns.count_of(player.id) == 2 })
   }
 
-  // Nothing else changes the field. Nor the turns, unless a clock has run out on the current one.
+  // Nothing else changes the field. Nor the turns, unless time is called on the current one.
   claim if action is not :start(_) | :decoy(_, _) { identical(@field, old @field) }
   claim if action is not :start(_) | :decoy(_, _) | :pass and @turns != old @turns {
-    action is :hurry and (old self).is_out_of_time(now) and @turns == (old @turns)[1..]
+    action is :hurry and (old self).may_call_time(now) and @turns == (old @turns)[1..]
   }
 
   // Only `hurry` starts a clock, with a minute for a turn or five for planning. It ends with that
@@ -235,14 +274,15 @@ pub fn Ring.act(edit self, id: PlayerId, action: Action, now: MonotonicTime) -> 
     }
 
   // A player who is kept waiting can always start a clock, and move the game on once it runs out.
-  // Nobody else can say `hurry`, so a slow player can't wind their own clock back.
+  // If the ring waits only for players who are away, they can move it on at once. Nobody else can
+  // say `hurry`, so a slow player can't wind their own clock back.
   claim if action is :hurry {
     if not (old self).keeps_waiting(id) {
       fails
+    } else if (old self).may_call_time(now) {
+      succeeds and (@turns.size < old @turns.size or @phase is :gathering)
     } else if old @deadline is none {
       succeeds
-    } else if (old self).is_out_of_time(now) {
-      succeeds and (@turns.size < old @turns.size or @phase is :gathering)
     } else {
       fails
     }
@@ -266,8 +306,13 @@ pub fn Ring.act(edit self, id: PlayerId, action: Action, now: MonotonicTime) -> 
   }
 }
 
-spec fn Ring.is_out_of_time(self, now: MonotonicTime) -> Bool {
-  @deadline is some(deadline) and deadline <= now
+// A clock has run out, or everyone that the ring is waiting for is away.
+spec fn Ring.may_call_time(self, now: MonotonicTime) -> Bool {
+  (@deadline is some(deadline) and deadline <= now) or every player in @players {
+    if @turns.first() == player.id or (@phase is :planning and not player.is_ready) {
+      player.is_away
+    }
+  }
 }
 
 spec fn Ring.keeps_waiting(self, id: PlayerId) -> Bool {
@@ -275,9 +320,10 @@ spec fn Ring.keeps_waiting(self, id: PlayerId) -> Bool {
     or (@phase is :planning and @players.any(player => player.id == id and player.is_ready))
 }
 
-fn Ring.look(self) -> Text {
-  absences = @players.filter(player => player.is_away).map(player => "{player.name} is away.\n")
-  "{picture.draw(@field)}\n{absences.join("")}{@status()}"
+fn Ring.look(self) -> Text { "{picture.draw(@field)}\n{absences(@players)}{@status()}" }
+
+fn absences(players: [Player]) -> Text {
+  players.filter(player => player.is_away).map(player => "{player.name} is away.\n").join("")
 }
 
 // What the ring is waiting for.
@@ -313,6 +359,8 @@ fn Ring.move_on(edit self) -> Text {
 
 // Runs the collies, and in a trial, adds their scores to the standings.
 fn Ring.finish_game(edit self) -> Text {
+  proved require @phase is :planning
+
   @phase = :gathering
   @deadline = none
   plans = @players.map(player => @plan_of(player.id))
@@ -325,15 +373,16 @@ fn Ring.finish_game(edit self) -> Text {
   if current.rounds_run() < round_count { return "{news}\n\n{next_round}" }
 
   cup = current.award_cup()
-  "{news}\n{cup}{@end_trial()}\n\n{another_game}"
+  farewells = unseat_away_players(edit @players, edit @next_first_seat)
+  @trial = none
+  "{news}\n{cup}{farewells}\n\n{another_game}"
 }
 
-// Whoever is still away leaves the ring. Returns a line about each of them.
-fn Ring.end_trial(edit self) -> Text {
-  farewells = @players.filter(player => player.is_away).map(player => "\n{player.farewell()}")
-  @next_first_seat -= @players.first_items(@next_first_seat).count(player => player.is_away)
-  @players.retain(player => not player.is_away)
-  @trial = none
+// Returns a line about each of them.
+fn unseat_away_players(edit players: List<Player>, edit next_first_seat: Size) -> Text {
+  farewells = players.filter(player => player.is_away).map(player => "\n{player.farewell()}")
+  next_first_seat -= players.first_items(next_first_seat).count(player => player.is_away)
+  players.retain(player => not player.is_away)
   farewells.join("")
 }
 
@@ -343,13 +392,25 @@ pub fn Ring.start_trial(edit self, id: PlayerId, chosen: Course?, keys: [Key]) -
     fails Refusal {
   require keys.size == @players.size
 
+  // It begins as any game does.
+  claim if succeeds {
+    old @phase is :gathering
+      and @deadline is none
+      and (every name: Name { @field.decoys_of(name) == 0 })
+      and (every player in @players { @turns.count_of(player.id) == 2 })
+  }
+
   if @trial is not none { fail refusal("There's already a trial under way.") }
   @expect_phase(:gathering)
 
-  var entered = trial.new()
-  for i, player in @players { entered.enter(player.name, player.collie, keys[i]) }
-  @trial = entered
+  @trial = trial_for(@players, keys)
   @begin_game(id, chosen else @next_course)
+}
+
+fn trial_for(players: [Player], keys: [Key]) -> Trial {
+  var entered = trial.new()
+  for i, player in players { entered.enter(player.name, player.collie, keys[i]) }
+  entered
 }
 
 // Each game has the next course unless one is chosen.
@@ -366,7 +427,7 @@ fn Ring.begin_game(edit self, id: PlayerId, course: Course) -> Text {
   proved require @phase is :gathering
   claim every player in @players { @turns.count_of(player.id) == 2 }
 
-  order = @placing_order()
+  order = placing_order(@players, @trial, @next_first_seat)
   @next_first_seat = @seat_of(order[0]) + 1
   @players = @players.map(player => Player { ..player, is_ready: false })
   @plans = Map()
@@ -379,16 +440,20 @@ fn Ring.begin_game(edit self, id: PlayerId, course: Course) -> Text {
 }
 
 // The next player places first, except that a trial's later rounds go by the totals.
-fn Ring.placing_order(self) -> List<PlayerId> {
-  claim every player in @players { result.count_of(player.id) == 1 }
-
-  ids = @members()
-  prove every id in ids { ids.count_of(id) == 1 }
-  if @trial is some(current) and current.rounds_run() > 0 {
-    return ids.sorted_by(id => current.total_of(@name_of(id)))
+fn placing_order(players: [Player], held: Trial?, next_first_seat: Size) -> List<PlayerId> {
+  proved require every i in 0..players.size {
+    every j in 0..i { players[i].id != players[j].id }
   }
 
-  first = @next_first_seat % ids.size
+  claim every player in players { result.count_of(player.id) == 1 }
+
+  ids = players.map(player => player.id)
+  prove every id in ids { ids.count_of(id) == 1 }
+  if held is some(current) and current.rounds_run() > 0 {
+    return players.sorted_by(player => current.total_of(player.name)).map(player => player.id)
+  }
+
+  first = next_first_seat % ids.size
   ids[first..] + ids[..first]
 }
 
@@ -470,20 +535,22 @@ fn Ring.hurry(edit self, id: PlayerId, now: MonotonicTime) -> Text fails Refusal
 
   if not is_waiting { fail refusal("The ring is waiting for you. {@status()}") }
 
-  if @waits_only_for_away_players() { return @call_time() }
+  if not @waits_only_for_away_players() {
+    deadline = @deadline else {
+      allowed = if @phase is :placing { time_to_place } else { time_to_plan }
+      @deadline = now + allowed
+      return "{@name_of(id)} starts the clock. In {allowed.seconds()} seconds, another hurry moves the game on."
+    }
 
-  deadline = @deadline else {
-    allowed = if @phase is :placing { time_to_place } else { time_to_plan }
-    @deadline = now + allowed
-    return "{@name_of(id)} starts the clock. In {allowed.seconds()} seconds, another hurry moves the game on."
+    if now < deadline {
+      left = (deadline - now).micros().ceil_div(1_000_000)
+      fail refusal("The clock has {left.with_noun("second", "seconds")} left.")
+    }
   }
 
-  if now < deadline {
-    left = (deadline - now).micros().ceil_div(1_000_000)
-    fail refusal("The clock has {left.with_noun("second", "seconds")} left.")
-  }
-
-  @call_time()
+  if @phase is :placing { return "Time's up. {@pass(@turns[0])}" }
+  @players = @players.map(player => Player { ..player, is_ready: true })
+  "Time's up. Every plan runs as it stands.\n{@move_on()}"
 }
 
 fn Ring.waits_only_for_away_players(self) -> Bool {
@@ -492,12 +559,6 @@ fn Ring.waits_only_for_away_players(self) -> Bool {
     :placing => @players[@seat_of(@turns[0])].is_away
     :planning => @players.all(player => player.is_ready or player.is_away)
   }
-}
-
-fn Ring.call_time(edit self) -> Text fails Refusal {
-  if @phase is :placing { return "Time's up. {@pass(@turns[0])}" }
-  @players = @players.map(player => Player { ..player, is_ready: true })
-  "Time's up. Every plan runs as it stands.\n{@move_on()}"
 }
 
 // `plans` has one for each player, in the same order. Returns the runs, and the story of them.

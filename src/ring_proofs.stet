@@ -3,9 +3,16 @@ part of ring
 
 // All that can happen to a ring. Nothing checks that this list is whole, so add a case for each new
 // `pub` method that edits a ring or has something to tell a player.
-pub type Event = joins(Name) | starts_trial(Course?, List<Key>) | leaves | hangs_up | acts(Action)
+pub type Event =
+  | joins(Name)
+  | starts_trial(Course?, List<Key>)
+  | leaves
+  | hangs_up
+  | comes_back(Text, Text)
+  | is_sent_runs
+  | acts(Action)
 
-type Outcome = said(Said) | refused(Refusal)
+type Outcome = said(Said) | came_back(Comeback) | nothing_said | refused(Refusal)
 
 fn outcome_of(edit ring: Ring, id: PlayerId, event: Event, now: MonotonicTime) -> Outcome {
   said: Said = match event {
@@ -14,6 +21,12 @@ fn outcome_of(edit ring: Ring, id: PlayerId, event: Event, now: MonotonicTime) -
       :to_ring(ring.start_trial(id, chosen, keys) catch why { return :refused(why) })
     :leaves => :to_ring(ring.leave(id))
     :hangs_up => :to_ring(ring.hang_up(id))
+    :comes_back(name, guess) =>
+      return :came_back(ring.come_back(name, guess) catch why { return :refused(why) })
+    :is_sent_runs => {
+      ring.mark_runs_sent(id)
+      return :nothing_said
+    }
     :acts(action) => ring.act(id, action, now) catch why { return :refused(why) }
   }
 
@@ -24,6 +37,16 @@ fn outcome_of(edit ring: Ring, id: PlayerId, event: Event, now: MonotonicTime) -
 spec fn are_alike(a: Ring, b: Ring, owner: PlayerId) -> Bool {
   identical(Ring { ..a, plans: b.plans }, b)
     and every id: PlayerId { id == owner or a.plans.get(id) == b.plans.get(id) }
+}
+
+// Only the owner is shown the recap when they come back, and it has their plan in it.
+spec fn is_same_for_rivals(a: Outcome, b: Outcome, owner: PlayerId) -> Bool {
+  identical(a, b)
+    or (a is :came_back(in_a)
+      and b is :came_back(in_b)
+      and in_a.player == owner
+      and in_b.player == owner
+      and in_a.news == in_b.news)
 }
 
 // Whatever the owner does to their plan, the reply is for them alone and nothing else changes.
@@ -39,43 +62,168 @@ pub fn planning_leaves_no_trace(
   proof_only(outcome is :refused(_) | :said(:to_player(_)) and are_alike(old ring, ring, owner))
 }
 
-// Anything else that happens gets the same reply or refusal, whatever the owner's plan is, until
-// the owner's collie runs. The rings stay alike, so this goes for any series of events too.
-pub fn plan_changes_no_reply(
-  edit a: Ring,
-  edit b: Ring,
-  owner: PlayerId,
-  id: PlayerId,
-  event: Event,
-  now: MonotonicTime,
-) -> ProofOnly<Bool> fails nothing {
-  proved require are_alike(a, b, owner)
-  proved require not (id == owner and event is :acts(:secret(_)))
-  claim result
+// Two rings that are alike, and who is about to do the same thing in both, and when.
+pub type Twins { a: Ring, b: Ring, owner: PlayerId, id: PlayerId, now: MonotonicTime }
+  claim are_alike(@a, @b, @owner)
 
-  in_a = outcome_of(edit a, id, event, now)
-  in_b = outcome_of(edit b, id, event, now)
-  spec has_run = old a.phase is :planning
+inline fn Twins.agree_on(self, event: Event) -> ProofOnly<Bool> fails nothing {
+  var a = copy @a, b = copy @b
+  in_a = outcome_of(edit a, @id, event, @now)
+  in_b = outcome_of(edit b, @id, event, @now)
+  spec has_left = @id == @owner and (event is :leaves or (event is :hangs_up and @a.trial is none))
+  spec has_run = @a.phase is :planning
     and a.phase is :gathering
-    and a.players.any(player => player.id == owner)
+    and @a.players.any(player => player.id == @owner)
+    and not has_left
 
-  // The search is too long unless it takes one field, and then one kind of event, at a time.
-  prove a.phase == b.phase
-  prove identical(a.field, b.field)
-  prove identical(a.players, b.players)
-  prove a.turns == b.turns
-  prove are_alike(a, b, owner)
-  prove if event is :joins(_) { identical(in_a, in_b) }
-  prove if event is :leaves { has_run or identical(in_a, in_b) }
-  prove if event is :acts(:ready) { has_run or identical(in_a, in_b) }
-  prove if event is :acts(:hurry) { has_run or identical(in_a, in_b) }
-  prove if event is :acts(:secret(_)) { identical(in_a, in_b) }
-  prove if event is :acts(:start(_)) { identical(in_a, in_b) }
-  prove if event is :acts(:look | :pass | :decoy(_, _)) { identical(in_a, in_b) }
-  proof_only(are_alike(a, b, owner) and (has_run or identical(in_a, in_b)))
+  // A trial keeps the runs and their scores, which are public by then.
+  spec is_recorded = has_run and @a.trial is not none
+  prove if event is :comes_back(_, _) {
+    (in_a is :came_back(_)) == (in_b is :came_back(_))
+      and identical(a.players, b.players)
+      and are_alike(a, b, @owner)
+  }
+
+  prove if in_a is :came_back(x) and in_b is :came_back(y) {
+    x.player == y.player and x.news == y.news
+  }
+
+  // Each phase has a recap of its own, and the search has to take them one at a time.
+  spec recaps_agree = if in_a is :came_back(x) and in_b is :came_back(y) {
+    x.player == @owner or x.recap == y.recap
+  } else {
+    true
+  }
+
+  prove if a.phase is :gathering { recaps_agree }
+  prove if a.phase is :placing { recaps_agree }
+  prove if a.phase is :planning { recaps_agree }
+  proof_only(
+    (is_recorded or are_alike(a, b, @owner)) and (has_run or is_same_for_rivals(in_a, in_b, @owner))
+  )
 }
 
-// The collies only run once each player has said that they're ready, or a clock has run out.
+// Anything else that happens gets the same reply or refusal, whatever the owner's plan is, until
+// the owner's collie runs. The rings stay alike, so this goes for any series of events too.
+pub fn plan_changes_no_reply(twins: Twins, event: Event) -> ProofOnly<Bool> fails nothing {
+  proved require not (twins.id == twins.owner and event is :acts(:secret(_)))
+  claim result
+
+  // The search is too long unless each kind of event has a function of its own.
+  match event {
+    :joins(name) => twins.agree_on_join(name)
+    :starts_trial(chosen, keys) => twins.agree_on_trial(chosen, keys)
+    :leaves => twins.agree_on_leave()
+    :hangs_up => twins.agree_on_hang_up()
+    :comes_back(name, guess) => twins.agree_on_back(name, guess)
+    :is_sent_runs => twins.agree_on_runs_sent()
+    :acts(:look) => twins.agree_on_look()
+    :acts(:standings) => twins.agree_on_standings()
+    :acts(:start(chosen)) => twins.agree_on_start(chosen)
+    :acts(:decoy(kind, cell)) => twins.agree_on_decoy(kind, cell)
+    :acts(:pass) => twins.agree_on_pass()
+    :acts(:secret(step)) => twins.agree_on_planning(step)
+    :acts(:ready) => twins.agree_on_ready()
+    :acts(:hurry) if twins.a.phase is :planning => twins.agree_on_hurrying_plans()
+    :acts(:hurry) => twins.agree_on_hurry()
+  }
+}
+
+fn Twins.agree_on_join(self, name: Name) -> ProofOnly<Bool> {
+  claim result
+
+  @agree_on(:joins(name))
+}
+
+fn Twins.agree_on_trial(self, chosen: Course?, keys: List<Key>) -> ProofOnly<Bool> {
+  claim result
+
+  @agree_on(:starts_trial(chosen, keys))
+}
+
+fn Twins.agree_on_leave(self) -> ProofOnly<Bool> {
+  claim result
+
+  @agree_on(:leaves)
+}
+
+fn Twins.agree_on_hang_up(self) -> ProofOnly<Bool> {
+  claim result
+
+  @agree_on(:hangs_up)
+}
+
+fn Twins.agree_on_back(self, name: Text, guess: Text) -> ProofOnly<Bool> {
+  claim result
+
+  @agree_on(:comes_back(name, guess))
+}
+
+fn Twins.agree_on_runs_sent(self) -> ProofOnly<Bool> {
+  claim result
+
+  @agree_on(:is_sent_runs)
+}
+
+fn Twins.agree_on_look(self) -> ProofOnly<Bool> {
+  claim result
+
+  @agree_on(:acts(:look))
+}
+
+fn Twins.agree_on_standings(self) -> ProofOnly<Bool> {
+  claim result
+
+  @agree_on(:acts(:standings))
+}
+
+fn Twins.agree_on_start(self, chosen: Course?) -> ProofOnly<Bool> {
+  claim result
+
+  @agree_on(:acts(:start(chosen)))
+}
+
+fn Twins.agree_on_decoy(self, kind: Kind, cell: Cell) -> ProofOnly<Bool> {
+  claim result
+
+  @agree_on(:acts(:decoy(kind, cell)))
+}
+
+fn Twins.agree_on_pass(self) -> ProofOnly<Bool> {
+  claim result
+
+  @agree_on(:acts(:pass))
+}
+
+fn Twins.agree_on_planning(self, step: Planning) -> ProofOnly<Bool> {
+  proved require @id != @owner
+  claim result
+
+  @agree_on(:acts(:secret(step)))
+}
+
+fn Twins.agree_on_ready(self) -> ProofOnly<Bool> {
+  claim result
+
+  @agree_on(:acts(:ready))
+}
+
+fn Twins.agree_on_hurrying_plans(self) -> ProofOnly<Bool> {
+  proved require @a.phase is :planning
+  claim result
+
+  @agree_on(:acts(:hurry))
+}
+
+fn Twins.agree_on_hurry(self) -> ProofOnly<Bool> {
+  proved require @a.phase is not :planning
+  claim result
+
+  @agree_on(:acts(:hurry))
+}
+
+// The collies only run once each player has said that they're ready, or a clock has run out, or
+// all the rest are away.
 pub fn runs_wait_for_everyone(
   edit ring: Ring,
   id: PlayerId,
@@ -87,7 +235,7 @@ pub fn runs_wait_for_everyone(
 
   spec before = ring
   _ = outcome_of(edit ring, id, event, now)
-  spec is_forced = event is :acts(:hurry) and before.is_out_of_time(now)
+  spec is_forced = event is :acts(:hurry) and before.may_call_time(now)
   proof_only(
     is_forced or every player in ring.players {
       (ring.phase is :planning and not player.is_ready)

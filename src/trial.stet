@@ -21,7 +21,7 @@ pub type Trial {
   // These are in joining order.
   entries: List<Entry> = [],
   // The story of the last round that ran, and who has yet to be sent it.
-  pub readonly latest_runs: Text = "",
+  latest_runs: Text = "",
   owed_runs: List<Name> = [],
 }
 
@@ -48,7 +48,7 @@ pub fn Trial.record_round(edit self, ran_on: Course, teams: [Team], story: Str) 
   @owed_runs = @entries.map(entry => entry.name)
 }
 
-pub fn Trial.owes_runs(self, name: Name) -> Bool { @owed_runs.has(name) }
+pub fn Trial.owes_runs(self, name: Str) -> Bool { @owed_runs.any(owed => owed == name) }
 
 pub fn Trial.mark_runs_sent(edit self, name: Name) { @owed_runs.retain(owed => owed != name) }
 
@@ -71,6 +71,15 @@ pub fn Trial.standings(self) -> Text {
   }
 
   text.trim_end()
+}
+
+// What a player who comes back is shown of the trial.
+pub fn Trial.recap(self, name: Str) -> Text {
+  if @owes_runs(name) {
+    "You missed these runs:\n{@latest_runs}\n\n{@standings()}"
+  } else {
+    @standings()
+  }
 }
 
 fn Trial.leaders(self) -> List<Text> {
