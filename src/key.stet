@@ -12,8 +12,14 @@ pub type Key { text: Text }
 pub data NewKey { key: Key, text: Text }
 
 pub fn draw() -> NewKey {
+  claim result.key.text == result.text
+
   text = clock.random_id(radix.pow(length)).to_radix(radix, length)
   NewKey { key: Key { text }, text }
 }
 
-pub fn Key.matches(self, guess: Str) -> Bool { sha256.constant_time_eq(@text, guess) }
+pub fn Key.matches(self, guess: Str) -> Bool {
+  claim result == (guess == @text)
+
+  sha256.constant_time_eq(@text, guess)
+}

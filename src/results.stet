@@ -21,6 +21,12 @@ fn standing_of(team: Team, teams: [Team]) -> Standing {
 }
 
 pub fn score_of(handler: Str, teams: [Team]) -> Duration {
+  // This is the score that the results table shows.
+  claim any team in teams {
+    team.handler == handler
+      and result == team.run.time + 5s * mistakes(team) - 2s * rivals_lured(handler, teams)
+  }
+
   team = teams.first_where(team => team.handler == handler) else panic("every handler has run")
   standing_of(team, teams).score
 }

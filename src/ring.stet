@@ -87,6 +87,21 @@ pub type Ring {
   claim every pub method {
     old @phase is :gathering or identical(@field, old @field) or is_decoy_in_turn(old self, self)
   }
+  // A trial only ends with the runs of its third round, and only runs change a score.
+  claim every pub method {
+    if old @trial is some(was) {
+      follows_on(was, @trial, has_run: old @phase is :planning and @phase is :gathering)
+    }
+  }
+
+spec fn follows_on(was: Trial, after: Trial?, has_run: Bool) -> Bool {
+  now = after else return has_run and was.courses.size >= 2
+  if has_run {
+    return now.courses.size == was.courses.size + 1 and now.courses.size < 3
+  }
+
+  now.courses == was.courses and every entry in now.entries { was.entries.has(entry) }
+}
 
 spec fn is_decoy_in_turn(before: Ring, after: Ring) -> Bool {
   (was, now) = (before.field.obstacles, after.field.obstacles)
@@ -142,6 +157,11 @@ pub fn Ring.join(edit self, id: PlayerId, name: Name) -> Text fails Refusal {
 // Returns the news for those who are left. The player's decoys stay on the field.
 pub fn Ring.leave(edit self, id: PlayerId) -> Text {
   claim identical(@plans, old @plans)
+
+  // Everyone else keeps their seat, unless they're away and this ends the trial.
+  claim every player in old @players {
+    player.id == id or @players.has(player) or (player.is_away and @trial is none)
+  }
 
   // Everyone else keeps their turns, in the same order.
   claim identical(@field, old @field) and @turns == (old @turns).filter(turn => turn != id)
@@ -245,6 +265,16 @@ pub fn Ring.act(edit self, id: PlayerId, action: Action, now: MonotonicTime) -> 
   claim if succeeds and action is :decoy(_, _) | :pass {
     (old @turns).first() == id and @turns == (old @turns)[1..]
   }
+
+  // Nobody loses their seat or their readiness by what a rival does in the middle of a game, and
+  // only the runs touch a trial.
+  claim if old @phase is not :gathering and @phase is not :gathering {
+    identical(@trial, old @trial)
+      and every player in old @players { player.id == id or @players.has(player) }
+  }
+
+  // Anyone may begin the next game or round, whoever is away.
+  claim if action is :start(none) and old @phase is :gathering { succeeds }
 
   // Whoever's turn it is may always pass.
   claim if action is :pass and (old @turns).first() == id { succeeds }

@@ -7,23 +7,19 @@ import ./results
 
 pub const round_count = 3
 
-type Entry {
-  name: Name,
-  collie: Text,
-  key: Key,
-  // There's one for each round that has run.
-  scores: List<Duration> = [],
-}
+pub data Entry { name: Name, collie: Text, key: Key, scores: List<Duration> = [] }
 
 pub type Trial {
   // The courses of the rounds that have run.
-  courses: List<Course> = [],
+  pub readonly courses: List<Course> = [],
   // These are in joining order.
-  entries: List<Entry> = [],
+  pub readonly entries: List<Entry> = [],
   // The story of the last round that ran, and who has yet to be sent it.
   latest_runs: Text = "",
   owed_runs: List<Name> = [],
 }
+  // Everyone has one score for each round that has run.
+  claim every entry in @entries { entry.scores.size == @courses.size }
 
 pub fn new() -> Trial { Trial {} }
 
@@ -33,15 +29,29 @@ pub fn Trial.enter(edit self, name: Name, collie: Str, seat_key: Key) {
   @entries.push(Entry { name, collie, key: seat_key })
 }
 
-pub fn Trial.withdraw(edit self, name: Name) { @entries.retain(entry => entry.name != name) }
+pub fn Trial.withdraw(edit self, name: Name) {
+  claim @entries == (old @entries).filter(entry => entry.name != name)
+
+  @entries.retain(entry => entry.name != name)
+}
 
 pub fn Trial.admits(self, name: Str, guess: Str) -> Bool {
+  claim result == any entry in @entries { entry.name == name and entry.key.matches(guess) }
+
   @entries.any(entry => entry.name == name and entry.key.matches(guess))
 }
 
 pub fn Trial.rounds_run(self) -> Size { @courses.size }
 
 pub fn Trial.record_round(edit self, ran_on: Course, teams: [Team], story: Str) {
+  // Each player gets their own score for the round, and keeps their key and their earlier scores.
+  claim @courses == old @courses + [ran_on] and @entries.size == old @entries.size
+  claim every i, was in old @entries {
+    @entries[i].name == was.name
+      and @entries[i].key == was.key
+      and @entries[i].scores == was.scores + [results.score_of(was.name, teams)]
+  }
+
   for edit entry in @entries { entry.scores.push(results.score_of(entry.name, teams)) }
   @courses.push(ran_on)
   @latest_runs = story
@@ -52,7 +62,11 @@ pub fn Trial.owes_runs(self, name: Str) -> Bool { @owed_runs.any(owed => owed ==
 
 pub fn Trial.mark_runs_sent(edit self, name: Name) { @owed_runs.retain(owed => owed != name) }
 
-fn Entry.total(self) -> Duration { @scores.sum() }
+fn Entry.total(self) -> Duration {
+  claim result == @scores.sum()
+
+  @scores.sum()
+}
 
 pub fn Trial.total_of(self, name: Name) -> Duration {
   @entries.first_where(entry => entry.name == name)?.total() else panic("every player is entered")
@@ -60,6 +74,9 @@ pub fn Trial.total_of(self, name: Name) -> Duration {
 
 // Equal totals share a place.
 fn Trial.place_of(self, entry: Entry) -> Int {
+  claim result
+    == @entries.size + 1 - @entries.count(other => entry.scores.sum() <= other.scores.sum())
+
   1 + @entries.count(other => other.total() < entry.total())
 }
 
@@ -83,7 +100,20 @@ pub fn Trial.recap(self, name: Str) -> Text {
 }
 
 fn Trial.leaders(self) -> List<Text> {
+  // These are just the players whose total nobody has beaten.
+  claim every entry in @entries {
+    if @is_unbeaten(entry) { result.has(entry.name) }
+  }
+
+  claim every name in result {
+    any entry in @entries { entry.name == name and @is_unbeaten(entry) }
+  }
+
   @entries.filter(entry => @place_of(entry) == 1).map(entry => entry.name)
+}
+
+spec fn Trial.is_unbeaten(self, entry: Entry) -> Bool {
+  every other in @entries { entry.scores.sum() <= other.scores.sum() }
 }
 
 pub fn Trial.award_cup(self) -> Text { results.award("cup", @leaders()) }
