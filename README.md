@@ -49,23 +49,28 @@ Each proof is about the calls that return. That the game never panics is only te
 - **A late cue can't change a choice.** Take any of the late cards out of a plan, and every choice, time and fault of the run is the same. A cue that's in time is always heard.
 - **When a cue is late.** A collie commits one look after it clears the obstacle before. A card is called as soon as the collie has cleared that obstacle and the handler has run the route to their spot. That the route is the shortest, which spot goes with which leg, and the collie's speed and time over each leg are only tested.
 - **No decoy blocks the only path.** On every field there's a path over open grass between any two numbered obstacles, and from the start to each. Every square without a hedge or an obstacle is open grass. A field only refuses a decoy if its square is taken, if it touches the start or a numbered obstacle, or if it would leave no way round. The wording of a refusal is only tested, and so is that a ring has no objections of its own but the turn and the kind.
-- **A decoy is only placed in turn.** Everyone starts a game with two turns, and nobody ever has a third decoy. During a game, the field only changes by one decoy that belongs to the player whose turn it is, and that uses the turn up. The only other ways to lose a turn are to pass, to leave, or to be hurried once a clock has run out. The order of the turns is only tested.
-- **A clock is fair, and it works.** Only `hurry` starts one, with a minute for a turn or five for planning. It ends with that turn or planning, and nothing else stops it or moves it. A player who's kept waiting can always start one, and move the game on once it has run out.
+- **A decoy is only placed in turn.** Everyone starts a game with two turns, and nobody ever has a third decoy. During a game, the field only changes by one decoy that belongs to the player whose turn it is, and that uses the turn up. The only other ways to lose a turn are to pass, to leave, or to be hurried once a clock has run out or while you're away. The order of the turns is only tested.
+- **A clock is fair, and it works.** Only `hurry` starts one, with a minute for a turn or five for planning. It ends with that turn or planning, and nothing else stops it or moves it. A player who's kept waiting can always start one, and move the game on once it has run out. If the ring is waiting only for away players, they can move it on at once.
 - **A plan has three cue cards at most,** with no card twice and no two for one obstacle. During a game, nothing changes it but your own planning.
-- **A ring gives nothing of your plan away until your collie runs.** The answer to a planning command is addressed to you alone. Every other reply and refusal, including those for joining, leaving and `hurry`, is the same whatever you've planned, and if you leave, so are the runs. The collies only run once everyone who's left has said `ready`, or a clock has run out. Delivering each reply to the right players is only tested, and how long a reply takes does depend very slightly on the plans (see NOTES.md).
+- **A ring gives nothing of your plan away until your collie runs.** The answer to a planning command is addressed to you alone. Apart from what you're shown when you come back, every other reply and refusal, including those for joining, leaving, `hurry`, `standings` and a rival's `back`, is the same whatever you've planned, and if you leave, so are the runs. The collies only run once everyone who's left has said `ready`, or on a `hurry` when a clock has run out or all the rest are away. Delivering each reply to the right players is only tested, and how long a reply takes does depend very slightly on the plans (see NOTES.md).
 - **What a ring refuses changes nothing in it.** That the same goes for the whole server, and for lines that aren't commands, is tested.
 - **The lowest score wins.** A score is the run's time, plus five seconds for each mistake, less two for each time that a rival's collie takes your decoy. Every team is ranked, a lower score always has a better place, and equal scores share one. Printing the table and naming the winners are only tested.
+- **A total is the sum of the rounds, and the lowest wins the cup.** Recording a round adds one score for each player, worked out as above, and nothing but the runs changes a score. The cup's winners are just those whose total nobody has beaten, and equal totals share a place. A trial only ends with the runs of its third round, or with its ring. That the runs recorded are the ones narrated, that each player has a row, and the printing of the standings and the cup are only tested.
+- **Only your key gets your seat.** A ring accepts `back` just when the name and key are those of a player in its trial. That each player is told their own key, and nobody else is, is only tested. A ring can't read a key, since its text is private to src/key.stet.
+- **You find your seat as you left it,** apart from what the game has done meanwhile. In a trial, going away and coming back change nothing in the ring but whether you're away: no turn, plan, readiness, score or clock. No rival can take your seat or undo your `ready` in the middle of a game, and any player can begin the next round without you.
 
 The same field and plan always give the same run, because the compiler checks that a run uses no clock, no random numbers and nothing else from outside. That the order in which the decoys were placed makes no difference is only tested, and so is that each collie is given its own handler's plan.
 
-Two rules are checked at run time: a client can't take two seats in a ring, and a course has all its paths before any decoy goes down.
+Two rules are checked at run time: a player can't take two seats in a ring, and a course has all its paths before any decoy goes down.
 
 ## What's only tested
 - **Pulls, times and faults.** Drawn runs on all three courses are compared, leg by leg, with a separate model of `rules` and NOTES.md.
 - **The reason for each wrong turn** has to be true in that model, and be the part of the pull that counted most.
 - **The results table** is worked out word for word, for one to four teams, up to 18 lures, ties and scores below zero.
-- **Drawn games on the whole server** are played twice. Without the refused lines, everyone hears the same. Without one player's planning, their rivals hear the same, apart from the runs that it's in.
-- **Nobody can hold up a game:** players who act at once, leave, go quiet or stop reading, and 50 full rings at once on the built server.
+- **Drawn games on the whole server** are played twice. Without the refused lines, everyone hears the same, in trials too. Without one player's planning, their rivals hear the same, apart from the runs that it's in.
+- **Drawn trials** have their totals, cup and order of placing worked out from each round's results. One player can always finish them, however the others come and go.
+- **Coming back:** what you're shown, which runs count as missed, and several connections that use one key at once.
+- **Nobody can hold up a game:** players who act at once, leave, go quiet or stop reading, and 50 full rings at once on the built server, each with a game and then a trial.
 
 ## The code
 Each module in src/ has its tests beside it.
@@ -75,7 +80,7 @@ Each module in src/ has its tests beside it.
 | grid, ground, course, field | squares, routes, the three courses, and decoys |
 | collie, handler, plan, run | the collie's choice, the handler's path, and one run |
 | picture, commentary, results, help | what players read |
-| command, ring | a typed line, and one ring's game |
+| command, ring | a typed line, and one ring's game or trial |
 | trial, key | a trial's standings and cup, and the keys to its seats |
 | hall, talk, main | all the rings, one connection, and starting up |
 | run_proofs, ring_proofs | the proofs about late cues and secret plans |
