@@ -1,11 +1,10 @@
-import arrays
 import ./key
 import ./run
 
 const names: List<Name> = ["bob", "ann", "abcdefghijklmnop", "cy"]
 
 // Each round has a score for each player, in hundredths of a second.
-fn trial_after(player_count: Int, rounds: [[Int; 4]]) -> Trial {
+fn trial_after(player_count: Int, rounds: [List<Int>]) -> Trial {
   var trial = new()
   for name in names[..player_count] { trial.enter(name, "Fly", key.draw().key) }
   for i, scores in rounds {
@@ -53,7 +52,7 @@ test "any trial's standings add up, and the cup goes to the lowest total" (
   size: u8,
 ) {
   count = 1 + size % 4
-  rounds = drawn.map(scores => arrays.map(scores, score => Int(score)))
+  rounds = drawn.map(scores => scores.map(score => Int(score)))
   var expected: List<Text> = ["team meadow paddock fold total"], winners = List<Text>()
   for total in -6..=6 {
     place = expected.size
