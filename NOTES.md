@@ -1,7 +1,7 @@
 # Notes
 
 ## Open questions about the spec
-- **Has a player missed runs that were sent down a dead connection?** The server can't tell a dead connection from a quiet one until it ends, so we count runs as missed only if it never sent them. A player whose link died unnoticed gets the standings from `back`, but not those runs. The alternative is to show the runs again to anyone who hasn't typed since, which repeats them for some who saw them.
+- **What does `undo` do to a `hurry` clock?** The ticket doesn't say. If it stopped every clock, placing and undoing could hold up a game for good, against rule 7. So my turn comes back with the clock that it had, and only the next player's clock stops. In a ring of three or four, I can only stop theirs once a turn, and after that `undo` is refused while it runs. That's the one refusal that the ticket doesn't give. Without it, I could keep a quiet rival's minute from ever ending, while the others wait.
 
 ## Rules that must always hold
 1. The same course, decoys and plan always give me the same run, in whatever order the decoys were placed.
@@ -14,6 +14,8 @@
 8. My total in a trial is exactly the sum of my rounds' scores, and the lowest total wins the cup.
 9. Only my key gets my seat, nobody else is ever told it or my unrun plan, and I find my seat as I left it, apart from what `hurry` and the runs have done.
 10. A player who's away, or keeps coming and going, can't hold up my trial for good.
+11. A decoy that I've taken back leaves no trace in the field, the runs or the scores.
+12. I can only take back my own decoy, and never after the next turn has ended or the field is set.
 
 ## Other rules that players notice
 The game's `rules` command (src/help.stet) gives the numbers for pulls, looks, cards, faults and scores. Beyond those:
@@ -23,6 +25,7 @@ The game's `rules` command (src/help.stet) gives the numbers for pulls, looks, c
 - Names are 1 to 16 letters or digits, and commands, names and keys ignore case. A line is 256 bytes at most, and news waits while a longer one is still arriving. A bad line gets a reply that begins with "No.", and changes nothing, so a refused decoy doesn't cost the turn.
 - Unless a course is named, each game is on the one after the last game's. Placing first passes round the ring, in the order that the players joined.
 - A decoy has to leave a path between any two numbered obstacles, not just neighbors in the order, and the start counts as one of them.
+- `undo` takes back the decoy that I've just placed, and that turn is mine again, with the others after it as before. The next turn ends, and so it's too late, with a decoy (even one that's taken back), a pass, a `hurry` that passes it, or its player leaving. Anyone else's leaving doesn't end it, and nor does going away or coming back.
 - A decoy tempts its owner's collie too. It scores every time that a rival's collie takes it, even in one run.
 - A path goes from square to touching square, and can't cut the corner of a hedge or an obstacle.
 - A step is one square, or 1.4 on a diagonal. Of equally short ways, a handler takes the step that ends nearest their spot, and then the first clockwise from north. They count as on a square once they've reached it.
@@ -37,6 +40,7 @@ The game's `rules` command (src/help.stet) gives the numbers for pulls, looks, c
 - A handler with a short path stays at its last spot, and one with no path stays at the start.
 - `ready` locks a plan. The plans of those who are still in the ring are shown when the collies run. Equal scores share a place, and lures can take a score below zero.
 - Nobody is on a clock until a waiting rival says `hurry`. After one minute for a decoy, or five for planning, a second `hurry` passes that turn or runs the plans as they stand.
+- A turn that's taken back has the clock that it had before, which has kept running. A clock on the next turn stops, and that player gets a whole minute when they're hurried again. In a ring of three or four, a second `undo` in one turn that would stop a clock is refused.
 - A player who leaves, or loses their connection outside a trial, is out of that game, and their decoys stay. One who falls 64 KB behind in reading is disconnected.
 
 In a trial:
@@ -47,5 +51,5 @@ In a trial:
 - A player whose connection ends without `leave` is away. They keep their seat, turns, plan, readiness and scores, and run in every round. They leave the ring when the trial ends.
 - When the ring is waiting only for away players, a waiting player's `hurry` moves it on at once, as if the clock had run out. Going away or coming back never starts, stops or moves a clock.
 - `back` only works from a connection that's in no ring. A wrong ring, name or key all get the same refusal, even one that's the wrong shape. If the old connection still seems open, it's told, and is then in no ring.
-- A player who comes back is shown the latest runs if they missed them, the standings, what `look` shows and, during planning, their plan.
+- A player who comes back is shown the latest round's runs under "The latest runs:", once any round has run, even if they were sent them before. Then come the standings, what `look` shows and, during planning, their plan.
 - A ring with nobody connected closes, trial and all. So a trial for one doesn't outlive its connection.
