@@ -41,7 +41,7 @@ Between games, `trial` or `trial fold` starts a trial for everyone in the ring. 
     2. ann and Fly                  21.74   30.64   21.10   73.48
     The cup goes to bob.
 
-As a trial starts, you alone are told a line such as `back park ann k7m2x9qa`. If you `quit` or are cut off, you're away: you keep your seat, plan and scores, and your collie still runs. Connect again and type that line to carry on. The others can wait for you, or type `hurry` to move on at once. `leave` withdraws you for good, and a ring with nobody connected closes, trial and all.
+As a trial starts, you alone are told a line such as `back park ann k7m2x9qa`. If you `quit` or are cut off, you're away: you keep your seat, plan and scores, and your collie still runs. Connect again and type that line to carry on. You're shown the latest round's runs, even if you've seen them, and then the standings and the field. The others can wait for you, or type `hurry` to move on at once. `leave` withdraws you for good, and a ring with nobody connected closes, trial and all.
 
 ## What's proved
 Each proof is about the calls that return. That the game never panics is only tested.
@@ -69,7 +69,7 @@ Two rules are checked at run time: a player can't take two seats in a ring, and 
 - **The results table** is worked out word for word, for one to four teams, up to 18 lures, ties and scores below zero.
 - **Drawn games on the whole server** are played twice. Without the refused lines, everyone hears the same, in trials too. Without one player's planning, their rivals hear the same, apart from the runs that it's in.
 - **Drawn trials** have their totals, cup and order of placing worked out from each round's results. One player can always finish them, however the others come and go.
-- **Coming back:** what you're shown, which runs count as missed, and several connections that use one key at once.
+- **Coming back:** what you're shown, and several connections that use one key at once.
 - **Nobody can hold up a game:** players who act at once, leave, go quiet or stop reading, and 50 full rings at once on the built server, each with a game and then a trial.
 
 ## The code

@@ -69,16 +69,7 @@ pub fn Hall.disconnect(edit self, edit tx: Tx, id: ClientId) {
 pub fn Hall.has_output(self, id: ClientId) -> Bool { not @clients.at(id).outbox.text.is_empty() }
 
 pub fn Hall.take_outbox(edit self, id: ClientId) -> Outbox {
-  outbox = replace(edit @clients.at_to_edit(id).outbox, Outbox {})
-
-  // Runs count as missed until now, since a connection can end with them still in its outbox.
-  if not outbox.is_last
-      and @clients.at(id).seat is some(Seat { ring_name, player })
-      and @rings.at(ring_name).owes_runs(player) {
-    @rings.at_to_edit(ring_name).mark_runs_sent(player)
-  }
-
-  outbox
+  replace(edit @clients.at_to_edit(id).outbox, Outbox {})
 }
 
 pub fn Hall.tell(edit self, edit tx: Tx, id: ClientId, text: Str) {

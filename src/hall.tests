@@ -23,7 +23,7 @@ test "an outbox that isn't emptied stops growing" {
 
 type Delivery = sent | left_in_outbox | fell_behind
 
-test "runs count as missed unless they were taken from the outbox" {
+test "a player who comes back is shown the runs, whatever became of them before" {
   var hall = Hall {}, tx = Tx.for_test()
   [ann, bob, bob_again] = [hall.connect(), hall.connect(), hall.connect()]
   hall.join(edit tx, ann, "park", "ann")
@@ -40,5 +40,5 @@ test "runs count as missed unless they were taken from the outbox" {
   if each(false, true) { hall.disconnect(edit tx, bob) }
 
   hall.come_back(edit tx, bob_again, "park", "bob", bobs_key)
-  expect hall.take_outbox(bob_again).text.contains("They're off!") == (delivery is not :sent)
+  expect hall.take_outbox(bob_again).text.count("They're off!") == 1
 }

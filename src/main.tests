@@ -638,7 +638,7 @@ test "of several connections that come back at once, one ends up with the seat" 
   })
 }
 
-test "a player who comes back is shown the runs that they missed, once" with scenarios {
+test "a player who comes back is shown the latest runs, every time" with scenarios {
   with_server(() => {
     back = "back park bob {cut_bob_off()[1]}"
     story = types("ann", "hurry")
@@ -648,12 +648,27 @@ test "a player who comes back is shown the runs that they missed, once" with sce
 
     runs = story.cut_text("as it stands.\n").1?.cut_text("\nFor the next round").0 else ""
     recap = types("bob", back)
-    expect recap == "bob is back.\nYou missed these runs:\n{runs}{types("bob", "look")}"
+    expect recap == "bob is back.\nThe latest runs:\n{runs}{types("bob", "look")}"
     pass_in_turn(["ann"])
     expect types("ann", "hurry").starts_with("ann starts the clock. In 60 seconds")
 
     close("bob")
-    expect types("bob", back) == "bob is back.\n" + types("bob", "standings\nlook")
+    expect types("bob", back) == "bob is back.\nThe latest runs:\n{runs}{types("bob", "look")}"
+  })
+}
+
+test "the latest runs are those of the last round alone, and come before the plan" with scenarios {
+  with_server(() => {
+    keys = begin_trial(["ann", "bob"])
+    _ = play_idly(["ann", "bob"])
+    _ = types("ann", "start")
+    story = play_idly(["ann", "bob"])
+    _ = types("ann", "start")
+    pass_in_turn(["ann", "bob", "ann", "bob"])
+
+    runs = story.cut_text("bob is ready.\n").1?.cut_text("\nFor the next round").0 else ""
+    recap = types("second", "back park bob {keys[1]}")
+    expect recap == "bob is back.\nThe latest runs:\n{runs}{types("second", "look\nplan")}"
   })
 }
 

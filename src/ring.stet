@@ -237,21 +237,7 @@ pub fn Ring.come_back(edit self, name: Str, guess: Str) -> Comeback fails Refusa
   @players[seat].is_away = false
   id = @players[seat].id
   own_plan = if @phase is :planning { "\n{@plan_of(id).describe(@field)}" } else { "" }
-  Comeback {
-    player: id,
-    news: "{name} is back.",
-    recap: "{current.recap(name)}\n{@look()}{own_plan}",
-  }
-}
-
-// Whether the player has yet to be sent the trial's latest runs.
-pub fn Ring.owes_runs(self, id: PlayerId) -> Bool {
-  @trial is some(current) and current.owes_runs(@name_of(id))
-}
-
-pub fn Ring.mark_runs_sent(edit self, id: PlayerId) {
-  name = @name_of(id)
-  if edit @trial is some(current) { current.mark_runs_sent(name) }
+  Comeback { player: id, news: "{name} is back.", recap: "{current.recap()}\n{@look()}{own_plan}" }
 }
 
 pub fn Ring.act(edit self, id: PlayerId, action: Action, now: MonotonicTime) -> Said fails Refusal {

@@ -9,10 +9,9 @@ pub type Event =
   | leaves
   | hangs_up
   | comes_back(Text, Text)
-  | is_sent_runs
   | acts(Action)
 
-type Outcome = said(Said) | came_back(Comeback) | nothing_said | refused(Refusal)
+type Outcome = said(Said) | came_back(Comeback) | refused(Refusal)
 
 fn outcome_of(edit ring: Ring, id: PlayerId, event: Event, now: MonotonicTime) -> Outcome {
   said: Said = match event {
@@ -23,10 +22,6 @@ fn outcome_of(edit ring: Ring, id: PlayerId, event: Event, now: MonotonicTime) -
     :hangs_up => :to_ring(ring.hang_up(id))
     :comes_back(name, guess) =>
       return :came_back(ring.come_back(name, guess) catch why { return :refused(why) })
-    :is_sent_runs => {
-      ring.mark_runs_sent(id)
-      return :nothing_said
-    }
     :acts(action) => ring.act(id, action, now) catch why { return :refused(why) }
   }
 
@@ -116,7 +111,6 @@ pub fn plan_changes_no_reply(twins: Twins, event: Event) -> ProofOnly<Bool> fail
     :leaves => twins.agree_on_leave()
     :hangs_up => twins.agree_on_hang_up()
     :comes_back(name, guess) => twins.agree_on_back(name, guess)
-    :is_sent_runs => twins.agree_on_runs_sent()
     :acts(:look) => twins.agree_on_look()
     :acts(:standings) => twins.agree_on_standings()
     :acts(:start(chosen)) => twins.agree_on_start(chosen)
@@ -157,12 +151,6 @@ fn Twins.agree_on_back(self, name: Text, guess: Text) -> ProofOnly<Bool> {
   claim result
 
   @agree_on(:comes_back(name, guess))
-}
-
-fn Twins.agree_on_runs_sent(self) -> ProofOnly<Bool> {
-  claim result
-
-  @agree_on(:is_sent_runs)
 }
 
 fn Twins.agree_on_look(self) -> ProofOnly<Bool> {

@@ -14,9 +14,8 @@ pub type Trial {
   pub readonly courses: List<Course> = [],
   // These are in joining order.
   pub readonly entries: List<Entry> = [],
-  // The story of the last round that ran, and who has yet to be sent it.
+  // The story of the last round that ran.
   latest_runs: Text = "",
-  owed_runs: List<Name> = [],
 }
   // Everyone has one score for each round that has run.
   claim every entry in @entries { entry.scores.size == @courses.size }
@@ -55,12 +54,7 @@ pub fn Trial.record_round(edit self, ran_on: Course, teams: [Team], story: Str) 
   for edit entry in @entries { entry.scores.push(results.score_of(entry.name, teams)) }
   @courses.push(ran_on)
   @latest_runs = story
-  @owed_runs = @entries.map(entry => entry.name)
 }
-
-pub fn Trial.owes_runs(self, name: Str) -> Bool { @owed_runs.any(owed => owed == name) }
-
-pub fn Trial.mark_runs_sent(edit self, name: Name) { @owed_runs.retain(owed => owed != name) }
 
 fn Entry.total(self) -> Duration {
   claim result == @scores.sum()
@@ -90,13 +84,11 @@ pub fn Trial.standings(self) -> Text {
   text.trim_end()
 }
 
-// What a player who comes back is shown of the trial.
-pub fn Trial.recap(self, name: Str) -> Text {
-  if @owes_runs(name) {
-    "You missed these runs:\n{@latest_runs}\n\n{@standings()}"
-  } else {
-    @standings()
-  }
+// What a player who comes back is shown of the trial. It has the runs even if they were sent
+// before, since the server can't know what arrived.
+pub fn Trial.recap(self) -> Text {
+  if @courses.is_empty() { return @standings() }
+  "The latest runs:\n{@latest_runs}\n\n{@standings()}"
 }
 
 fn Trial.leaders(self) -> List<Text> {
