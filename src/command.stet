@@ -26,6 +26,7 @@ pub type Action =
   | start(Course?)
   | decoy(Kind, Cell)
   | pass
+  | undo
   | secret(Planning)
   | ready
   | hurry
@@ -63,6 +64,7 @@ fn parse_action(words: [Str]) -> Action fails Refusal {
       :decoy(Kind.from_name(kind) else fail one_of(Kind.all.map(k => k.name)), parse_square(square))
     ["decoy", ..] => fail refusal("Name a kind and a square, as in: decoy tunnel s2")
     ["pass"] => :pass
+    ["undo"] => :undo
     ["hurry"] => :hurry
     ["ready"] => :ready
     else => :secret(parse_planning(words))

@@ -748,3 +748,89 @@ test "rivals hear nothing of ann's plan in a trial, whoever comes and goes" with
     and heard.count("Your plan") == 3
     and not heard.contains("e6")
 }
+
+// ann puts her tunnel on s3 and takes it back, so that it's her first turn again.
+fn slip_and_undo() {
+  before = types("ann", "look")
+  expect before.contains("It's ann's turn.") and not before.contains("(T)")
+  expect types("ann", "decoy tunnel s3").contains("(T)")
+  expect types("bob", "undo").starts_with("No. ") and receive("ann") == ""
+
+  news = "ann takes back the decoy tunnel at s3.\n{before}"
+  expect types("ann", "undo") == news and receive("bob") == news
+  expect types("bob", "pass") == "No. It's ann's turn.\n"
+}
+
+// Plays the meadow from ann's first turn, and returns the runs and all that follows them.
+fn finish_meadow(first_turn: Str) -> Text {
+  expect types("ann", first_turn).contains("It's bob's turn.")
+  pass_in_turn(["bob", "ann", "bob"])
+  _ = types("ann", clear_meadow)
+  get_ready(["ann", "bob"])
+}
+
+test "a decoy that's taken back leaves no trace in the runs or the scores" with scenarios {
+  (first_turn, rows) = each(
+    ("decoy tunnel s2", ["ann and Fly 18.74 5 1 21.74", "bob and Moss 19.22 5 0 24.22"]),
+    ("pass", ["ann and Fly 13.44 0 0 13.44", "bob and Moss 13.76 0 0 13.76"]),
+  )
+  with_server(() => {
+    gather("park", ["ann", "bob"])
+    _ = types("ann", "start meadow")
+    slip_and_undo()
+    story = finish_meadow(first_turn)
+    expect rows.all(row => story.words().list().join(" ").contains(row))
+  })
+}
+
+test "a decoy on the wrong square counts if it isn't taken back" with scenarios {
+  with_server(() => {
+    gather("park", ["ann", "bob"])
+    _ = types("ann", "start meadow")
+    story = finish_meadow("decoy tunnel s3")
+    expect story.contains("19.94\n2. bob and Moss") and story.contains("31.28\nThe rosette")
+  })
+}
+
+test "undo is the same in a trial, and back shows runs that were already sent" with scenarios {
+  with_server(() => {
+    back = "back park bob {begin_trial(["ann", "bob"])[1]}"
+    close("bob")
+    expect types("bob", back) == "bob is back.\n" + types("bob", "standings\nlook")
+
+    slip_and_undo()
+    story = finish_meadow("decoy tunnel s2")
+    expect story.contains("21.74   21.74\n2. bob and Moss                 24.22   24.22\n")
+
+    runs = story.cut_text("bob is ready.\n").1?.cut_text("\nFor the next round").0 else ""
+    expect types("second", back)
+      == "bob is back.\nThe latest runs:\n{runs}{types("second", "look")}"
+  })
+}
+
+test "a decoy can still be taken back after either player has been away" with scenarios {
+  with_server(() => {
+    keys = begin_trial(["ann", "bob"])
+    _ = types("ann", "decoy tunnel s3")
+    close("ann")
+    _ = types("ann", "back park ann {keys[0]}")
+    close("bob")
+    news = types("ann", "undo")
+    expect news.starts_with("ann takes back") and news.contains("hedge\nIt's ann's turn.")
+  })
+}
+
+test "of an undo and the next turn at the same moment, only one is taken" with scenarios {
+  with_server(() => {
+    gather("park", ["ann", "bob"])
+    _ = types("ann", "start meadow\ndecoy tunnel s3")
+    replies = simulate(only: [], () => tasks.map_index(2, i => {
+      if i == 0 { send("ann", "undo\n") } else { send("bob", "decoy jump m9\n") }
+    }))
+
+    is_too_late = replies[0].contains("No. ")
+    expect replies[1].contains("No. ") != is_too_late
+    look = types("ann", "look")
+    expect look.contains("(T)") == is_too_late and look.contains("(J)") == is_too_late
+  })
+}

@@ -5,7 +5,7 @@ part ring_proofs
 import ./command { Action, Name, Planning }
 import ./commentary { Team }
 import ./course { Course, Kind }
-import ./field { Field }
+import ./field { Field, Obstacle }
 import ./grid { Cell }
 import ./help
 import ./key { Key }
@@ -41,6 +41,9 @@ fn Player.farewell(self) -> Text { "{@name} leaves with {@collie}." }
 
 type Phase = gathering | placing | planning
 
+// A decoy that can still be taken back, with the field and its turn's clock as they were before it.
+type Placement { owner: PlayerId, decoy: Obstacle, field: Field, deadline: MonotonicTime? }
+
 pub type Ring {
   players: List<Player> = [],
   // The plans are secret, so they're kept apart from the rest, which anyone in the ring may know.
@@ -50,6 +53,8 @@ pub type Ring {
   field: Field,
   // Whose turns are still to come while decoys are placed, beginning with the current one.
   turns: List<PlayerId> = [],
+  // If the turn before the current one ended with a decoy, and its owner is still in the ring.
+  last_placement: Placement? = none,
   next_course: Course = Course.all[0],
   // The seat after that of whoever last placed first. One past the end is the next newcomer's seat,
   // or the first seat if nobody comes.
@@ -174,7 +179,8 @@ pub fn Ring.leave(edit self, id: PlayerId) -> Text {
   player = @players.remove(seat)
   if seat < @next_first_seat { @next_first_seat -= 1 }
   if edit @trial is some(current) { current.withdraw(player.name) }
-  if @turns.first() == id { end_turn(edit @turns, edit @deadline) }
+  if @last_placement?.owner == id { @last_placement = none }
+  if @turns.first() == id { end_turn(edit @turns, edit @deadline, edit @last_placement) }
   @turns.retain(turn => turn != id)
   news = player.farewell()
   if @phase is :gathering or @players.is_empty() { news } else { "{news}\n{@move_on()}" }
@@ -310,6 +316,7 @@ pub fn Ring.act(edit self, id: PlayerId, action: Action, now: MonotonicTime) -> 
     :start(chosen) => :to_ring(@start(id, chosen))
     :decoy(kind, cell) => :to_ring(@place_decoy(id, kind, cell))
     :pass => :to_ring(@pass(id))
+    :undo => :to_ring(@undo(id))
     :secret(step) => {
       @expect_phase(:planning)
       var draft = @plan_of(id)
@@ -478,11 +485,16 @@ fn Ring.expect_turn(self, id: PlayerId) fails Refusal {
   if @turns[0] != id { fail refusal("It's {@name_of(@turns[0])}'s turn.") }
 }
 
-// This takes just two of a ring's fields, since a ring's claims don't hold between placing a decoy
+// This takes just some of a ring's fields, since a ring's claims don't hold between placing a decoy
 // and using up its turn.
-fn end_turn(edit turns: List<PlayerId>, edit deadline: MonotonicTime?) {
+fn end_turn(
+  edit turns: List<PlayerId>,
+  edit deadline: MonotonicTime?,
+  edit last_placement: Placement?,
+) {
   _ = turns.remove(0)
   deadline = none
+  last_placement = none
 }
 
 fn Ring.place_decoy(edit self, id: PlayerId, kind: Kind, cell: Cell) -> Text fails Refusal {
@@ -492,15 +504,38 @@ fn Ring.place_decoy(edit self, id: PlayerId, kind: Kind, cell: Cell) -> Text fai
     fail refusal("You've already placed your {kind.name}. Pick another kind.")
   }
 
+  decoy = Obstacle { cell, kind, role: :decoy(name) }
+  placement = Placement { owner: id, decoy, field: @field, deadline: @deadline }
   @field.add_decoy(kind, cell, name) catch objection { fail refusal(@field.explain(objection)) }
-  end_turn(edit @turns, edit @deadline)
+  end_turn(edit @turns, edit @deadline, edit @last_placement)
+  if not @turns.is_empty() { @last_placement = placement }
   "{name} sets down the decoy {kind.name} at {cell}.\n{picture.draw(@field)}\n{@move_on()}"
 }
 
 fn Ring.pass(edit self, id: PlayerId) -> Text fails Refusal {
   @expect_turn(id)
-  end_turn(edit @turns, edit @deadline)
+  end_turn(edit @turns, edit @deadline, edit @last_placement)
   "{@name_of(id)} passes.\n{@move_on()}"
+}
+
+// The turn comes back with its clock, or a player could place and undo to get out of any `hurry`.
+fn Ring.undo(edit self, id: PlayerId) -> Text fails Refusal {
+  if @phase is :gathering { fail refusal("There's no game under way. {@status()}") }
+  if @phase is :planning { fail refusal("It's too late, since the field is set.") }
+  placement = @last_placement else fail refusal(
+    "You can only take back a decoy that you've just placed, before the next turn ends."
+  )
+
+  if placement.owner != id {
+    fail refusal("The last decoy is {@name_of(placement.owner)}'s, so you can't take it back.")
+  }
+
+  @field = placement.field
+  @turns.insert(0, id)
+  @deadline = placement.deadline
+  @last_placement = none
+  Obstacle { kind, cell, .. } = placement.decoy
+  "{@name_of(id)} takes back the decoy {kind.name} at {cell}.\n{picture.draw(@field)}\n{@status()}"
 }
 
 // This can't see the other players, so its reply can't give away a plan of theirs.

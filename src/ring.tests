@@ -342,6 +342,109 @@ test "a clock that was started for one player is never held against the next" {
   expect ring.types(cy, "hurry").starts_with("cy starts the clock.")
 }
 
+const nothing_to_undo: Str =
+  "No. You can only take back a decoy that you've just placed, before the next turn ends."
+
+test "only the decoy that I've just placed can be taken back" {
+  var ring = ring_of(2)
+  _ = ring.types(ann, "start meadow")
+  expect ring.types(ann, "undo") == nothing_to_undo
+  _ = ring.types(ann, "decoy tunnel s2")
+  expect ring.types(bob, "undo") == "No. The last decoy is ann's, so you can't take it back."
+  _ = ring.types(bob, "pass")
+  expect ring.types(each(ann, bob), "undo") == nothing_to_undo
+  _ = ring.types(ann, "pass")
+  expect ring.types(ann, "undo") == nothing_to_undo
+  expect ring.types(ann, "look").contains("(T)")
+}
+
+test "taking a decoy back doesn't reopen the one before it" {
+  var ring = ring_of(2)
+  _ = ring.types(ann, "start meadow")
+  _ = ring.types(ann, "decoy tunnel s2")
+  before = ring.types(bob, "look")
+  expect before.contains("(T)") and before.contains("It's bob's turn.")
+  _ = ring.types(bob, "decoy jump m9")
+  expect ring.types(bob, "undo") == "bob takes back the decoy jump at m9.\n{before}"
+  expect ring.types(each(ann, bob), "undo") == nothing_to_undo
+}
+
+test "the last turn of a game can't be undone" {
+  var ring = ring_of(2)
+  _ = ring.types(ann, "start meadow")
+  for id in [ann, bob, ann] { _ = ring.types(id, "pass") }
+  expect ring.types(bob, "decoy jump m9").contains("The field is set.")
+  expect ring.types(bob, "undo") == "No. It's too late, since the field is set."
+  for id in [ann, bob] { _ = ring.types(id, "ready") }
+  expect ring.types(bob, "undo").starts_with("No. There's no game under way.")
+  _ = ring.types(ann, "start")
+  expect ring.types(bob, "undo") == nothing_to_undo
+}
+
+test "a gate is open again once its decoy is taken back" {
+  var ring = ring_of(2)
+  for line in ["start paddock", "decoy jump k3"] { _ = ring.types(ann, line) }
+  expect ring.types(bob, "decoy jump k9").starts_with("No. That would block the only path")
+  for line in ["undo", "pass"] { _ = ring.types(ann, line) }
+  expect ring.types(bob, "decoy jump k9").starts_with("bob sets down the decoy jump at k9.")
+}
+
+test "a player who's alone still has both turns after an undo" {
+  var ring = ring_of(1)
+  for line in ["start meadow", "decoy tunnel s3", "undo"] { _ = ring.types(ann, line) }
+  expect ring.types(ann, "decoy tunnel s2").contains("It's ann's turn.")
+  expect ring.types(ann, "decoy jump m9").contains("The field is set.")
+}
+
+test "it's too late to undo once the next player is hurried past, or leaves" {
+  var ring = ring_of(3)
+  for line in ["start", "decoy jump e4", "hurry"] { _ = ring.types(ann, line) }
+  _ = tasks.sleep(1m)
+  news = if each(false, true) { ring.types(cy, "hurry") } else { ring.leave(bob) }
+  expect news.contains("It's cy's turn.")
+  expect ring.types(ann, "undo") == nothing_to_undo
+}
+
+test "an undo gives no turn back to a player who has left" {
+  var ring = ring_of(3)
+  for line in ["start", "decoy jump e4"] { _ = ring.types(ann, line) }
+  if each(false, true) {
+    _ = ring.leave(cy)
+    expect ring.types(ann, "undo").starts_with("ann takes back")
+    expect ring.turns == [ann, bob, ann, bob]
+  } else {
+    _ = ring.leave(ann)
+    expect ring.types(bob, "undo") == nothing_to_undo
+  }
+}
+
+test "placing and undoing doesn't stop or move the clock on my turn" {
+  var ring = ring_of(2)
+  _ = ring.types(ann, "start")
+  _ = ring.types(bob, "hurry")
+  for left in [40, 20, 0] {
+    _ = ring.types(ann, "decoy jump e4")
+    _ = tasks.sleep(20s)
+    expect ring.types(ann, "undo").starts_with("ann takes back")
+    expect ring.types(bob, "hurry").starts_with(
+      if left > 0 { "No. The clock has {left} seconds left." } else { "Time's up. ann passes." }
+    )
+  }
+}
+
+test "an undo stops the clock on the next turn, and it's never held against either player" {
+  var ring = ring_of(2)
+  _ = ring.types(ann, "start")
+  for _ in 0..3 {
+    _ = ring.types(ann, "decoy jump e4")
+    expect ring.types(ann, "hurry").starts_with("ann starts the clock. In 60 seconds")
+    _ = tasks.sleep(1h)
+    expect ring.types(ann, "undo").starts_with("ann takes back")
+  }
+
+  expect ring.types(bob, "hurry").starts_with("bob starts the clock. In 60 seconds")
+}
+
 fn random_action(edit rng: random.Rng) -> Action {
   cell = Cell { x: rng.below(21), y: rng.below(11) }
   match rng.below(10) {

@@ -116,6 +116,7 @@ pub fn plan_changes_no_reply(twins: Twins, event: Event) -> ProofOnly<Bool> fail
     :acts(:start(chosen)) => twins.agree_on_start(chosen)
     :acts(:decoy(kind, cell)) => twins.agree_on_decoy(kind, cell)
     :acts(:pass) => twins.agree_on_pass()
+    :acts(:undo) => twins.agree_on_undo()
     :acts(:secret(step)) => twins.agree_on_planning(step)
     :acts(:ready) => twins.agree_on_ready()
     :acts(:hurry) if twins.a.phase is :planning => twins.agree_on_hurrying_plans()
@@ -181,6 +182,12 @@ fn Twins.agree_on_pass(self) -> ProofOnly<Bool> {
   claim result
 
   @agree_on(:acts(:pass))
+}
+
+fn Twins.agree_on_undo(self) -> ProofOnly<Bool> {
+  claim result
+
+  @agree_on(:acts(:undo))
 }
 
 fn Twins.agree_on_planning(self, step: Planning) -> ProofOnly<Bool> {
