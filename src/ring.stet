@@ -42,7 +42,13 @@ fn Player.farewell(self) -> Text { "{@name} leaves with {@collie}." }
 type Phase = gathering | placing | planning
 
 // A decoy that can still be taken back, with the field and its turn's clock as they were before it.
-type Placement { owner: PlayerId, decoy: Obstacle, field: Field, deadline: MonotonicTime? }
+type Placement {
+  owner: PlayerId,
+  decoy: Obstacle,
+  field: Field,
+  deadline: MonotonicTime?,
+  has_stopped_clock: Bool,
+}
 
 pub type Ring {
   players: List<Player> = [],
@@ -61,6 +67,8 @@ pub type Ring {
   next_first_seat: Size = 0,
   // If someone has asked for the current turn or the planning to end, when it may be ended.
   deadline: MonotonicTime? = none,
+  // Whether an undo of the current turn has stopped a clock on the next one.
+  has_stopped_clock: Bool = false,
   // Each of a trial's rounds is a game, and the ring is gathering between them.
   trial: Trial? = none,
 }
@@ -180,7 +188,10 @@ pub fn Ring.leave(edit self, id: PlayerId) -> Text {
   if seat < @next_first_seat { @next_first_seat -= 1 }
   if edit @trial is some(current) { current.withdraw(player.name) }
   if @last_placement?.owner == id { @last_placement = none }
-  if @turns.first() == id { end_turn(edit @turns, edit @deadline, edit @last_placement) }
+  if @turns.first() == id {
+    end_turn(edit @turns, edit @deadline, edit @has_stopped_clock, edit @last_placement)
+  }
+
   @turns.retain(turn => turn != id)
   news = player.farewell()
   if @phase is :gathering or @players.is_empty() { news } else { "{news}\n{@move_on()}" }
@@ -490,10 +501,12 @@ fn Ring.expect_turn(self, id: PlayerId) fails Refusal {
 fn end_turn(
   edit turns: List<PlayerId>,
   edit deadline: MonotonicTime?,
+  edit has_stopped_clock: Bool,
   edit last_placement: Placement?,
 ) {
   _ = turns.remove(0)
   deadline = none
+  has_stopped_clock = false
   last_placement = none
 }
 
@@ -505,16 +518,23 @@ fn Ring.place_decoy(edit self, id: PlayerId, kind: Kind, cell: Cell) -> Text fai
   }
 
   decoy = Obstacle { cell, kind, role: :decoy(name) }
-  placement = Placement { owner: id, decoy, field: @field, deadline: @deadline }
+  placement = Placement {
+    owner: id,
+    decoy,
+    field: @field,
+    deadline: @deadline,
+    has_stopped_clock: @has_stopped_clock,
+  }
+
   @field.add_decoy(kind, cell, name) catch objection { fail refusal(@field.explain(objection)) }
-  end_turn(edit @turns, edit @deadline, edit @last_placement)
+  end_turn(edit @turns, edit @deadline, edit @has_stopped_clock, edit @last_placement)
   if not @turns.is_empty() { @last_placement = placement }
   "{name} sets down the decoy {kind.name} at {cell}.\n{picture.draw(@field)}\n{@move_on()}"
 }
 
 fn Ring.pass(edit self, id: PlayerId) -> Text fails Refusal {
   @expect_turn(id)
-  end_turn(edit @turns, edit @deadline, edit @last_placement)
+  end_turn(edit @turns, edit @deadline, edit @has_stopped_clock, edit @last_placement)
   "{@name_of(id)} passes.\n{@move_on()}"
 }
 
@@ -530,6 +550,15 @@ fn Ring.undo(edit self, id: PlayerId) -> Text fails Refusal {
     fail refusal("The last decoy is {@name_of(placement.owner)}'s, so you can't take it back.")
   }
 
+  // Otherwise this player and a quiet one could keep a third waiting for good.
+  if @deadline is not none and placement.has_stopped_clock and @players.size > 2 {
+    next = @name_of(@turns[0])
+    fail refusal(
+      "{next} is on the clock, and you've already stopped it once by taking a decoy back."
+    )
+  }
+
+  @has_stopped_clock = placement.has_stopped_clock or @deadline is not none
   @field = placement.field
   @turns.insert(0, id)
   @deadline = placement.deadline

@@ -445,6 +445,26 @@ test "an undo stops the clock on the next turn, and it's never held against eith
   expect ring.types(bob, "hurry").starts_with("bob starts the clock. In 60 seconds")
 }
 
+test "undoing can't keep a quiet player's clock from running out while a third waits" {
+  var ring = ring_of(3)
+  _ = ring.types(ann, "start")
+
+  // ann may stop bob's clock once in each of her turns, and undo as often as she likes without one.
+  for kind in ["jump", "tunnel"] {
+    place = "decoy {kind} {if kind == "jump" { "e4" } else { "s2" }}"
+    for line in [place, "undo", place, "hurry", "undo", place, "undo", place] {
+      expect not ring.types(ann, line).starts_with("No.")
+    }
+
+    expect ring.types(cy, "hurry").starts_with("cy starts the clock. In 60 seconds")
+    expect ring.types(ann, "undo")
+      == "No. bob is on the clock, and you've already stopped it once by taking a decoy back."
+    _ = tasks.sleep(1m)
+    expect ring.types(cy, "hurry").starts_with("Time's up. bob passes.")
+    _ = ring.types(cy, "pass")
+  }
+}
+
 fn random_action(edit rng: random.Rng) -> Action {
   cell = Cell { x: rng.below(21), y: rng.below(11) }
   match rng.below(10) {
