@@ -231,7 +231,7 @@ fn random_planning(edit rng: random.Rng) -> Text {
 // The moves come in spells that suit each part of a game, so that games get finished.
 fn random_moves(seed: u32) -> List<Move> {
   var rng = random.new(seed)
-  List.filled_by(120, i => {
+  moves = List.filled_by(120, i => {
     seat = if i < 3 { i } else { rng.below(3) }
     line = match rng.below(20) {
       _ if i < 3 => "join park {seats[seat]}"
@@ -249,6 +249,21 @@ fn random_moves(seed: u32) -> List<Move> {
 
     Move { seat, line }
   })
+
+  with_undos(edit rng, moves)
+}
+
+// Follows some of the decoys with an undo, by either their owner or a rival.
+fn with_undos(edit rng: random.Rng, moves: [Move]) -> List<Move> {
+  var all = List<Move>()
+  for move in moves {
+    all.push(move)
+    if move.line.starts_with("decoy") and rng.below(4) == 0 {
+      all.push(Move { seat: (move.seat + rng.below(2)) % 3, line: "undo" })
+    }
+  }
+
+  all
 }
 
 // Plays the moves again without the ones that were refused, and returns those refusals.
@@ -297,6 +312,8 @@ test "no kind of refusal changes anything, or is heard by anyone else" with scen
     "already said so",
     "waiting for you",
     "The clock has",
+    "you've just placed",
+    "can't take it back",
   ] {
     if not refusals.contains(words) { panic("never refused with: {words}") }
   }
@@ -702,7 +719,7 @@ fn random_trial_moves(seed: u32) -> List<Move> {
     moves.push(Move { seat, line })
   }
 
-  moves
+  with_undos(edit rng, moves)
 }
 
 test "any trial goes the same without its refused lines" (seed: u32) with scenarios {

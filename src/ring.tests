@@ -467,7 +467,7 @@ test "undoing can't keep a quiet player's clock from running out while a third w
 
 fn random_action(edit rng: random.Rng) -> Action {
   cell = Cell { x: rng.below(21), y: rng.below(11) }
-  match rng.below(10) {
+  match rng.below(11) {
     0 => :start(none)
     1..=3 => :decoy(Kind.all[rng.below(3)], cell)
     4 => :pass
@@ -475,6 +475,7 @@ fn random_action(edit rng: random.Rng) -> Action {
     6 => :secret(:cue(Card { cue: Cue.all[rng.below(5)], leg: 1 + rng.below(6) }))
     7 => :ready
     8 => :hurry
+    9 => :undo
     else => :look
   }
 }
@@ -504,6 +505,85 @@ test "whatever the others do, nobody gets a third decoy, and ann alone can finis
   }
 
   expect ring.phase == :gathering
+}
+
+// Returns the line and its answer. These squares include both of the paddock's gates.
+fn Ring.place_at_random(edit self, edit rng: random.Rng, id: PlayerId) -> (Text, Text) {
+  square = ["k3", "k9", "e4", "r3", "t8", "m10", "e9", "i5", "q7"][rng.below(9)]
+  line = "decoy {Kind.all[rng.below(3)].name} {square}"
+  (line, @types(id, line))
+}
+
+test "a game goes as if the decoys that were taken back had never been placed" (seed: u32) {
+  var rng = random.new(seed), ring = ring_of(1 + rng.below(4))
+  _ = ring.types(ann, "start paddock")
+
+  // The model is the moves that stand, and the player who may undo.
+  started = copy ring
+  var kept = List<(PlayerId, Text)>(), may_undo: PlayerId? = none
+  while ring.turns.first() is some(current) {
+    id = ring.members()[rng.below(ring.members().size)]
+    match rng.below(20) {
+      0 if id != ann => {
+        _ = ring.leave(id)
+        kept.push((id, "leave"))
+        if id == current { may_undo = none }
+      }
+      0 | 1 => {
+        _ = ring.types(current, "pass")
+        kept.push((current, "pass"))
+        may_undo = none
+      }
+      2..=6 => {
+        (line, news) = ring.place_at_random(edit rng, current)
+        if news.starts_with("No.") { continue }
+        kept.push((current, line))
+        may_undo = current
+      }
+      else => {
+        expect ring.types(id, "undo").starts_with("No.") == (may_undo != id)
+        if may_undo != id { continue }
+        _ = kept.remove(kept.find_last_where(move => move.0 == id) else panic("they placed one"))
+        may_undo = none
+      }
+    }
+
+    var plain = copy started
+    for (mover, line) in kept {
+      _ = if line == "leave" { plain.leave(mover) } else { plain.types(mover, line) }
+    }
+
+    expect ring.field.obstacles == plain.field.obstacles and ring.turns == plain.turns
+    if plain.phase is :planning {
+      for each in ring.members() {
+        expect ring.types(each, "undo").starts_with("No.")
+        expect ring.types(each, "ready") == plain.types(each, "ready")
+      }
+    }
+  }
+}
+
+test "however the others place and undo, ann alone can get the field set" (seed: u32) {
+  var rng = random.new(seed), ring = ring_of(2 + rng.below(3))
+  rivals = ring.members().filter(id => id != ann)
+  _ = ring.types(ann, "start paddock")
+
+  // She has two passes, and three hurries for each other turn, since one clock may be stopped.
+  for _ in 0..2 + 3 * 2 * rivals.size {
+    // Whoever can undo does, and may place again at once. Nobody else takes their turn by choice.
+    for id in rivals {
+      is_undone = not ring.types(id, "undo").starts_with("No.")
+      if rng.below(10) < (if is_undone { 9 } else { 3 }) { _ = ring.place_at_random(edit rng, id) }
+    }
+
+    if ring.turns.first() is some(current) {
+      _ = ring.types(ann, if current == ann { "pass" } else { "hurry" })
+    }
+
+    _ = tasks.sleep(1m)
+  }
+
+  expect ring.phase == :planning
 }
 
 fn trial_ring(count: Int) -> Ring {
@@ -616,6 +696,7 @@ test "whatever the others do in a trial, the totals add up, and ann alone can fi
   is_flapping: Bool,
 ) {
   var rng = random.new(seed), ring = ring_of(4), totals = [0; 4], rounds = 0, anns_steps = 0
+  var undos = 0
   drawn = List.filled_by(4, _ => key.draw())
   _ = ring.start_trial(ann, none, drawn.map(each => each.key))
   while ring.trial is not none {
@@ -651,9 +732,11 @@ test "whatever the others do in a trial, the totals add up, and ann alone can fi
 
     ring.expect_totals(edit totals, entered, news)
     rounds += news.count("They're off!")
+    undos += news.count("takes back")
 
-    // A round is a start, her two passes and a ready, and two hurries for each of seven waits.
-    expect anns_steps <= 3 * 18
+    // A round is a start, her two passes and a ready, and two hurries for each of seven waits. An
+    // undo may stop a clock that she has started.
+    expect anns_steps <= 3 * 18 + undos
   }
 
   expect rounds == 3
