@@ -33,6 +33,8 @@ The server is for friends. Anyone who can reach it and knows a ring's name can j
 
 That "go!" left ann behind. Leave it out, and Fly runs a clear round.
 
+If you put a decoy on the wrong square, `undo` takes it back, and that turn is yours again. It's too late once the next turn has ended or the field is set, so the last turn of a game can't be undone. It's no way out of a `hurry`: a clock on your turn keeps running. One on the next turn stops, but in a ring of three or four you can only stop it once a turn, and then `undo` is refused while it runs.
+
 ## A trial
 Between games, `trial` or `trial fold` starts a trial for everyone in the ring. It has three rounds, one on each course, and any player begins the next with `start`. In rounds 2 and 3, the lowest total places first. Everyone sees the standings after each round, and `standings` shows them in between:
 

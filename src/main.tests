@@ -43,6 +43,8 @@ test "a visitor can read up on the game, but has to join a ring to play" with sc
     expect send("ann", "help\n") == "{help.welcome}\n{help.commands}\n"
     expect send("ann", "rules\n").contains("appeal    tunnel 10, jump 5, poles 0\n")
     expect send("ann", "rules\n").contains("type: trial. It has 3 rounds,")
+    expect send("ann", "help\n").contains("\nundo ")
+      and send("ann", "rules\n").contains("type: undo.")
     expect send("ann", "courses\n").starts_with("meadow: ")
     expect send("ann", "start\n").starts_with("No. Join a ring first")
   })
