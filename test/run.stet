@@ -1,6 +1,7 @@
 // Plays the largest game, with four players and eight decoys, in 50 rings at once on the built
-// server. Every ring has the same field and plans, so every player has to hear the same runs. Then
-// every ring holds a trial, in which three players are cut off and come back in each round.
+// server, with an undo on the fullest field that allows one. Every ring has the same field and
+// plans, so every player has to hear the same runs. Then every ring holds a trial, in which three
+// players are cut off and come back in each round.
 //
 // The program's path is in PROGRAM, and a free port is in PORT.
 import exec
@@ -24,6 +25,7 @@ const moves: List<(Int, Text, Text)> = [
   (3, "decoy tunnel t8", "tunnel at t8."),
   (0, "decoy jump m10", "jump at m10."),
   (1, "decoy poles e9", "poles at e9."),
+  (2, "decoy jump i6\nundo", "cy takes back the decoy jump at i6."),
   (2, "decoy jump i5", "jump at i5."),
   (3, "decoy poles q7", "poles at q7."),
   (0, "path a1 u1 a1 u1 a1 u1\ncue go 1\ncue here 2\ncue left 6\nwalk\nready", "ann is ready."),
