@@ -51,10 +51,11 @@ Each proof is about the calls that return. That the game never panics is only te
 - **A late cue can't change a choice.** Take any of the late cards out of a plan, and every choice, time and fault of the run is the same. A cue that's in time is always heard.
 - **When a cue is late.** A collie commits one look after it clears the obstacle before. A card is called as soon as the collie has cleared that obstacle and the handler has run the route to their spot. That the route is the shortest, which spot goes with which leg, and the collie's speed and time over each leg are only tested.
 - **No decoy blocks the only path.** On every field there's a path over open grass between any two numbered obstacles, and from the start to each. Every square without a hedge or an obstacle is open grass. A field only refuses a decoy if its square is taken, if it touches the start or a numbered obstacle, or if it would leave no way round. The wording of a refusal is only tested, and so is that a ring has no objections of its own but the turn and the kind.
-- **A decoy is only placed in turn.** Everyone starts a game with two turns, and nobody ever has a third decoy. During a game, the field only changes by one decoy that belongs to the player whose turn it is, and that uses the turn up. The only other ways to lose a turn are to pass, to leave, or to be hurried once a clock has run out or while you're away. The order of the turns is only tested.
-- **A clock is fair, and it works.** Only `hurry` starts one, with a minute for a turn or five for planning. It ends with that turn or planning, and nothing else stops it or moves it. A player who's kept waiting can always start one, and move the game on once it has run out. If the ring is waiting only for away players, they can move it on at once.
+- **A decoy is only placed in turn.** Everyone starts a game with two turns, and nobody ever has a third decoy. During a game, the field only changes by one decoy that belongs to the player whose turn it is, and that uses the turn up, or by an undo. The only other ways to lose a turn are to pass, to leave, or to be hurried once a clock has run out or while you're away. The order of the turns is only tested.
+- **An undo leaves no trace, and only takes back your own decoy.** It's only accepted from the player who placed the last decoy, and never once the next turn has ended or the field is set. It brings back the very field from before that decoy, puts their turn ahead of the others, and touches no plan or score. That the runs then go as if the decoy had never been placed is only tested, and so is that you can undo whenever `rules` says that you can.
+- **A clock is fair, and it works.** Only `hurry` starts one, with a minute for a turn or five for planning. It ends with that turn or planning. Nothing else stops it or moves it, except that an undo stops a clock on the next turn, and brings back the undone turn's own clock just as it was. A player who's kept waiting can always start one, and move the game on once it has run out. If the ring is waiting only for away players, they can move it on at once. That undoing again and again can't hold up a game is only tested.
 - **A plan has three cue cards at most,** with no card twice and no two for one obstacle. During a game, nothing changes it but your own planning.
-- **A ring gives nothing of your plan away until your collie runs.** The answer to a planning command is addressed to you alone. Apart from what you're shown when you come back, every other reply and refusal, including those for joining, leaving, `hurry`, `standings` and a rival's `back`, is the same whatever you've planned, and if you leave, so are the runs. The collies only run once everyone who's left has said `ready`, or on a `hurry` when a clock has run out or all the rest are away. Delivering each reply to the right players is only tested, and how long a reply takes does depend very slightly on the plans (see NOTES.md).
+- **A ring gives nothing of your plan away until your collie runs.** The answer to a planning command is addressed to you alone. Apart from what you're shown when you come back, every other reply and refusal, including those for joining, leaving, `hurry`, `undo`, `standings` and a rival's `back`, is the same whatever you've planned, and if you leave, so are the runs. The collies only run once everyone who's left has said `ready`, or on a `hurry` when a clock has run out or all the rest are away. Delivering each reply to the right players is only tested, and how long a reply takes does depend very slightly on the plans (see NOTES.md).
 - **What a ring refuses changes nothing in it.** That the same goes for the whole server, and for lines that aren't commands, is tested.
 - **The lowest score wins.** A score is the run's time, plus five seconds for each mistake, less two for each time that a rival's collie takes your decoy. Every team is ranked, a lower score always has a better place, and equal scores share one. Printing the table and naming the winners are only tested.
 - **A total is the sum of the rounds, and the lowest wins the cup.** Recording a round adds one score for each player, worked out as above, and nothing but the runs changes a score. The cup's winners are just those whose total nobody has beaten, and equal totals share a place. A trial only ends with the runs of its third round, or with its ring. That the runs recorded are the ones narrated, that each player has a row, and the printing of the standings and the cup are only tested.
@@ -71,6 +72,7 @@ Two rules are checked at run time: a player can't take two seats in a ring, and 
 - **The results table** is worked out word for word, for one to four teams, up to 18 lures, ties and scores below zero.
 - **Drawn games on the whole server** are played twice. Without the refused lines, everyone hears the same, in trials too. Without one player's planning, their rivals hear the same, apart from the runs that it's in.
 - **Drawn trials** have their totals, cup and order of placing worked out from each round's results. One player can always finish them, however the others come and go.
+- **Drawn games with undos** have the same field, turns and runs as when they're played without the decoys that were taken back. One player can always get the field set, however the others place and undo.
 - **Coming back:** what you're shown, and several connections that use one key at once.
 - **Nobody can hold up a game:** players who act at once, leave, go quiet or stop reading, and 50 full rings at once on the built server, each with a game and then a trial.
 

@@ -91,14 +91,36 @@ pub type Ring {
   claim every player in @players {
     @field.decoys_of(player.name) + @turns.count_of(player.id) <= 2
   }
+  // The field that an undo would bring back lacks just the last decoy, which is that player's own.
+  claim if @last_placement is some(last) {
+    not @turns.is_empty()
+      and has_one_more(last.field, @field, last.decoy)
+      and any player in @players {
+        player.id == last.owner and last.decoy.role == :decoy(player.name)
+      }
+  }
   // Whatever is refused changes nothing.
   claim every pub method {
     if fails { identical(self, old self) }
   }
   // During a game, the field only ever changes by one decoy, which belongs to the player whose turn
-  // it was, and uses that turn up.
+  // it was, and uses that turn up. An undo is just the reverse.
   claim every pub method {
-    old @phase is :gathering or identical(@field, old @field) or is_decoy_in_turn(old self, self)
+    old @phase is :gathering
+      or identical(@field, old @field)
+      or is_decoy_in_turn(old self, self)
+      or is_decoy_in_turn(self, old self)
+  }
+  // A decoy can only be taken back from when it's placed until the next turn ends. What's kept for
+  // that is the very field and clock that there were before it.
+  claim every pub method {
+    if @last_placement is some(last) {
+      (identical(@last_placement, old @last_placement) and is_same_turn(old self, self))
+        or (is_decoy_in_turn(old self, self)
+          and last.owner == (old @turns)[0]
+          and identical(last.field, old @field)
+          and last.deadline == old @deadline)
+    }
   }
   // A trial only ends with the runs of its third round, and only runs change a score.
   claim every pub method {
@@ -114,6 +136,19 @@ spec fn follows_on(was: Trial, after: Trial?, has_run: Bool) -> Bool {
   }
 
   now.courses == was.courses and every entry in now.entries { was.entries.has(entry) }
+}
+
+spec fn has_one_more(before: Field, after: Field, decoy: Obstacle) -> Bool {
+  after.stops == before.stops
+    and after.hedges == before.hedges
+    and after.obstacles == before.obstacles + [decoy]
+}
+
+// It's the same player's turn, and they haven't used one up.
+spec fn is_same_turn(before: Ring, after: Ring) -> Bool {
+  before.turns.first() is some(current)
+    and after.turns.first() == current
+    and after.turns.count_of(current) == before.turns.count_of(current)
 }
 
 spec fn is_decoy_in_turn(before: Ring, after: Ring) -> Bool {
@@ -269,6 +304,36 @@ pub fn Ring.act(edit self, id: PlayerId, action: Action, now: MonotonicTime) -> 
     (old @turns).first() == id and @turns == (old @turns)[1..]
   }
 
+  // Every decoy is kept for an undo, unless it sets the field.
+  claim if succeeds and action is :decoy(_, _) and @phase is :placing {
+    @last_placement is some(last) and last.has_stopped_clock == old @has_stopped_clock
+  }
+
+  // Only its owner can take it back. They're only refused if that would stop the next player's
+  // clock a second time while a third player waits.
+  claim if action is :undo {
+    succeeds
+      == (old @last_placement is some(last)
+        and last.owner == id
+        and not (old @deadline is not none and last.has_stopped_clock and old @players.size >= 3))
+  }
+
+  // An undo brings back the field, the turn and the clock from before the decoy. Beyond that, it
+  // only notes whether it has stopped a clock.
+  claim if succeeds and action is :undo {
+    old @phase is :placing
+      and old @last_placement is some(last)
+      and @turns == [id] + old @turns
+      and identical(self, Ring {
+        ..old self,
+        field: last.field,
+        turns: @turns,
+        deadline: last.deadline,
+        last_placement: none,
+        has_stopped_clock: last.has_stopped_clock or old @deadline is not none,
+      })
+  }
+
   // Nobody loses their seat or their readiness by what a rival does in the middle of a game, and
   // only the runs touch a trial.
   claim if old @phase is not :gathering and @phase is not :gathering {
@@ -290,15 +355,17 @@ pub fn Ring.act(edit self, id: PlayerId, action: Action, now: MonotonicTime) -> 
   }
 
   // Nothing else changes the field. Nor the turns, unless time is called on the current one.
-  claim if action is not :start(_) | :decoy(_, _) { identical(@field, old @field) }
-  claim if action is not :start(_) | :decoy(_, _) | :pass and @turns != old @turns {
+  claim if action is not :start(_) | :decoy(_, _) | :undo { identical(@field, old @field) }
+  claim if action is not :start(_) | :decoy(_, _) | :pass | :undo and @turns != old @turns {
     action is :hurry and (old self).may_call_time(now) and @turns == (old @turns)[1..]
   }
 
   // Only `hurry` starts a clock, with a minute for a turn or five for planning. It ends with that
-  // turn or planning, and nothing else stops it or moves it.
+  // turn or planning, and nothing else but an undo stops it or moves it.
   claim @deadline
-    == if @turns != old @turns or @phase != old @phase {
+    == if action is :undo and succeeds {
+      (old @last_placement)?.deadline
+    } else if @turns != old @turns or @phase != old @phase {
       none
     } else if action is :hurry and succeeds {
       now + if @phase is :placing { 1m } else { 5m }
