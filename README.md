@@ -46,21 +46,24 @@ Between games, `trial` or `trial fold` starts a trial for everyone in the ring. 
 As a trial starts, you alone are told a line such as `back park ann k7m2x9qa`. If you `quit` or are cut off, you're away: you keep your seat, plan and scores, and your collie still runs. Connect again and type that line to carry on. You're shown the latest round's runs, even if you've seen them, and then the standings and the field. The others can wait for you, or type `hurry` to move on at once. `leave` withdraws you for good, and a ring with nobody connected closes, trial and all.
 
 ## What's proved
-Each proof is about the calls that return. That the game never panics is only tested.
+The proofs are about the game's rules, inside one ring. What surrounds them is only tested: reading your line, knowing which player a connection belongs to, wording and printing each reply, and delivering it to the right players. So is that the game never panics.
 
 - **A late cue can't change a choice.** Take any of the late cards out of a plan, and every choice, time and fault of the run is the same. A cue that's in time is always heard.
-- **When a cue is late.** A collie commits one look after it clears the obstacle before. A card is called as soon as the collie has cleared that obstacle and the handler has run the route to their spot. That the route is the shortest, which spot goes with which leg, and the collie's speed and time over each leg are only tested.
-- **No decoy blocks the only path.** On every field there's a path over open grass between any two numbered obstacles, and from the start to each. Every square without a hedge or an obstacle is open grass. A field only refuses a decoy if its square is taken, if it touches the start or a numbered obstacle, or if it would leave no way round. The wording of a refusal is only tested, and so is that a ring has no objections of its own but the turn and the kind.
-- **A decoy is only placed in turn.** Everyone starts a game with two turns, and nobody ever has a third decoy. During a game, the field only changes by one decoy that belongs to the player whose turn it is, and that uses the turn up, or by an undo. The only other ways to lose a turn are to pass, to leave, or to be hurried once a clock has run out or while you're away. The order of the turns is only tested.
-- **An undo leaves no trace, and only takes back your own decoy.** It's only accepted from the player who placed the last decoy, and never once the next turn has ended or the field is set. It brings back the very field from before that decoy, puts their turn ahead of the others, and touches no plan or score. That the runs then go as if the decoy had never been placed is only tested, and so is that you can undo whenever `rules` says that you can.
-- **A clock is fair, and it works.** Only `hurry` starts one, with a minute for a turn or five for planning. It ends with that turn or planning. Nothing else stops it or moves it, except that an undo stops a clock on the next turn, and brings back the undone turn's own clock just as it was. A player who's kept waiting can always start one, and move the game on once it has run out. If the ring is waiting only for away players, they can move it on at once. That undoing again and again can't hold up a game is only tested.
+- **A cue is late only if it's called after the collie commits.** A collie commits after its look, which begins as it clears the obstacle before. A card is called as soon as that look has begun and the handler has run to their spot. That the handler takes the shortest route to the right spot is only tested, and so are the collie's speed and time over each leg.
+- **No decoy blocks the only path.** There's always a path over open grass between any two numbered obstacles, and from the start to each. Nothing is in the way but hedges and obstacles. A square is only ruled out if it's taken, touches the start or a numbered obstacle, or would leave no way round. That a decoy on any other square is accepted, given your turn and a kind that you haven't used, is only tested.
+- **A decoy is only placed in turn.** Everyone starts a game with two turns, and nobody ever has a third decoy. During a game, the field only changes by an undo, or by one decoy from the player whose turn it is, which uses that turn up. Otherwise you only lose a turn if you pass, leave, are cut off outside a trial, or are hurried once your clock has run out or while you're away. The order of the turns is only tested, and so is that a decoy is of the kind and on the square that you asked for.
+- **An undo only takes back your own decoy, and leaves the field as it was.** It's only accepted from the player who placed the last decoy, and never once the next turn has ended or the field is set. It gives them that turn back, and touches no plan or score. That the runs then go as if the decoy had never been placed is only tested, and so is that you can undo whenever `rules` says that you can.
+- **A clock gives you a minute for a turn, or five for planning.** Only `hurry` starts one, and it ends with that turn or planning. Only an undo can change it: that stops a clock on the next turn, and brings back the undone turn's clock, which may have run out meanwhile. If you're kept waiting, you can always start a clock, and move the game on once it has run out, or at once if the ring is waiting only for away players. That undoing again and again can't hold up a game is only tested.
 - **A plan has three cue cards at most,** with no card twice and no two for one obstacle. During a game, nothing changes it but your own planning.
-- **A ring gives nothing of your plan away until your collie runs.** The answer to a planning command is addressed to you alone. Apart from what you're shown when you come back, every other reply and refusal, including those for joining, leaving, `hurry`, `undo`, `standings` and a rival's `back`, is the same whatever you've planned, and if you leave, so are the runs. The collies only run once everyone who's left has said `ready`, or on a `hurry` when a clock has run out or all the rest are away. Delivering each reply to the right players is only tested, and how long a reply takes does depend very slightly on the plans (see NOTES.md).
-- **What a ring refuses changes nothing in it.** That the same goes for the whole server, and for lines that aren't commands, is tested.
-- **The lowest score wins.** A score is the run's time, plus five seconds for each mistake, less two for each time that a rival's collie takes your decoy. Every team is ranked, a lower score always has a better place, and equal scores share one. Printing the table and naming the winners are only tested.
-- **A total is the sum of the rounds, and the lowest wins the cup.** Recording a round adds one score for each player, worked out as above, and nothing but the runs changes a score. The cup's winners are just those whose total nobody has beaten, and equal totals share a place. A trial only ends with the runs of its third round, or with its ring. That the runs recorded are the ones narrated, that each player has a row, and the printing of the standings and the cup are only tested.
-- **Only your key gets your seat.** A ring accepts `back` just when the name and key are those of a player in its trial. That each player is told their own key, and nobody else is, is only tested. A ring can't read a key, since its text is private to src/key.stet.
-- **You find your seat as you left it,** apart from what the game has done meanwhile. In a trial, going away and coming back change nothing in the ring but whether you're away: no turn, plan, readiness, score or clock. No rival can take your seat or undo your `ready` in the middle of a game, and any player can begin the next round without you.
+- **Your plan is secret until your collie runs.** Your planning is answered to you alone. Until the runs, whatever a rival is told is the same whatever you've planned, and if you leave first, so are the runs. How long a reply takes may depend very slightly on the plans.
+- **The runs wait for everyone in the ring to say `ready`,** unless a `hurry` comes when the clock has run out or all who aren't ready are away. For a player who's away in a trial's last round, this isn't proved.
+- **A command that a ring refuses changes nothing in it.**
+- **The lowest score wins.** A score is the run's time, plus five seconds for each mistake, less two for each time that a rival's collie takes your decoy. Every team is ranked, a lower score always has a better place, and equal scores share one.
+- **A total is the sum of the rounds, and the lowest wins the cup.** Recording a round adds one score for each player, worked out as above, and nothing but the runs changes a score. Equal totals share a place, or the cup. A trial only ends with the runs of its third round, or when its ring closes. That the runs recorded are the ones narrated is only tested, and so is that each player has a row in the standings.
+- **Only your key gets your seat.** A ring accepts `back` just when the name and key are those of a player in its trial. A ring can check a key but can't read it, since its text is private to src/key.stet. That each player gets a different key, and is the only one told it, is only tested.
+- **In a trial, going away and coming back change nothing else:** no turn, plan, readiness, score or clock. While decoys are placed and plans are made, no rival's command can take your seat or cancel your `ready`. Any player can begin the next round without you. That you keep your seat from one round to the next is only tested.
+
+No proof keeps you connected. A rival who floods the ring can get you cut off, and outside a trial that puts you out of the game (see REVIEWS.md).
 
 The same field and plan always give the same run, because the compiler checks that a run uses no clock, no random numbers and nothing else from outside. That the order in which the decoys were placed makes no difference is only tested, and so is that each collie is given its own handler's plan.
 
