@@ -15,3 +15,16 @@ README.md or NOTES.md allows each of these, but they could hurt a player. The wo
 3. **A trial is lost if everyone is cut off at once,** as friends on one Wi-Fi would be, or a player who's alone. Each was told "If you're cut off, type: back …", and 0.1 s later that line is refused, just as a wrong key is. A restart loses every trial too. Should an empty ring be kept for a few minutes?
 4. **A rival's `hurry` can deny me an `undo`.** In a ring of three: ann `decoy tunnel s3`, cy `hurry`, ann `undo` and `decoy tunnel s2`, cy `hurry`. ann's `undo` is now refused, though bob's turn hasn't ended. And in any ring, if I was hurried, placed in time and undo after my minute is up, the next `hurry` passes my turn at once, so I lose both the decoy and the turn. Both belong to the open question in NOTES.md.
 5. **A stranger can lock friends out of their ring.** eve joins ann's ring and types `trial`, and bob's `join` is refused until it ends. Nobody can remove her, so the friends have to pick another ring.
+
+## 2027-01-09, at bb72f25 (a second look at the same code)
+**No bug found.** This looked where the review above didn't, all on the built server:
+- **What players read, against a separate model:** 2,400 four-player games, with the decoys crowded into corners, gates and the pen. Every figure in `walk` and `scout` agreed, and so did `plan`, each refused path or card, and every line of 9,600 narrated runs, with 20,100 reasons for wrong turns and 3,655 late cues. 891 fields had a decoy that no collie could reach, and 469 had a walled-off patch of grass. 18 more runs had a dead heat. The right obstacle won each, so I never saw the wording for losing one. README.md's sample game prints as shown.
+- **Slow and broken input:** a byte at a time, half a line held for over two minutes while news still arrived, a close straight after `leave`, a byte order mark, and first lines that look like HTTP. A real HTTP request is hung up on. A last line with no line ending is ignored.
+- **Endings:** the last unready player going by `leave`, `quit`, a close or a reset, on the fullest field. A `leave` that ends a trial while another player is away. A player who stops reading in a trial, and comes back. A shutdown during planning.
+- **A long life:** memory stayed at about 3 MB through 3,000 trials on the same four connections, and then 60,000 dropped trials. A burst of 5,000 `courses`, `walk` or `scout` kept another ring waiting 3 ms at most.
+
+### For the owner to decide
+The five points above are still open. These three break no written rule either. The worst is first.
+1. **A player who leaves can change who wins.** Three play the meadow, and ann's `decoy tunnel s2` is the only decoy. ann and bob both plan `path h2 n3 p5 p10 k10 e8` and `cue right 3`, and cy plans nothing. If cy types `ready`, ann wins by 11.44 to 13.44, having lured cy's collie. If cy types `leave`, that collie doesn't run, and ann and bob share the rosette. Should a collie still run once the field is set?
+2. **A second connection can rehearse the real run.** `walk` and `scout` keep the plan and the decoys apart. But while planning, bob opened a ring of his own, set down the same two decoys and ran his plan. He got 16.08 and 5 faults, just as he then did in the real game. That follows from SPEC.md's rule that a run is always the same, so it may only need a word in README.md.
+3. **Idle connections can keep me from coming back.** With a limit of 1,024 files, the server holds 704 connections, and never times out one that has sent a line. With 703 such idlers from bob's own address, his `back` got "The server is full.", and still did two minutes later. From another address it worked, so this matters where players share an address, as behind a tunnel or a proxy. Should a connection that's in no ring time out?
