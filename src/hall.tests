@@ -1,3 +1,5 @@
+import random
+
 test "nothing is kept of a client or a ring once everyone has gone" {
   var hall = Hall {}, tx = Tx.for_test()
   ids = [hall.connect(), hall.connect()]
@@ -41,4 +43,67 @@ test "a player who comes back is shown the runs, whatever became of them before"
 
   hall.come_back(edit tx, bob_again, "park", "bob", bobs_key)
   expect hall.take_outbox(bob_again).text.count("They're off!") == 1
+}
+
+// What the drawn test knows of one player in a trial. `client` is none while they're away.
+data Entrant { ring_name: Name, name: Name, key: Text, client: ClientId? }
+
+fn Hall.hold_trial(edit self, edit tx: Tx, ring_name: Name, count: Int) -> List<Entrant> {
+  ids = List.filled_by(count, _ => @connect())
+  for id in ids { @join(edit tx, id, ring_name, "p{id}") }
+  @start_trial(edit tx, ids[0], none)
+  ids.map(id => {
+    Entrant {
+      ring_name,
+      name: "p{id}",
+      key: @take_outbox(id).text.trim().last_bytes(8),
+      client: id,
+    }
+  })
+}
+
+test "a seat is held until its player leaves, or its ring has had nobody for ten minutes" (
+  seed: u32,
+) {
+  var rng = random.new(seed), hall = Hall {}, tx = Tx.for_test()
+  var entrants = List<Entrant>(), last_went = Map<Text, MonotonicTime>()
+  for _ in 0..100 {
+    ring_name: Name = ["park", "barn", "lawn"][rng.below(3)]
+    is_attended = entrants.any(each => each.ring_name == ring_name and each.client is not none)
+    is_open = is_attended
+      or (entrants.any(each => each.ring_name == ring_name)
+        and Clock.monotonic() - last_went[ring_name] < 10m)
+
+    // A newcomer can't get into a trial, and gets a new ring once it has closed.
+    if rng.below(4) == 0 {
+      if is_open {
+        stranger = hall.connect()
+        expect hall.join(edit tx, stranger, ring_name, "eve") fails Refusal { .. }
+      } else {
+        entrants.retain(each => each.ring_name != ring_name)
+        entrants += hall.hold_trial(edit tx, ring_name, 1 + rng.below(3))
+      }
+    } else if rng.choice(entrants.filter(each => each.ring_name == ring_name)) is some(chosen) {
+      at = entrants.find(chosen) else panic("it was just drawn")
+      if chosen.client is some(id) {
+        if rng.below(5) == 0 {
+          hall.leave(edit tx, id)
+          _ = entrants.remove(at)
+        } else {
+          hall.disconnect(edit tx, id)
+          entrants[at].client = none
+        }
+
+        last_went[ring_name] = Clock.monotonic()
+      } else {
+        id = hall.connect()
+        guess = if rng.below(3) == 0 { "mistyped" } else { chosen.key }
+        hall.come_back(edit tx, id, ring_name, chosen.name, guess) catch _ {}
+        expect hall.has_output(id) == (is_open and guess == chosen.key)
+        if hall.has_output(id) { entrants[at].client = id }
+      }
+    }
+
+    _ = tasks.sleep([0s, 0s, 1ms, 1m, 5m - 1ms, 5m][rng.below(6)])
+  }
 }
