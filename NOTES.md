@@ -52,4 +52,4 @@ In a trial:
 - When the ring is waiting only for away players, a waiting player's `hurry` moves it on at once, as if the clock had run out. Going away or coming back never starts, stops or moves a clock.
 - `back` only works from a connection that's in no ring. A wrong ring, name or key all get the same refusal, even one that's the wrong shape. If the old connection still seems open, it's told, and is then in no ring.
 - A player who comes back is shown the latest round's runs under "The latest runs:", once any round has run, even if they were sent them before. Then come the standings, what `look` shows and, during planning, their plan.
-- A ring with nobody connected closes, trial and all. So a trial for one doesn't outlive its connection.
+- A ring whose players are all away is kept for ten minutes from when its last connected player went, even by `leave`. Meanwhile `back` works and `join` is refused, and a refused line doesn't add to the time. After a `back`, the next ten minutes and the ring's place among the 1,000 start afresh. A ring with no players left closes at once.

@@ -43,7 +43,9 @@ Between games, `trial` or `trial fold` starts a trial for everyone in the ring. 
     2. ann and Fly                  21.74   30.64   21.10   73.48
     The cup goes to bob.
 
-As a trial starts, you alone are told a line such as `back park ann k7m2x9qa`. If you `quit` or are cut off, you're away: you keep your seat, plan and scores, and your collie still runs. Connect again and type that line to carry on. You're shown the latest round's runs, even if you've seen them, and then the standings and the field. The others can wait for you, or type `hurry` to move on at once. `leave` withdraws you for good, and a ring with nobody connected closes, trial and all.
+As a trial starts, you alone are told a line such as `back park ann k7m2x9qa`. If you `quit` or are cut off, you're away: you keep your seat, plan and scores, and your collie still runs. Connect again and type that line to carry on. You're shown the latest round's runs, even if you've seen them, and then the standings and the field. The others can wait for you, or type `hurry` to move on at once. `leave` withdraws you for good.
+
+If everyone is away, the ring is kept for ten minutes from when the last of you went, and then closes, trial and all. The server keeps 1,000 such rings at most, and one more closes the one that it has kept longest. A restart loses everything.
 
 ## What's proved
 The proofs are about the game's rules, inside one ring. What surrounds them is only tested: reading your line, knowing which player a connection belongs to, wording and printing each reply, and delivering it to the right players. So is that the game never panics.
@@ -77,6 +79,7 @@ Two rules are checked at run time: a player can't take two seats in a ring, and 
 - **Drawn trials** have their totals, cup and order of placing worked out from each round's results. One player can always finish them, however the others come and go.
 - **Drawn games with undos** have the same field, turns and runs as when they're played without the decoys that were taken back. One player can always get the field set, however the others place and undo.
 - **Coming back:** what you're shown, and several connections that use one key at once.
+- **Keeping a ring whose players are all away:** the ten minutes, with drawn comings and goings, and the limit of 1,000.
 - **Nobody can hold up a game:** players who act at once, leave, go quiet or stop reading, and 50 full rings at once on the built server, each with a game and then a trial.
 
 ## The code

@@ -1,6 +1,6 @@
 // The state that all connections share: who is connected, the rings, and what each client has yet
 // to be sent. A change runs on a draft, so one that fails leaves everything as it was.
-import shared_state { SharedState, Table, Tx, Visitor }
+import shared_state { Queue, SharedState, Table, Tx, Visitor }
 import tasks
 import ./command { Action, Name }
 import ./course { Course }
@@ -10,6 +10,10 @@ import ./ring { Comeback, PlayerId, Ring }
 
 // A client that falls further behind than this is disconnected.
 pub const max_outbox_size = 64 << 10
+
+// A trial whose players are all away is kept for them, within these limits.
+const time_kept = 10m
+const max_kept_rings = 1000
 
 const output_added = tasks.Notify.new()
 
@@ -24,8 +28,10 @@ type Seat { ring_name: Name, player: PlayerId }
 
 type Client { outbox: Outbox = Outbox {}, seat: Seat? = none }
 
-// A ring only exists while one of its players is connected, so the listener's limit on connections
-// bounds all the tables.
+type KeptRing { ring_name: Name, closes_at: MonotonicTime }
+
+// A ring either has a player connected or is listed in `kept`, so the listener's limit on
+// connections and `max_kept_rings` bound all the tables.
 pub type Hall {
   // Clients and players share this count, so the id of one is never that of the other.
   next_id: Int = 0,
@@ -33,12 +39,15 @@ pub type Hall {
   // A player who's away isn't listed.
   client_of: Table<PlayerId, ClientId> = Table(),
   rings: Table<Text, Ring> = Table(),
+  // The rings whose players are all away, beginning with the one that has been kept longest.
+  kept: Queue<KeptRing> = Queue(),
 }
 
 fn Hall.visit_tables(edit self, edit visitor: Visitor) {
   @clients.visit(edit visitor)
   @client_of.visit(edit visitor)
   @rings.visit(edit visitor)
+  @kept.visit(edit visitor)
 }
 
 pub fn new() -> SharedState<Hall> { shared_state.new(Hall {}, Hall.visit_tables) }
@@ -107,6 +116,7 @@ fn Hall.expect_no_seat(self, id: ClientId) fails Refusal {
 
 pub fn Hall.join(edit self, edit tx: Tx, id: ClientId, ring_name: Name, name: Name) fails Refusal {
   @expect_no_seat(id)
+  @close_overdue_rings()
   if not @rings.has(ring_name) { @rings.put(ring_name, ring.new()) }
   player = @new_id()
   news = @rings.at_to_edit(ring_name).join(player, name)
@@ -139,9 +149,12 @@ pub fn Hall.start_trial(edit self, edit tx: Tx, id: ClientId, chosen: Course?) f
 pub fn Hall.come_back(edit self, edit tx: Tx, id: ClientId, ring_word: Str, name: Str, guess: Str)
     fails Refusal {
   @expect_no_seat(id)
+  @close_overdue_rings()
   ring_name = Name.of(ring_word) else fail ring.no_such_seat()
   edit held_in = @rings.get_to_edit(ring_name) else fail ring.no_such_seat()
+  was_kept = held_in.listeners().is_empty()
   Comeback { player, news, recap } = held_in.come_back(name, guess)
+  if was_kept { @kept.retain(each => each.ring_name != ring_name) }
   if @client_of.get(player) is some(replaced) {
     @tell(
       edit tx,
@@ -163,10 +176,26 @@ pub fn Hall.leave(edit self, edit tx: Tx, id: ClientId) fails Refusal {
   @tell(edit tx, id, "You leave the ring {seat.ring_name}.")
 }
 
-// Tells the others that this seat's client has gone, or closes the ring if there are none.
+// Tells the others that this seat's client has gone. If they're all away, the ring is kept for
+// them, and if there are none, it closes.
 fn Hall.see_off(edit self, edit tx: Tx, seat: Seat, news: Str) {
   Seat { ring_name, player } = seat
   @detach(player)
   @announce(edit tx, ring_name, news)
-  if @rings.at(ring_name).listeners().is_empty() { @rings.remove(ring_name) }
+  if @rings.at(ring_name).members().is_empty() {
+    @rings.remove(ring_name)
+  } else if @rings.at(ring_name).listeners().is_empty() {
+    @kept.push_back(KeptRing { ring_name, closes_at: Clock.monotonic() + time_kept })
+    @close_overdue_rings()
+  }
+}
+
+// This needs no timer, since only `join` and `back` can reach a kept ring, and both call it first.
+fn Hall.close_overdue_rings(edit self) {
+  now = Clock.monotonic()
+  while @kept.first() is some(oldest)
+      and (oldest.closes_at <= now or @kept.size() > max_kept_rings) {
+    @rings.remove(oldest.ring_name)
+    _ = @kept.pop_front()
+  }
 }

@@ -1,17 +1,24 @@
 import random
 
-test "nothing is kept of a client or a ring once everyone has gone" {
+test "nothing is kept of a client or a ring once everyone has gone for good" {
   var hall = Hall {}, tx = Tx.for_test()
   ids = [hall.connect(), hall.connect()]
   for id in ids { hall.join(edit tx, id, "park", "p{id}") }
-  if each(false, true) {
+  is_trial = each(false, true)
+  if is_trial {
     hall.start_trial(edit tx, ids[0], none)
   } else {
     hall.act(edit tx, ids[0], :start(none))
   }
 
   for id in ids { hall.disconnect(edit tx, id) }
+  if is_trial {
+    _ = tasks.sleep(10m)
+    hall.close_overdue_rings()
+  }
+
   expect hall.clients.is_empty() and hall.client_of.is_empty() and hall.rings.is_empty()
+  expect hall.kept.is_empty()
 }
 
 test "an outbox that isn't emptied stops growing" {
@@ -106,4 +113,35 @@ test "a seat is held until its player leaves, or its ring has had nobody for ten
 
     _ = tasks.sleep([0s, 0s, 1ms, 1m, 5m - 1ms, 5m][rng.below(6)])
   }
+}
+
+test "a ring that's kept again goes to the back of the line, and only kept rings count" {
+  var hall = Hall {}, tx = Tx.for_test()
+  entrants = List.filled_by(1002, i => hall.hold_trial(edit tx, "r{i}", 1)[0])
+  for each in entrants[..1000] {
+    hall.disconnect(edit tx, each.client else panic("connected"))
+  }
+
+  again = hall.connect()
+  hall.come_back(edit tx, again, "r0", entrants[0].name, entrants[0].key)
+  hall.disconnect(edit tx, entrants[1000].client else panic("connected"))
+  expect hall.rings.size() == 1002
+
+  hall.disconnect(edit tx, again)
+  expect hall.rings.size() == 1001 and not hall.rings.has("r1")
+}
+
+test "a ring closes at once if its last connected player's leaving ends the trial" {
+  var hall = Hall {}, tx = Tx.for_test()
+  ids = hall.hold_trial(edit tx, "park", 2).filter_map(each => each.client)
+  for round in 1..=3 {
+    if round > 1 { hall.act(edit tx, ids[0], :start(none)) }
+    for id in ids + ids { hall.act(edit tx, id, :pass) }
+    hall.act(edit tx, ids[1], :ready)
+    if round < 3 { hall.act(edit tx, ids[0], :ready) }
+  }
+
+  hall.disconnect(edit tx, ids[1])
+  hall.leave(edit tx, ids[0])
+  expect hall.rings.is_empty() and hall.kept.is_empty()
 }

@@ -94,6 +94,8 @@ pub fn rules() -> Text {
     you keep your seat and plan, and your collie still runs. To return, connect
     and type: back RING NAME KEY. The ring waits for you, but if it's waiting only
     for players who are away, hurry moves it on at once. To withdraw for good,
-    type: leave. A ring with nobody connected closes, trial and all.
+    type: leave. If everyone is away, the ring is kept for ten minutes, and then
+    closes, trial and all. It closes sooner if the server restarts, or if it's the
+    longest kept of more than 1,000.
     """
 }
