@@ -917,3 +917,83 @@ test "of an undo and the next turn at the same moment, only one is taken" with s
     expect look.contains("(T)") == is_too_late and look.contains("(J)") == is_too_late
   })
 }
+
+// ann, bob and cy are in the ring. ann begins with this line, and places her tunnel on s2. Everyone
+// passes until it's cy's last turn.
+fn lay_out_for_three(start: Str) {
+  gather("park", ["ann", "bob", "cy"])
+  _ = types("ann", "{start} meadow\ndecoy tunnel s2")
+  pass_in_turn(["bob", "cy", "ann", "bob"])
+}
+
+fn plan_past_the_tunnel() {
+  for name in ["ann", "bob"] { _ = types(name, "{clear_meadow}\ncue right 3") }
+}
+
+const results_for_three: Str = """
+  1. ann and Fly                  13.44       0       1   11.44
+  2. bob and Moss                 13.44       0       0   13.44
+  3. cy and Jess                  19.22       5       0   24.22
+  The rosette goes to ann.
+  """
+
+test "a loser who goes once the field is set still runs, and is still lured" with scenarios {
+  (is_ready, is_cut_off) = (each(false, true), each(false, true))
+  with_server(() => {
+    lay_out_for_three("start")
+    pass_in_turn(["cy"])
+    plan_past_the_tunnel()
+    if is_ready { _ = types("cy", "ready") }
+    if is_cut_off { close("cy") } else { _ = types("cy", "leave") }
+    expect get_ready(["ann", "bob"]).contains(results_for_three)
+
+    expect types("ann", "look").contains("In the ring: ann, bob. ")
+    _ = types("ann", "start")
+    expect not play_idly(["bob", "ann"]).contains("Jess")
+  })
+}
+
+test "a player who leaves a trial is in that round's results, but not the standings"
+    with scenarios {
+  with_server(() => {
+    lay_out_for_three("trial")
+    pass_in_turn(["cy"])
+    plan_past_the_tunnel()
+    _ = types("cy", "leave")
+    expect get_ready(["ann", "bob"]).contains(results_for_three)
+    expect types("ann", "standings").lines()[1..] == [
+      "1. ann and Fly                  11.44   11.44",
+      "2. bob and Moss                 13.44   13.44",
+    ]
+  })
+}
+
+test "a player whose leaving sets the field doesn't run" with scenarios {
+  with_server(() => {
+    lay_out_for_three("start")
+    _ = types("cy", "leave")
+    plan_past_the_tunnel()
+    story = get_ready(["ann", "bob"])
+    expect story.count(" is home for ") == 2
+    expect story.contains("13.44\nThe rosette is shared by ann and bob.")
+  })
+}
+
+test "a leaver's plan is shown with the runs and no sooner, and may win" with scenarios {
+  with_server(() => {
+    gather("park", ["ann", "bob"])
+    _ = types("ann", "start meadow")
+    pass_in_turn(["ann", "bob", "ann", "bob"])
+    _ = receive("ann")
+    expect types("bob", "{clear_meadow}\nleave").ends_with("You leave the ring park.\n")
+    expect receive("ann") == "bob leaves with Moss.\nStill planning: ann.\n"
+
+    story = types("ann", "ready")
+    expect story.contains("bob runs Moss: {clear_meadow}\n") and story.contains("""
+      1. bob and Moss                 13.44       0       0   13.44
+      2. ann and Fly                  13.76       0       0   13.76
+      The rosette goes to bob.
+      """)
+    expect receive("bob") == ""
+  })
+}
