@@ -1,7 +1,7 @@
 import random
 import tasks
 import ./collie { Cue }
-import ./helpers { random_plan }
+import ./helpers { random_cell_near, random_plan }
 import ./plan { Card }
 import ./rulebook
 
@@ -660,6 +660,50 @@ test "a trial can end with a leave, even that of the last player who's connected
   if each(false, true) { _ = ring.hang_up(bob) }
   expect ring.leave(ann).contains("65.50\nThe cup goes to bob.\n")
   expect ring.members() == ring.listeners()
+}
+
+// The plans, the narration and the results, if this news has them.
+fn runs_in(news: Str) -> Text {
+  (runs, awarded) = (news.cut_text("\n\n").1 else "").cut_text("The rosette")
+  if awarded is some(winners) { runs + winners.cut('\n').0 } else { "" }
+}
+
+test "once the field is set, a player's going gives the same runs as their saying ready" (
+  seed: u32,
+  is_trial: Bool,
+) {
+  var rng = random.new(seed), count = 2 + rng.below(3)
+  var ring = if is_trial { trial_ring(count) } else { ring_of(count) }
+  _ = ring.types(ann, "start")
+  while ring.turns.first() is some(id) {
+    square = random_cell_near(edit rng, ring.field.stops[rng.below(7)], 4)
+    _ = ring.answer(id, :decoy(Kind.all[rng.below(3)], square))
+  }
+
+  // Nobody ever goes from the other ring.
+  var stayed = copy ring
+  while ring.phase is :planning {
+    id = ring.members()[rng.below(ring.members().size)]
+    var news = "", expected = ""
+    if rng.below(6) == 0 and ring.members().size > 1 {
+      news = if is_trial or rng.below(2) == 0 { ring.leave(id) } else { ring.hang_up(id) }
+      expected = stayed.types(id, "ready")
+    } else {
+      action = random_action(edit rng)
+      news = ring.answer(id, action)
+      expected = stayed.answer(id, action)
+    }
+
+    expect runs_in(news) == runs_in(expected) and ring.phase == stayed.phase
+    if ring.phase is :gathering {
+      expect runs_in(news).count(" is home for ") == count
+      for each in ring.members() {
+        expect ring.trial?.total_of(names[each]) == stayed.trial?.total_of(names[each])
+      }
+    }
+
+    _ = tasks.sleep(2m)
+  }
 }
 
 // The last figure of a table's row for this player, in hundredths.
