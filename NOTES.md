@@ -16,6 +16,7 @@
 10. A player who's away, or keeps coming and going, can't hold up my trial for good.
 11. A decoy that I've taken back leaves no trace in the field, the runs or the scores.
 12. I can only take back my own decoy, and never after the next turn has ended or the field is set.
+13. Once the field is set, nobody's leaving changes the runs or the results.
 
 ## Other rules that players notice
 The game's `rules` command (src/help.stet) gives the numbers for pulls, looks, cards, faults and scores. Beyond those:
@@ -38,10 +39,10 @@ The game's `rules` command (src/help.stet) gives the numbers for pulls, looks, c
 - A cue is given when the handler reaches the spot that goes with it, so one who plans too long a run speaks late. A cue at the very moment of commitment is in time.
 - A card is for one obstacle only. If it's late, it doesn't carry over to the next.
 - A handler with a short path stays at its last spot, and one with no path stays at the start.
-- `ready` locks a plan. The plans of those who are still in the ring are shown when the collies run. Equal scores share a place, and lures can take a score below zero.
+- `ready` locks a plan. Every plan is shown when the collies run, even a leaver's. Equal scores share a place, and lures can take a score below zero.
 - Nobody is on a clock until a waiting rival says `hurry`. After one minute for a decoy, or five for planning, a second `hurry` passes that turn or runs the plans as they stand.
 - A turn that's taken back has the clock that it had before, which has kept running. A clock on the next turn stops, and that player gets a whole minute when they're hurried again. In a ring of three or four, a second `undo` in one turn that would stop a clock is refused.
-- A player who leaves, or loses their connection outside a trial, is out of that game, and their decoys stay. One who falls 64 KB behind in reading is disconnected.
+- A player who leaves, or loses their connection outside a trial, is out of the ring at once, and their decoys stay. Once the field is set, their collie runs as if they'd said `ready`, and has its row in the results. If they go sooner it doesn't run, even if their going sets the field. One who falls 64 KB behind in reading is disconnected.
 
 In a trial:
 - Round 1 begins as `start` would, and the others take the next courses. Until the trial ends, `trial` and `start COURSE` are refused, even between rounds. `standings` is refused at any other time.

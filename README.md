@@ -35,6 +35,8 @@ That "go!" left ann behind. Leave it out, and Fly runs a clear round.
 
 If you put a decoy on the wrong square, `undo` takes it back, and that turn is yours again. It's too late once the next turn has ended or the field is set, so the last turn of a game can't be undone. It's no way out of a `hurry`: a clock on your turn keeps running. One on the next turn stops, but in a ring of three or four you can only stop it once a turn, and then `undo` is refused while it runs.
 
+Once the field is set, every collie runs. If you leave after that, or are cut off outside a trial, the runs and results are just as if you'd said `ready`, and you may still win the rosette.
+
 ## A trial
 Between games, `trial` or `trial fold` starts a trial for everyone in the ring. It has three rounds, one on each course, and any player begins the next with `start`. In rounds 2 and 3, the lowest total places first. Everyone sees the standings after each round, and `standings` shows them in between:
 
@@ -57,8 +59,9 @@ The proofs are about the game's rules, inside one ring. What surrounds them is o
 - **An undo only takes back your own decoy, and leaves the field as it was.** It's only accepted from the player who placed the last decoy, and never once the next turn has ended or the field is set. It gives them that turn back, and touches no plan or score. That the runs then go as if the decoy had never been placed is only tested, and so is that you can undo whenever `rules` says that you can.
 - **A clock gives you a minute for a turn, or five for planning.** Only `hurry` starts one, and it ends with that turn or planning. Only an undo can change it: that stops a clock on the next turn, and brings back the undone turn's clock, which may have run out meanwhile. If you're kept waiting, you can always start a clock, and move the game on once it has run out, or at once if the ring is waiting only for away players. That undoing again and again can't hold up a game is only tested.
 - **A plan has three cue cards at most,** with no card twice and no two for one obstacle. During a game, nothing changes it but your own planning.
-- **Your plan is secret until your collie runs.** Your planning is answered to you alone. Until the runs, whatever a rival is told is the same whatever you've planned, and if you leave first, so are the runs. How long a reply takes may depend very slightly on the plans.
+- **Your plan is secret until your collie runs.** Your planning is answered to you alone. Until the runs, whatever a rival is told is the same whatever you've planned, even if you leave. How long a reply takes may depend very slightly on the plans.
 - **The runs wait for everyone in the ring to say `ready`,** unless a `hurry` comes when the clock has run out or all who aren't ready are away. For a player who's away in a trial's last round, this isn't proved.
+- **Once the field is set, nobody's leaving changes the runs or the results.** The teams that run are those in the ring as it's set, and after that only planning changes how their runs and scores work out. That those are the runs you're then told, and that they come just when they would have if the leaver had said `ready`, is only tested.
 - **A command that a ring refuses changes nothing in it.**
 - **The lowest score wins.** A score is the run's time, plus five seconds for each mistake, less two for each time that a rival's collie takes your decoy. Every team is ranked, a lower score always has a better place, and equal scores share one.
 - **A total is the sum of the rounds, and the lowest wins the cup.** Recording a round adds one score for each player, worked out as above, and nothing but the runs changes a score. Equal totals share a place, or the cup. A trial only ends with the runs of its third round, or when its ring closes. That the runs recorded are the ones narrated is only tested, and so is that each player has a row in the standings.
@@ -93,5 +96,5 @@ Each module in src/ has its tests beside it.
 | command, ring | a typed line, and one ring's game or trial |
 | trial, key | a trial's standings and cup, and the keys to its seats |
 | hall, talk, main | all the rings, one connection, and starting up |
-| run_proofs, ring_proofs | the proofs about late cues and secret plans |
+| run_proofs, ring_proofs | the proofs about late cues, secret plans and leaving |
 | rulebook.tests | the model that runs are compared with |

@@ -57,7 +57,8 @@ pub fn rules() -> Text {
        three or four players, you can only stop that clock once a turn.
     2. Plan in secret: a spot to be at for each obstacle, and up to three cues.
     3. The collies run. Your score is seconds plus faults, less {results.time_off_per_lure.seconds()} each time that
-       a rival's collie takes your decoy. The lowest score wins.
+       a rival's collie takes your decoy. The lowest score wins. Once the field is
+       set, every collie runs: if you leave, yours runs your plan as it stands.
 
     HOW A COLLIE DECIDES
     After each obstacle it looks for {Speed.trot.look} at a trot, {Speed.run.look} at a run or {Speed.sprint.look} at

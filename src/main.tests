@@ -371,7 +371,7 @@ test "rivals hear nothing of ann's plan, however the planning ends" with scenari
   heard = expect_plan_kept_secret(moves)
   (before, runs) = heard.cut_text("Time's up. Every plan runs as it stands.")
   expect not before.contains("e6")
-  expect runs?.contains("ann runs Fly: path e6 q7, cue go 1") == (ending is "ready" | "look")
+  expect runs?.contains("ann runs Fly: path e6 q7, cue go 1") == true
 }
 
 // Returns what the player hears after this line, without any news that came before it.

@@ -39,6 +39,11 @@ type Player {
 
 fn Player.farewell(self) -> Text { "{@name} leaves with {@collie}." }
 
+// A team that was in the ring as the field was set. Its player may have left since.
+type Runner { id: PlayerId, name: Name, collie: Text }
+
+fn Player.as_runner(self) -> Runner { Runner { id: @id, name: @name, collie: @collie } }
+
 type Phase = gathering | placing | planning
 
 // A decoy that can still be taken back, with the field and its turn's clock as they were before it.
@@ -61,6 +66,8 @@ pub type Ring {
   turns: List<PlayerId> = [],
   // If the turn before the current one ended with a decoy, and its owner is still in the ring.
   last_placement: Placement? = none,
+  // Whose collies run on this field, in joining order, once it's set.
+  runners: List<Runner> = [],
   next_course: Course = Course.all[0],
   // The seat after that of whoever last placed first. One past the end is the next newcomer's seat,
   // or the first seat if nobody comes.
@@ -120,6 +127,14 @@ pub type Ring {
           and last.owner == (old @turns)[0]
           and identical(last.field, old @field)
           and last.deadline == old @deadline)
+    }
+  }
+  // Those who are in the ring as the field is set are the ones who run, whatever happens next.
+  claim every pub method {
+    if old @phase is :planning {
+      identical(@runners, old @runners)
+    } else if @phase is :planning {
+      @runners == @players.map(player => player.as_runner())
     }
   }
   // A trial only ends with the runs of its third round, and only runs change a score.
@@ -202,7 +217,8 @@ pub fn Ring.join(edit self, id: PlayerId, name: Name) -> Text fails Refusal {
   "{name} arrives with {collie}. {@status()}"
 }
 
-// Returns the news for those who are left. The player's decoys stay on the field.
+// Returns the news for those who are left. The player's decoys stay on the field, and once
+// that's set, their collie still runs.
 pub fn Ring.leave(edit self, id: PlayerId) -> Text {
   claim identical(@plans, old @plans)
 
@@ -450,6 +466,7 @@ fn Ring.expect_phase(self, phase: Phase) fails Refusal {
 fn Ring.move_on(edit self) -> Text {
   if @phase is :placing and @turns.is_empty() {
     @phase = :planning
+    @runners = @players.map(player => player.as_runner())
     return help.planning
   }
 
@@ -464,8 +481,7 @@ fn Ring.finish_game(edit self) -> Text {
 
   @phase = :gathering
   @deadline = none
-  plans = @players.map(player => @plan_of(player.id))
-  (teams, story) = run_collies(@field, @players, plans)
+  (teams, story) = @runs()
   another_game = "For another game, {how_to_begin}"
   edit current = @trial else return "{story}\n\n{another_game}"
 
@@ -708,13 +724,18 @@ fn Ring.waits_only_for_away_players(self) -> Bool {
   }
 }
 
-// `plans` has one for each player, in the same order. Returns the runs, and the story of them.
-fn run_collies(laid_out: Field, players: [Player], plans: [Plan]) -> (List<Team>, Text) {
+// Returns the runs, and the story of them.
+fn Ring.runs(self) -> (List<Team>, Text) {
+  run_collies(@field, @runners, @runners.map(runner => @plan_of(runner.id)))
+}
+
+// `plans` has one for each runner, in the same order.
+fn run_collies(laid_out: Field, runners: [Runner], plans: [Plan]) -> (List<Team>, Text) {
   var teams = List<Team>(), entries = List<Text>()
-  for i, player in players {
+  for i, runner in runners {
     ran = run.simulate_run(laid_out, plans[i])
-    teams.push(Team { handler: player.name, collie: player.collie, run: ran })
-    entries.push("{player.name} runs {player.collie}: {plans[i].summary()}")
+    teams.push(Team { handler: runner.name, collie: runner.collie, run: ran })
+    entries.push("{runner.name} runs {runner.collie}: {plans[i].summary()}")
   }
 
   story = "\n{entries.join("\n")}\n\nThey're off!\n{commentary.narrate(teams)}\n\n{results.announce(teams)}"

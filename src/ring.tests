@@ -223,7 +223,7 @@ test "enough lures take a score below zero" {
 test "the collies run if the last player who was planning leaves" {
   var ring = planning_ring(2)
   _ = ring.types(bob, "ready")
-  expect ring.leave(ann).contains("rosette goes to bob.")
+  expect ring.leave(ann).contains("rosette goes to ann.")
 }
 
 test "nothing that bob can do shows him anything of ann's plan" (
@@ -247,9 +247,9 @@ fn Ring.plan_at_random(edit self, edit rng: random.Rng, id: PlayerId) -> Plan {
   made
 }
 
-test "a plan stays secret until the clock runs out, and for good if its owner leaves" (seed: u32) {
+test "a plan stays secret until the clock runs out, even if its owner leaves" (seed: u32) {
   var rng = random.new(seed), untouched = planning_ring(3), planned = copy untouched
-  _ = planned.plan_at_random(edit rng, ann)
+  made = planned.plan_at_random(edit rng, ann)
   for line in ["ready", "hurry", "hurry", "look"] {
     expect planned.types(bob, line) == untouched.types(bob, line)
   }
@@ -261,9 +261,12 @@ test "a plan stays secret until the clock runs out, and for good if its owner le
   }
 
   expect planned.leave(ann) == untouched.leave(ann)
+  for line in ["look", "hurry", "plan", "walk", "scout"] {
+    expect planned.types(bob, line) == untouched.types(bob, line)
+  }
+
   _ = tasks.sleep(1s)
-  story = planned.types(bob, "hurry")
-  expect story.contains("They're off!") and story == untouched.types(bob, "hurry")
+  expect planned.types(bob, "hurry").contains("ann runs Fly: {made.summary()}\n")
 }
 
 test "each collie runs its own handler's plan, whoever has left" (seed: u32) {
@@ -272,8 +275,8 @@ test "each collie runs its own handler's plan, whoever has left" (seed: u32) {
   _ = ring.leave(rng.below(4))
   for id in ring.members() { story = ring.types(id, "ready") }
 
-  expect story.count(" is home for ") == 3
-  for id in ring.members() {
+  expect story.count(" is home for ") == 4
+  for id in 0..4 {
     home_at = commentary.seconds(1ms * rulebook.work_out(ring.field, plans[id])[5].cleared_at)
     expect story.contains("{names[id]} runs {collies[id]}: {plans[id].summary()}\n")
     expect story.contains(" {home_at}  {collies[id]} is home for {names[id]}.")

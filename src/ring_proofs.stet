@@ -1,4 +1,5 @@
-// Proves that nothing in a ring gives a plan away before the runs. Nothing calls this code.
+// Proves that nothing in a ring gives a plan away before the runs, and that nobody's going changes
+// them. Nothing calls this code.
 part of ring
 
 // All that can happen to a ring. Nothing checks that this list is whole, so add a case for each new
@@ -65,11 +66,9 @@ inline fn Twins.agree_on(self, event: Event) -> ProofOnly<Bool> fails nothing {
   var a = copy @a, b = copy @b
   in_a = outcome_of(edit a, @id, event, @now)
   in_b = outcome_of(edit b, @id, event, @now)
-  spec has_left = @id == @owner and (event is :leaves or (event is :hangs_up and @a.trial is none))
   spec has_run = @a.phase is :planning
     and a.phase is :gathering
-    and @a.players.any(player => player.id == @owner)
-    and not has_left
+    and @a.runners.any(runner => runner.id == @owner)
 
   // A trial keeps the runs and their scores, which are public by then.
   spec is_recorded = has_run and @a.trial is not none
@@ -238,4 +237,21 @@ pub fn runs_wait_for_everyone(
         or before.players.any(was => was.id == player.id and was.is_ready)
     }
   )
+}
+
+// Once the field is set, nothing but planning changes the runs or their results. That goes for a
+// player who leaves or is cut off, too.
+pub fn only_planning_changes_the_runs(
+  edit ring: Ring,
+  id: PlayerId,
+  event: Event,
+  now: MonotonicTime,
+) -> ProofOnly<Bool> fails nothing {
+  proved require ring.phase is :planning and event is not :acts(:secret(_))
+  claim result
+
+  before = ring.runs()
+  _ = outcome_of(edit ring, id, event, now)
+  after = ring.runs()
+  proof_only(identical(before, after))
 }
