@@ -997,3 +997,57 @@ test "a leaver's plan is shown with the runs and no sooner, and may win" with sc
     expect receive("bob") == ""
   })
 }
+
+// Waits until this long after a moment, to within the little that the simulation runs late.
+fn wait_until(since: MonotonicTime, passed: Duration) { wait(since + passed - Clock.monotonic()) }
+
+test "a player who's cut off for a moment doesn't lose their turn to hurry" with scenarios {
+  with_server(() => {
+    keys = begin_trial(["ann", "bob"])
+    close("bob")
+    pass_in_turn(["ann"])
+    expect types("ann", "hurry").starts_with("ann starts the clock. In 60 seconds")
+    expect types("ann", "hurry").starts_with("No. The clock has")
+    expect types("bob", "back park bob {keys[1]}").contains("It's bob's turn.")
+  })
+}
+
+test "hurry only moves on at once when a player has been away for a minute" with scenarios {
+  with_server(() => {
+    _ = begin_trial(["ann", "bob"])
+    pass_in_turn(["ann", "bob", "ann", "bob"])
+    _ = types("ann", "ready")
+    went = Clock.monotonic()
+    close("bob")
+    expect types("ann", "hurry").starts_with("ann starts the clock. In 300 seconds")
+    wait_until(went, 59s)
+    expect send("ann", "hurry\n").starts_with("No. The clock has")
+    wait_until(went, 60100ms)
+    expect send("ann", "hurry\n").starts_with("Time's up. Every plan runs as it stands.")
+
+    rest = send("ann", "start\n{"pass\nhurry\n".repeat(2)}ready\nhurry\n".repeat(2))
+    expect rest.contains("65.50\nThe cup is shared by ann and bob.")
+  })
+}
+
+test "a player who drops every 50 seconds gets the whole five minutes, and no more" with scenarios {
+  with_server(() => {
+    keys = begin_trial(["ann", "bob"])
+    pass_in_turn(["ann", "bob", "ann", "bob"])
+    _ = types("ann", "ready")
+    close("bob")
+    expect types("ann", "hurry").starts_with("ann starts the clock. In 300 seconds")
+    began = Clock.monotonic()
+    for drop in 1..=5 {
+      wait_until(began, 50s * drop - 2s)
+      expect types("ann", "hurry").starts_with("No. The clock has")
+      expect send("bob", "back park bob {keys[1]}\n").contains("bob is back.")
+      close("bob")
+    }
+
+    wait_until(began, 298s)
+    expect types("ann", "hurry").starts_with("No. The clock has")
+    wait_until(began, 300s)
+    expect send("ann", "hurry\n").starts_with("Time's up. Every plan runs as it stands.")
+  })
+}
