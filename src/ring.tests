@@ -614,6 +614,50 @@ test "hurry only skips the clock once everyone that the ring waits for is away" 
   expect ring.types(ann, "hurry").starts_with("Time's up. Every plan runs as it stands.")
 }
 
+test "being away costs nothing until it has lasted a minute, and after that nobody has to wait" (
+  seed: u32,
+) {
+  var rng = random.new(seed), ring = ring_of(2 + rng.below(3))
+  var went_at = Map<PlayerId, MonotonicTime>()
+  drawn = ring.members().map(_ => key.draw())
+  _ = ring.start_trial(ann, none, drawn.map(each => each.key))
+  while ring.trial is not none {
+    _ = tasks.sleep([0s, 0s, 0s, 1ms, 30s - 1ms, 30s][rng.below(6)])
+    now = Clock.monotonic()
+    id = ring.members()[rng.below(ring.members().size)]
+    if went_at.has(id) {
+      if rng.below(4) == 0 {
+        _ = ring.come_back(names[id], drawn[id].text)
+        _ = went_at.swap_remove(id)
+      }
+    } else if rng.below(5) == 0 {
+      _ = ring.hang_up(id)
+      went_at[id] = now
+    } else {
+      // This is the same ring with everyone there.
+      var attended = copy ring
+      for away in went_at.keys() { _ = attended.come_back(names[away], drawn[away].text) }
+
+      awaited = ring.players.filter(player => {
+        ring.turns.first() == player.id or (ring.phase is :planning and not player.is_ready)
+      })
+
+      are_long_gone = not awaited.is_empty()
+        and awaited.all(player => went_at.get(player.id) is some(since) and now - since >= 60s)
+
+      action = if rng.below(2) == 0 { Action.hurry } else { random_action(edit rng) }
+      news = ring.answer(id, action)
+      if action is :hurry and are_long_gone {
+        expect news.starts_with("Time's up.")
+      } else {
+        expect news.cut('\n').0 == attended.answer(id, action).cut('\n').0
+        expect ring.turns == attended.turns and ring.phase == attended.phase
+        expect ring.deadline == attended.deadline
+      }
+    }
+  }
+}
+
 test "a player who was ready stays ready while they're away" {
   var ring = trial_ring(2)
   ring.pass_all_turns()
