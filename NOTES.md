@@ -17,6 +17,7 @@
 11. A decoy that I've taken back leaves no trace in the field, the runs or the scores.
 12. I can only take back my own decoy, and never after the next turn has ended or the field is set.
 13. Once the field is set, nobody's leaving changes the runs or the results.
+14. If I come back within a minute, being away has cost me no turn or planning time that `hurry` couldn't have taken anyway.
 
 ## Other rules that players notice
 The game's `rules` command (src/help.stet) gives the numbers for pulls, looks, cards, faults and scores. Beyond those:
@@ -50,7 +51,7 @@ In a trial:
 - Equal totals share a place, and go in joining order, both in the standings and in placing.
 - A key is eight letters or digits that nobody could predict, new for each player and trial. It stops working when its player types `leave`, which also takes their row out of the standings, or when the trial ends.
 - A player whose connection ends without `leave` is away. They keep their seat, turns, plan, readiness and scores, and run in every round. They leave the ring when the trial ends.
-- When the ring is waiting only for away players, a waiting player's `hurry` moves it on at once, as if the clock had run out. Going away or coming back never starts, stops or moves a clock.
+- When everyone that the ring is waiting for has been away for 60 seconds or more without a break, a waiting player's `hurry` moves it on at once, as if the clock had run out. Until then, it treats them as if they were there. Time away counts across turns and rounds, and while the ring is kept with nobody in it. Going away or coming back never starts, stops or moves a clock.
 - `back` only works from a connection that's in no ring. A wrong ring, name or key all get the same refusal, even one that's the wrong shape. If the old connection still seems open, it's told, and is then in no ring.
 - A player who comes back is shown the latest round's runs under "The latest runs:", once any round has run, even if they were sent them before. Then come the standings, what `look` shows and, during planning, their plan.
 - A ring whose players are all away is kept for ten minutes from when its last connected player went, even by `leave`. Meanwhile `back` works and `join` is refused, and a refused line doesn't add to the time. After a `back`, the next ten minutes and the ring's place among the 1,000 start afresh. A ring with no players left closes at once.

@@ -45,7 +45,7 @@ Between games, `trial` or `trial fold` starts a trial for everyone in the ring. 
     2. ann and Fly                  21.74   30.64   21.10   73.48
     The cup goes to bob.
 
-As a trial starts, you alone are told a line such as `back park ann k7m2x9qa`. If you `quit` or are cut off, you're away: you keep your seat, plan and scores, and your collie still runs. Connect again and type that line to carry on. You're shown the latest round's runs, even if you've seen them, and then the standings and the field. The others can wait for you, or type `hurry` to move on at once. `leave` withdraws you for good.
+As a trial starts, you alone are told a line such as `back park ann k7m2x9qa`. If you `quit` or are cut off, you're away: you keep your seat, plan and scores, and your collie still runs. Connect again and type that line to carry on. You're shown the latest round's runs, even if you've seen them, and then the standings and the field. The others can wait for you, or `hurry` you as if you were there. Once everyone that the ring is waiting for has been away for 60 seconds without a break, `hurry` moves on at once. `leave` withdraws you for good.
 
 If everyone is away, the ring is kept for ten minutes from when the last of you went, and then closes, trial and all. The server keeps 1,000 such rings at most, and one more closes the one that it has kept longest. A restart loses everything.
 
@@ -55,12 +55,12 @@ The proofs are about the game's rules, inside one ring. What surrounds them is o
 - **A late cue can't change a choice.** Take any of the late cards out of a plan, and every choice, time and fault of the run is the same. A cue that's in time is always heard.
 - **A cue is late only if it's called after the collie commits.** A collie commits after its look, which begins as it clears the obstacle before. A card is called as soon as that look has begun and the handler has run to their spot. That the handler takes the shortest route to the right spot is only tested, and so are the collie's speed and time over each leg.
 - **No decoy blocks the only path.** There's always a path over open grass between any two numbered obstacles, and from the start to each. Nothing is in the way but hedges and obstacles. A square is only ruled out if it's taken, touches the start or a numbered obstacle, or would leave no way round. That a decoy on any other square is accepted, given your turn and a kind that you haven't used, is only tested.
-- **A decoy is only placed in turn.** Everyone starts a game with two turns, and nobody ever has a third decoy. During a game, the field only changes by an undo, or by one decoy from the player whose turn it is, which uses that turn up. Otherwise you only lose a turn if you pass, leave, are cut off outside a trial, or are hurried once your clock has run out or while you're away. The order of the turns is only tested, and so is that a decoy is of the kind and on the square that you asked for.
+- **A decoy is only placed in turn.** Everyone starts a game with two turns, and nobody ever has a third decoy. During a game, the field only changes by an undo, or by one decoy from the player whose turn it is, which uses that turn up. Otherwise you only lose a turn if you pass, leave, are cut off outside a trial, or are hurried once your clock has run out or you've been away for a minute. The order of the turns is only tested, and so is that a decoy is of the kind and on the square that you asked for.
 - **An undo only takes back your own decoy, and leaves the field as it was.** It's only accepted from the player who placed the last decoy, and never once the next turn has ended or the field is set. It gives them that turn back, and touches no plan or score. That the runs then go as if the decoy had never been placed is only tested, and so is that you can undo whenever `rules` says that you can.
-- **A clock gives you a minute for a turn, or five for planning.** Only `hurry` starts one, and it ends with that turn or planning. Only an undo can change it: that stops a clock on the next turn, and brings back the undone turn's clock, which may have run out meanwhile. If you're kept waiting, you can always start a clock, and move the game on once it has run out, or at once if the ring is waiting only for away players. That undoing again and again can't hold up a game is only tested.
+- **A clock gives you a minute for a turn, or five for planning.** Only `hurry` starts one, and it ends with that turn or planning. Only an undo can change it: that stops a clock on the next turn, and brings back the undone turn's clock, which may have run out meanwhile. If you're kept waiting, you can always start a clock, and move the game on once it has run out, or at once if the ring is waiting only for players who have been away for a minute. That undoing again and again can't hold up a game is only tested.
 - **A plan has three cue cards at most,** with no card twice and no two for one obstacle. During a game, nothing changes it but your own planning.
 - **Your plan is secret until your collie runs.** Your planning is answered to you alone. Until the runs, whatever a rival is told is the same whatever you've planned, even if you leave. How long a reply takes may depend very slightly on the plans.
-- **The runs wait for everyone in the ring to say `ready`,** unless a `hurry` comes when the clock has run out or all who aren't ready are away. For a player who's away in a trial's last round, this isn't proved.
+- **The runs wait for everyone in the ring to say `ready`,** unless a `hurry` comes when the clock has run out or all who aren't ready have been away for a minute. For a player who's away in a trial's last round, this isn't proved.
 - **Once the field is set, nobody's leaving changes the runs or the results.** The teams that run are those in the ring as it's set, and after that only planning changes how their runs and scores work out. That those are the runs you're then told, and that they come just when they would have if the leaver had said `ready`, is only tested.
 - **A command that a ring refuses changes nothing in it.**
 - **The lowest score wins.** A score is the run's time, plus five seconds for each mistake, less two for each time that a rival's collie takes your decoy. Every team is ranked, a lower score always has a better place, and equal scores share one.
@@ -82,6 +82,7 @@ Two rules are checked at run time: a player can't take two seats in a ring, and 
 - **Drawn trials** have their totals, cup and order of placing worked out from each round's results. One player can always finish them, however the others come and go.
 - **Drawn games with undos** have the same field, turns and runs as when they're played without the decoys that were taken back. One player can always get the field set, however the others place and undo.
 - **Coming back:** what you're shown, and several connections that use one key at once.
+- **A short absence costs nothing.** In drawn trials, every command does just what it would with everyone there, until those that the ring waits for have been away for a minute.
 - **Keeping a ring whose players are all away:** the ten minutes, with drawn comings and goings, and the limit of 1,000.
 - **Nobody can hold up a game:** players who act at once, leave, go quiet or stop reading, and 50 full rings at once on the built server, each with a game and then a trial.
 

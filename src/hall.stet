@@ -68,7 +68,7 @@ pub fn Hall.connect(edit self) -> ClientId {
 
 pub fn Hall.disconnect(edit self, edit tx: Tx, id: ClientId) {
   if @clients.at(id).seat is some(seat) {
-    news = @rings.at_to_edit(seat.ring_name).hang_up(seat.player)
+    news = @rings.at_to_edit(seat.ring_name).hang_up(seat.player, Clock.monotonic())
     @see_off(edit tx, seat, news)
   }
 

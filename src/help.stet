@@ -29,7 +29,7 @@ pub const commands: Str = """
   scout             try the decoys without your plan
   ready             lock your plan; the collies run when everyone has
   hurry             put a slow rival on the clock, or move on once it runs out,
-                    or at once if they're away
+                    or at once if they've been away for a minute
   leave             leave the ring, and any trial, for good
   quit              hang up, which in a trial keeps your seat
   back RING NAME KEY
@@ -93,10 +93,11 @@ pub fn rules() -> Text {
     in joining order. The lowest total wins the cup, and equal totals share it.
     You're given a key as it starts. If you quit or are cut off, you're away, but
     you keep your seat and plan, and your collie still runs. To return, connect
-    and type: back RING NAME KEY. The ring waits for you, but if it's waiting only
-    for players who are away, hurry moves it on at once. To withdraw for good,
-    type: leave. If everyone is away, the ring is kept for ten minutes, and then
-    closes, trial and all. It closes sooner if the server restarts, or if it's the
-    longest kept of more than 1,000.
+    and type: back RING NAME KEY. The ring waits for you, with the usual clocks.
+    But once everyone that it's waiting for has been away for 60 seconds without a
+    break, hurry moves it on at once. To withdraw for good, type: leave.
+    If everyone is away, the ring is kept for ten minutes, and then closes, trial
+    and all. It closes sooner if the server restarts, or if it's the longest kept
+    of more than 1,000.
     """
 }

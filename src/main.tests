@@ -529,6 +529,7 @@ test "hurry finishes a trial without a player who never returns, who then leaves
     close("bob")
     expect receive("ann") == "bob is away.\n"
     expect types("ann", "look").contains("\nbob is away.\nIt's ann's turn.")
+    wait(1m)
 
     var heard = ""
     for round in 1..=3 {
@@ -724,6 +725,7 @@ test "of several connections that come back at once, one ends up with the seat" 
 test "a player who comes back is shown the latest runs, every time" with scenarios {
   with_server(() => {
     back = "back park bob {cut_bob_off()[1]}"
+    wait(1m)
     story = types("ann", "hurry")
     expect story.contains("13.44\n2. ann and Fly                  13.76   13.76\n")
     expect types("ann", "start").contains("It's bob's turn.")

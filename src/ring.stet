@@ -23,6 +23,9 @@ const collies: List<Text> = ["Fly", "Moss", "Jess", "Cap"]
 const time_to_place = 1m
 const time_to_plan = 5m
 
+// How long a player has to be away, without a break, before a rival can move on with no clock.
+const time_to_return = 1m
+
 const how_to_begin: Str = "type: start, or for all three courses: trial"
 const next_round: Str = "For the next round, type: start"
 
@@ -34,7 +37,13 @@ type Player {
   name: Name,
   collie: Text,
   is_ready: Bool = false,
-  is_away: Bool = false,
+  away_since: MonotonicTime? = none,
+}
+
+fn Player.is_away(self) -> Bool { @away_since is not none }
+
+fn Player.is_long_gone(self, now: MonotonicTime) -> Bool {
+  @away_since is some(since) and now - since >= time_to_return
 }
 
 fn Player.farewell(self) -> Text { "{@name} leaves with {@collie}." }
@@ -87,7 +96,7 @@ pub type Ring {
   claim if @phase is not :placing { @turns.is_empty() }
   claim if @phase is :gathering { @deadline is none }
   claim if @trial is none {
-    every player in @players { not player.is_away }
+    every player in @players { not player.is_away() }
   }
   // Nobody begins their planning as ready, even if they were in the last game.
   claim if @phase is :placing {
@@ -188,7 +197,7 @@ pub fn Ring.members(self) -> List<PlayerId> { @players.map(player => player.id) 
 
 // The members who aren't away.
 pub fn Ring.listeners(self) -> List<PlayerId> {
-  @players.filter(player => not player.is_away).map(player => player.id)
+  @players.filter(player => not player.is_away()).map(player => player.id)
 }
 
 fn Ring.seat_of(self, id: PlayerId) -> Size {
@@ -224,7 +233,7 @@ pub fn Ring.leave(edit self, id: PlayerId) -> Text {
 
   // Everyone else keeps their seat, unless they're away and this ends the trial.
   claim every player in old @players {
-    player.id == id or @players.has(player) or (player.is_away and @trial is none)
+    player.id == id or @players.has(player) or (player.is_away() and @trial is none)
   }
 
   // Everyone else keeps their turns, in the same order.
@@ -249,9 +258,9 @@ pub fn Ring.leave(edit self, id: PlayerId) -> Text {
 }
 
 // The player's connection has ended. Returns the news for the others.
-pub fn Ring.hang_up(edit self, id: PlayerId) -> Text {
+pub fn Ring.hang_up(edit self, id: PlayerId, now: MonotonicTime) -> Text {
   // In a trial, nothing changes but that they're away: not a turn, a plan, a score or a clock.
-  claim if old @trial is not none { is_only_presence(old self, self, id, is_away: true) }
+  claim if old @trial is not none { is_only_presence(old self, self, id, away_since: now) }
 
   // Otherwise it's a leave.
   claim identical(@plans, old @plans) and identical(@field, old @field)
@@ -263,16 +272,21 @@ pub fn Ring.hang_up(edit self, id: PlayerId) -> Text {
 
   if @trial is none { return @leave(id) }
 
-  @players[@seat_of(id)].is_away = true
+  @players[@seat_of(id)].away_since = now
   "{@name_of(id)} is away."
 }
 
-// The two rings are the same, apart from whether this one player is away.
-spec fn is_only_presence(before: Ring, after: Ring, id: PlayerId, is_away: Bool) -> Bool {
+// The two rings are the same, apart from whether this one player is away, and since when.
+spec fn is_only_presence(
+  before: Ring,
+  after: Ring,
+  id: PlayerId,
+  away_since: MonotonicTime?,
+) -> Bool {
   identical(after, Ring { ..before, players: after.players })
     and after.players.size == before.players.size
     and every seat, was in before.players {
-      after.players[seat] == if was.id == id { Player { ..was, is_away } } else { was }
+      after.players[seat] == if was.id == id { Player { ..was, away_since } } else { was }
     }
 }
 
@@ -295,14 +309,14 @@ pub fn Ring.come_back(edit self, name: Str, guess: Str) -> Comeback fails Refusa
 
   // Nothing changes but that they're back.
   claim if succeeds {
-    is_only_presence(old self, self, result.player, is_away: false)
+    is_only_presence(old self, self, result.player, away_since: none)
   }
 
   seat = @players.find_where(player => player.name == name) else fail no_such_seat()
   current = @trial else fail no_such_seat()
   if not current.admits(name, guess) { fail no_such_seat() }
 
-  @players[seat].is_away = false
+  @players[seat].away_since = none
   id = @players[seat].id
   own_plan = if @phase is :planning { "\n{@plan_of(id).describe(@field)}" } else { "" }
   Comeback { player: id, news: "{name} is back.", recap: "{current.recap()}\n{@look()}{own_plan}" }
@@ -390,8 +404,8 @@ pub fn Ring.act(edit self, id: PlayerId, action: Action, now: MonotonicTime) -> 
     }
 
   // A player who is kept waiting can always start a clock, and move the game on once it runs out.
-  // If the ring waits only for players who are away, they can move it on at once. Nobody else can
-  // say `hurry`, so a slow player can't wind their own clock back.
+  // If the ring waits only for players who have been away for a minute, they can move it on at
+  // once. Nobody else can say `hurry`, so a slow player can't wind their own clock back.
   claim if action is :hurry {
     if not (old self).keeps_waiting(id) {
       fails
@@ -423,11 +437,11 @@ pub fn Ring.act(edit self, id: PlayerId, action: Action, now: MonotonicTime) -> 
   }
 }
 
-// A clock has run out, or everyone that the ring is waiting for is away.
+// A clock has run out, or everyone that the ring is waiting for has been away for a minute.
 spec fn Ring.may_call_time(self, now: MonotonicTime) -> Bool {
   (@deadline is some(deadline) and deadline <= now) or every player in @players {
     if @turns.first() == player.id or (@phase is :planning and not player.is_ready) {
-      player.is_away
+      player.away_since is some(since) and now - since >= 60s
     }
   }
 }
@@ -440,7 +454,7 @@ spec fn Ring.keeps_waiting(self, id: PlayerId) -> Bool {
 fn Ring.look(self) -> Text { "{picture.draw(@field)}\n{absences(@players)}{@status()}" }
 
 fn absences(players: [Player]) -> Text {
-  players.filter(player => player.is_away).map(player => "{player.name} is away.\n").join("")
+  players.filter(player => player.is_away()).map(player => "{player.name} is away.\n").join("")
 }
 
 // What the ring is waiting for.
@@ -497,9 +511,9 @@ fn Ring.finish_game(edit self) -> Text {
 
 // Returns a line about each of them.
 fn unseat_away_players(edit players: List<Player>, edit next_first_seat: Size) -> Text {
-  farewells = players.filter(player => player.is_away).map(player => "\n{player.farewell()}")
-  next_first_seat -= players.first_items(next_first_seat).count(player => player.is_away)
-  players.retain(player => not player.is_away)
+  farewells = players.filter(player => player.is_away()).map(player => "\n{player.farewell()}")
+  next_first_seat -= players.first_items(next_first_seat).count(player => player.is_away())
+  players.retain(player => not player.is_away())
   farewells.join("")
 }
 
@@ -688,7 +702,7 @@ fn Ring.declare_ready(edit self, id: PlayerId) -> Text fails Refusal {
 }
 
 // The first call starts a clock, and one after it has run out moves the game on. So nobody is on a
-// clock unless a rival is tired of waiting. Those who are away don't get one.
+// clock unless a rival is tired of waiting. Those who are long gone don't get one.
 fn Ring.hurry(edit self, id: PlayerId, now: MonotonicTime) -> Text fails Refusal {
   is_waiting = match @phase {
     :gathering => false
@@ -698,7 +712,7 @@ fn Ring.hurry(edit self, id: PlayerId, now: MonotonicTime) -> Text fails Refusal
 
   if not is_waiting { fail refusal("The ring is waiting for you. {@status()}") }
 
-  if not @waits_only_for_away_players() {
+  if not @waits_only_for_the_long_gone(now) {
     deadline = @deadline else {
       allowed = if @phase is :placing { time_to_place } else { time_to_plan }
       @deadline = now + allowed
@@ -716,11 +730,11 @@ fn Ring.hurry(edit self, id: PlayerId, now: MonotonicTime) -> Text fails Refusal
   "Time's up. Every plan runs as it stands.\n{@move_on()}"
 }
 
-fn Ring.waits_only_for_away_players(self) -> Bool {
+fn Ring.waits_only_for_the_long_gone(self, now: MonotonicTime) -> Bool {
   match @phase {
     :gathering => false
-    :placing => @players[@seat_of(@turns[0])].is_away
-    :planning => @players.all(player => player.is_ready or player.is_away)
+    :placing => @players[@seat_of(@turns[0])].is_long_gone(now)
+    :planning => @players.all(player => player.is_ready or player.is_long_gone(now))
   }
 }
 

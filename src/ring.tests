@@ -602,15 +602,24 @@ fn Ring.pass_all_turns(edit self) {
   while @turns.first() is some(id) { _ = @types(id, "pass") }
 }
 
-test "hurry only skips the clock once everyone that the ring waits for is away" {
+test "hurry only skips the clock once everyone that the ring waits for has been away a minute" {
   var ring = trial_ring(3)
-  _ = ring.hang_up(bob)
+  _ = ring.hang_up(bob, Clock.monotonic())
+  _ = tasks.sleep(1m)
   expect ring.types(cy, "hurry").starts_with("cy starts the clock. In 60 seconds")
   ring.pass_all_turns()
   _ = ring.types(ann, "ready")
   expect ring.types(ann, "hurry").starts_with("ann starts the clock. In 300 seconds")
   expect ring.types(cy, "hurry").starts_with("No. The ring is waiting for you.")
-  _ = if each(false, true) { ring.types(cy, "ready") } else { ring.hang_up(cy) }
+  if each(false, true) {
+    _ = ring.types(cy, "ready")
+  } else {
+    _ = ring.hang_up(cy, Clock.monotonic())
+    _ = tasks.sleep(1m - 1ms)
+    expect ring.types(ann, "hurry") == "No. The clock has 241 seconds left."
+    _ = tasks.sleep(1ms)
+  }
+
   expect ring.types(ann, "hurry").starts_with("Time's up. Every plan runs as it stands.")
 }
 
@@ -631,7 +640,7 @@ test "being away costs nothing until it has lasted a minute, and after that nobo
         _ = went_at.swap_remove(id)
       }
     } else if rng.below(5) == 0 {
-      _ = ring.hang_up(id)
+      _ = ring.hang_up(id, now)
       went_at[id] = now
     } else {
       // This is the same ring with everyone there.
@@ -662,7 +671,7 @@ test "a player who was ready stays ready while they're away" {
   var ring = trial_ring(2)
   ring.pass_all_turns()
   for line in ["path h2 n3 p5 p10 k10 e8", "ready"] { _ = ring.types(bob, line) }
-  _ = ring.hang_up(bob)
+  _ = ring.hang_up(bob, Clock.monotonic())
   expect ring.types(ann, "ready").contains("The rosette goes to bob.")
 }
 
@@ -680,11 +689,12 @@ test "the game after a trial follows on from round 3, whoever was away at its en
 
   var stayers = List<PlayerId>()
   for id in 0..4 {
-    if each(false, true) { _ = ring.hang_up(id) } else { stayers.push(id) }
+    if each(false, true) { _ = ring.hang_up(id, Clock.monotonic()) } else { stayers.push(id) }
   }
 
   if stayers.is_empty() { return }
   for id in stayers { _ = ring.types(id, "ready") }
+  _ = tasks.sleep(1m)
   _ = ring.types(stayers[0], "hurry")
   expect ring.members() == stayers
 
@@ -704,7 +714,7 @@ test "a trial can end with a leave, even that of the last player who's connected
 
   ring.pass_all_turns()
   _ = ring.types(bob, "ready")
-  if each(false, true) { _ = ring.hang_up(bob) }
+  if each(false, true) { _ = ring.hang_up(bob, Clock.monotonic()) }
   expect ring.leave(ann).contains("65.50\nThe cup goes to bob.\n")
   expect ring.members() == ring.listeners()
 }
@@ -733,7 +743,12 @@ test "once the field is set, a player's going gives the same runs as their sayin
     id = ring.members()[rng.below(ring.members().size)]
     var news = "", expected = ""
     if rng.below(6) == 0 and ring.members().size > 1 {
-      news = if is_trial or rng.below(2) == 0 { ring.leave(id) } else { ring.hang_up(id) }
+      news = if is_trial or rng.below(2) == 0 {
+        ring.leave(id)
+      } else {
+        ring.hang_up(id, Clock.monotonic())
+      }
+
       expected = stayed.types(id, "ready")
     } else {
       action = random_action(edit rng)
@@ -816,7 +831,7 @@ test "whatever the others do in a trial, the totals add up, and ann alone can fi
       entered.retain(other => other != id)
       news = ring.leave(id)
     } else if rng.below(4) == 0 {
-      _ = ring.hang_up(id)
+      _ = ring.hang_up(id, Clock.monotonic())
     } else {
       news = ring.answer(id, random_action(edit rng))
     }

@@ -20,7 +20,7 @@ fn outcome_of(edit ring: Ring, id: PlayerId, event: Event, now: MonotonicTime) -
     :starts_trial(chosen, keys) =>
       :to_ring(ring.start_trial(id, chosen, keys) catch why { return :refused(why) })
     :leaves => :to_ring(ring.leave(id))
-    :hangs_up => :to_ring(ring.hang_up(id))
+    :hangs_up => :to_ring(ring.hang_up(id, now))
     :comes_back(name, guess) =>
       return :came_back(ring.come_back(name, guess) catch why { return :refused(why) })
     :acts(action) => ring.act(id, action, now) catch why { return :refused(why) }
@@ -217,7 +217,7 @@ fn Twins.agree_on_hurry(self) -> ProofOnly<Bool> {
 }
 
 // The collies only run once each player has said that they're ready, or a clock has run out, or
-// all the rest are away.
+// all the rest have been away for a minute.
 pub fn runs_wait_for_everyone(
   edit ring: Ring,
   id: PlayerId,

@@ -1,7 +1,7 @@
 // Plays the largest game, with four players and eight decoys, in 50 rings at once on the built
 // server, with an undo on the fullest field that allows one. Every ring has the same field and
 // plans, so every player has to hear the same runs. Then every ring holds a trial, in which three
-// players are cut off and come back in each round.
+// players are away for each round's runs, and come back.
 //
 // The program's path is in PROGRAM, and a free port is in PORT.
 import exec
@@ -10,6 +10,7 @@ import settings
 import tasks
 
 const ring_count = 50
+const names: List<Text> = ["ann", "bob", "cy", "abcdefghijklmnop"]
 
 // A seat, what its player types, and a part of the answer that no earlier move gets.
 const moves: List<(Int, Text, Text)> = [
@@ -63,14 +64,21 @@ fn start_trial(edit players: [Player]) -> List<Text> {
   back_lines
 }
 
-// The last three hang up, and ann hurries through a round without them.
-fn play_round_alone(edit players: [Player]) {
-  for seat in 1..4 {
-    players[seat].socket.add("quit\n".bytes)
-    _ = players[0].read_past(" is away.")
+// Nobody places or plans, and the last three hang up once they're ready.
+fn play_round(edit players: [Player]) {
+  for _ in 0..8 {
+    _ = players[0].read_past("It's ")
+    seat = names.find(players[0].read_past("'s turn.")) else panic("it's a stranger's turn")
+    players[seat].socket.add("pass\n".bytes)
   }
 
-  players[0].socket.add("start\n{"pass\nhurry\n".repeat(8)}ready\nhurry\n".bytes)
+  for seat in 1..4 {
+    _ = players[seat].read_past("The field is set.")
+    players[seat].socket.add("ready\nquit\n".bytes)
+    _ = players[0].read_past("{names[seat]} is away.")
+  }
+
+  players[0].socket.add("ready\n".bytes)
   _ = players[0].read_past("The rosette")
 }
 
@@ -86,7 +94,8 @@ fn hold_trials(edit players: [Player], port: net.Port) {
   for round in 1..=3 {
     for ring, lines in back_lines {
       edit seats = players[4 * ring..4 * ring + 4]
-      play_round_alone(edit seats)
+      if round > 1 { seats[0].socket.add("start\n".bytes) }
+      play_round(edit seats)
       if round == 3 {
         _ = seats[0].read_past("The cup is shared by ann and bob and cy and abcdefghijklmnop.")
         continue
