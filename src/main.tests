@@ -1053,3 +1053,29 @@ test "a player who drops every 50 seconds gets the whole five minutes, and no mo
     expect send("ann", "hurry\n").starts_with("Time's up. Every plan runs as it stands.")
   })
 }
+
+const out_of_undos: Str = "No. You've already taken this turn back 3 times, which is the limit.\n"
+
+test "a burst of undos is cut short at three, and throws nobody out" with scenarios {
+  with_server(() => {
+    gather("park", ["ann", "bob"])
+    before = types("ann", "start meadow").cut('\n').1 else ""
+    _ = receive("bob")
+    replies = send("ann", "decoy tunnel s3\nundo\n".repeat(1000))
+    heard = receive("bob")
+    expect heard.count("sets down") == 4 and heard.count("takes back") == 3
+    expect replies.count(out_of_undos) == 997
+
+    after = types("bob", "look")
+    expect after.contains("(T)") and after.contains("It's bob's turn.")
+    placing = "ann sets down the decoy tunnel at s3.\n{after}"
+    expect heard == "{placing}ann takes back the decoy tunnel at s3.\n{before}".repeat(3) + placing
+
+    pass_in_turn(["bob"])
+    for _ in 0..3 {
+      expect types("ann", "decoy jump m9\nundo").contains("ann takes back the decoy jump at m9.")
+    }
+
+    expect types("ann", "decoy jump m9\nundo").ends_with(out_of_undos)
+  })
+}
