@@ -1,4 +1,5 @@
 import random
+import ./grid { Cell }
 
 test "nothing is kept of a client or a ring once everyone has gone for good" {
   var hall = Hall {}, tx = Tx.for_test()
@@ -144,4 +145,47 @@ test "a ring closes at once if its last connected player's leaving ends the tria
   hall.disconnect(edit tx, ids[1])
   hall.leave(edit tx, ids[0])
   expect hall.rings.is_empty() and hall.kept.is_empty()
+}
+
+const rivals_lines: List<Text> = [
+  "decoy tunnel SQUARE",
+  "decoy jump SQUARE\nundo",
+  "decoy poles SQUARE\nundo\nhurry",
+  "undo",
+  "hurry",
+  "look",
+  "path SQUARE\nwalk\nscout",
+  "ready",
+]
+
+fn Hall.types(edit self, edit tx: Tx, id: ClientId, line: Str) {
+  :in_ring(action) =
+    (command.parse(line) catch _ { panic("not a command") }) else panic("not a ring's command")
+  @act(edit tx, id, action) catch _ {}
+}
+
+test "whatever rivals send in a game, all of its news fits in the outbox of one who isn't reading" (
+  seed: u32,
+) {
+  set_time_limit(120s)
+  var rng = random.new(seed), hall = Hall {}, tx = Tx.for_test()
+  ids = List.filled_by(2 + rng.below(3), _ => hall.connect())
+  for id in ids { hall.join(edit tx, id, "park", "{id}".pad_end(16, 'x')) }
+  (bob, rivals) = (ids[0], ids[1..])
+  hall.types(edit tx, bob, "start {Course.all[rng.below(3)].name}")
+
+  // Each rival sends a few lines over and over, and then everyone moves the game on.
+  while not hall.clients.at(bob).outbox.text.contains("The rosette") {
+    for id in rivals {
+      square = Cell { x: rng.below(21), y: rng.below(11) }
+      burst = rivals_lines[rng.below(rivals_lines.size)].replace("SQUARE", "{square}")
+      for _ in 0..rng.below(50) {
+        for line in burst.lines() { hall.types(edit tx, id, line) }
+        _ = hall.take_outbox(id)
+      }
+    }
+
+    for line in ["pass", "ready"] { hall.types(edit tx, ids[rng.below(ids.size)], line) }
+    expect not hall.clients.at(bob).outbox.is_last
+  }
 }

@@ -521,11 +521,16 @@ test "a game goes as if the decoys that were taken back had never been placed" (
   var rng = random.new(seed), ring = ring_of(1 + rng.below(4))
   _ = ring.types(ann, "start paddock")
 
-  // The model is the moves that stand, and the player who may undo.
+  // The model is the moves that stand, the player who may undo, and how often each turn has been
+  // taken back. A turn is known by its player, and how many of their moves stand before it.
   started = copy ring
   var kept = List<(PlayerId, Text)>(), may_undo: PlayerId? = none
+  var undone = List<(PlayerId, Int)>()
   while ring.turns.first() is some(current) {
-    id = ring.members()[rng.below(ring.members().size)]
+    // Whoever may undo is the likeliest to speak, so that some turns are taken back many times.
+    speakers =
+      ring.members().flat_map(each => List.filled(if may_undo == each { 6 } else { 1 }, each))
+    id = speakers[rng.below(speakers.size)]
     match rng.below(20) {
       0 if id != ann => {
         _ = ring.leave(id)
@@ -544,8 +549,11 @@ test "a game goes as if the decoys that were taken back had never been placed" (
         may_undo = current
       }
       else => {
-        expect ring.types(id, "undo").starts_with("No.") == (may_undo != id)
-        if may_undo != id { continue }
+        turn = (id, kept.count(move => move.0 == id) - 1)
+        is_allowed = may_undo == id and undone.count(each => each == turn) < 3
+        expect ring.types(id, "undo").starts_with("No.") != is_allowed
+        if not is_allowed { continue }
+        undone.push(turn)
         _ = kept.remove(kept.find_last_where(move => move.0 == id) else panic("they placed one"))
         may_undo = none
       }
