@@ -22,12 +22,12 @@
 ## Other rules that players notice
 The game's `rules` command (src/help.stet) gives the numbers for pulls, looks, cards, faults and scores. Beyond those:
 - A ring holds one to four players. Any of them can start a game or a trial, and nobody can join during either.
-- Anyone who knows a ring's name can join it, and nothing limits how fast a client sends. So a client that floods the server can slow the others, or push a slow reader far enough behind to be disconnected.
+- Anyone who knows a ring's name can join it, and nothing limits how fast a client sends. So a client that floods the server can slow the others. The news of a game's moves is bounded, but that of comings and goings isn't: joining and leaving between games, or `back` in a trial, can still push a slow reader far enough behind to be disconnected.
 - A plan needn't be secret from a stopwatch: how long a reply takes may depend very slightly on the plans.
 - Names are 1 to 16 letters or digits, and commands, names and keys ignore case. A line is 256 bytes at most, and news waits while a longer one is still arriving. A bad line gets a reply that begins with "No.", and changes nothing, so a refused decoy doesn't cost the turn.
 - Unless a course is named, each game is on the one after the last game's. Placing first passes round the ring, in the order that the players joined.
 - A decoy has to leave a path between any two numbered obstacles, not just neighbors in the order, and the start counts as one of them.
-- `undo` takes back the decoy that I've just placed, and that turn is mine again, with the others after it as before. The next turn ends, and so it's too late, with a decoy (even one that's taken back), a pass, a `hurry` that passes it, or its player leaving. Anyone else's leaving doesn't end it, and nor does going away or coming back.
+- `undo` takes back the decoy that I've just placed, and that turn is mine again, with the others after it as before. The next turn ends, and so it's too late, with a decoy (even one that's taken back), a pass, a `hurry` that passes it, or its player leaving. Anyone else's leaving doesn't end it, and nor does going away or coming back. A fourth `undo` of one turn is refused, and the decoy stays. Refused undos don't count, and my second turn has three of its own.
 - A decoy tempts its owner's collie too. It scores every time that a rival's collie takes it, even in one run.
 - A path goes from square to touching square, and can't cut the corner of a hedge or an obstacle.
 - A step is one square, or 1.4 on a diagonal. Of equally short ways, a handler takes the step that ends nearest their spot, and then the first clockwise from north. They count as on a square once they've reached it.

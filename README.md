@@ -33,7 +33,7 @@ The server is for friends. Anyone who can reach it and knows a ring's name can j
 
 That "go!" left ann behind. Leave it out, and Fly runs a clear round.
 
-If you put a decoy on the wrong square, `undo` takes it back, and that turn is yours again. It's too late once the next turn has ended or the field is set, so the last turn of a game can't be undone. It's no way out of a `hurry`: a clock on your turn keeps running. One on the next turn stops, but in a ring of three or four you can only stop it once a turn, and then `undo` is refused while it runs.
+If you put a decoy on the wrong square, `undo` takes it back, and that turn is yours again. It's too late once the next turn has ended or the field is set, so the last turn of a game can't be undone. Each turn can be taken back three times at most. It's no way out of a `hurry`: a clock on your turn keeps running. One on the next turn stops, but in a ring of three or four you can only stop it once a turn, and then `undo` is refused while it runs.
 
 Once the field is set, every collie runs. If you leave after that, or are cut off outside a trial, the runs and results are just as if you'd said `ready`, and you may still win the rosette.
 
@@ -68,7 +68,7 @@ The proofs are about the game's rules, inside one ring. What surrounds them is o
 - **Only your key gets your seat.** A ring accepts `back` just when the name and key are those of a player in its trial. A ring can check a key but can't read it, since its text is private to src/key.stet. That each player gets a different key, and is the only one told it, is only tested.
 - **In a trial, going away and coming back change nothing else:** no turn, plan, readiness, score or clock. While decoys are placed and plans are made, no rival's command can take your seat or cancel your `ready`. Any player can begin the next round without you. That you keep your seat from one round to the next is only tested.
 
-No proof keeps you connected. A rival who floods the ring can get you cut off, and outside a trial that puts you out of the game (see REVIEWS.md).
+No proof keeps you connected.
 
 The same field and plan always give the same run, because the compiler checks that a run uses no clock, no random numbers and nothing else from outside. That the order in which the decoys were placed makes no difference is only tested, and so is that each collie is given its own handler's plan.
 
@@ -81,6 +81,7 @@ Two rules are checked at run time: a player can't take two seats in a ring, and 
 - **Drawn games on the whole server** are played twice. Without the refused lines, everyone hears the same, in trials too. Without one player's planning, their rivals hear the same, apart from the runs that it's in.
 - **Drawn trials** have their totals, cup and order of placing worked out from each round's results. One player can always finish them, however the others come and go.
 - **Drawn games with undos** have the same field, turns and runs as when they're played without the decoys that were taken back. One player can always get the field set, however the others place and undo.
+- **A rival can't flood you out of a game.** In drawn games outside a trial, whatever rivals repeat, all the news fits in the 64 KB that you may fall behind.
 - **Coming back:** what you're shown, and several connections that use one key at once.
 - **A short absence costs nothing.** In drawn trials, every command does just what it would with everyone there, until those that the ring waits for have been away for a minute.
 - **Keeping a ring whose players are all away:** the ten minutes, with drawn comings and goings, and the limit of 1,000.

@@ -20,7 +20,8 @@ pub const commands: Str = """
   look              show the field, and what the ring is waiting for
   decoy KIND SQUARE on your turn, place a jump, tunnel or poles
   pass              on your turn, place nothing
-  undo              take back the decoy that you've just placed
+  undo              take back the decoy that you've just placed, up to three
+                    times a turn
   path SQUARE...    plan where to be as your collie picks each obstacle
   cue CARD NUMBER   plan to call left, right, here, go or steady for an obstacle
   uncue NUMBER      take that card back
@@ -53,6 +54,7 @@ pub fn rules() -> Text {
        between two of them. It tempts every collie, including yours.
        To take back the one that you've just placed, and have that turn again,
        type: undo. It's too late once the next turn has ended or the field is set.
+       Each turn can be taken back three times at most.
        Any clock on your turn keeps running, and one on the next turn stops. With
        three or four players, you can only stop that clock once a turn.
     2. Plan in secret: a spot to be at for each obstacle, and up to three cues.

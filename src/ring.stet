@@ -26,6 +26,9 @@ const time_to_plan = 5m
 // How long a player has to be away, without a break, before a rival can move on with no clock.
 const time_to_return = 1m
 
+// Each undo sends the ring a map, so without a limit a player could flood a rival off the server.
+const max_undos_per_turn = 3
+
 const how_to_begin: Str = "type: start, or for all three courses: trial"
 const next_round: Str = "For the next round, type: start"
 
@@ -62,6 +65,7 @@ type Placement {
   field: Field,
   deadline: MonotonicTime?,
   has_stopped_clock: Bool,
+  undo_count: Size,
 }
 
 pub type Ring {
@@ -85,6 +89,8 @@ pub type Ring {
   deadline: MonotonicTime? = none,
   // Whether an undo of the current turn has stopped a clock on the next one.
   has_stopped_clock: Bool = false,
+  // How many times the current turn has been taken back.
+  undo_count: Size = 0,
   // Each of a trial's rounds is a game, and the ring is gathering between them.
   trial: Trial? = none,
 }
@@ -135,7 +141,8 @@ pub type Ring {
         or (is_decoy_in_turn(old self, self)
           and last.owner == (old @turns)[0]
           and identical(last.field, old @field)
-          and last.deadline == old @deadline)
+          and last.deadline == old @deadline
+          and last.undo_count == old @undo_count)
     }
   }
   // Those who are in the ring as the field is set are the ones who run, whatever happens next.
@@ -249,7 +256,13 @@ pub fn Ring.leave(edit self, id: PlayerId) -> Text {
   if edit @trial is some(current) { current.withdraw(player.name) }
   if @last_placement?.owner == id { @last_placement = none }
   if @turns.first() == id {
-    end_turn(edit @turns, edit @deadline, edit @has_stopped_clock, edit @last_placement)
+    end_turn(
+      edit @turns,
+      edit @deadline,
+      edit @has_stopped_clock,
+      edit @undo_count,
+      edit @last_placement,
+    )
   }
 
   @turns.retain(turn => turn != id)
@@ -339,17 +352,18 @@ pub fn Ring.act(edit self, id: PlayerId, action: Action, now: MonotonicTime) -> 
     @last_placement is some(last) and last.has_stopped_clock == old @has_stopped_clock
   }
 
-  // Only its owner can take it back. They're only refused if that would stop the next player's
-  // clock a second time while a third player waits.
+  // Only its owner can take it back. They're only refused a fourth time in one turn, or if that
+  // would stop the next player's clock a second time while a third player waits.
   claim if action is :undo {
     succeeds
       == (old @last_placement is some(last)
         and last.owner == id
+        and last.undo_count < 3
         and not (old @deadline is not none and last.has_stopped_clock and old @players.size >= 3))
   }
 
   // An undo brings back the field, the turn and the clock from before the decoy. Beyond that, it
-  // only notes whether it has stopped a clock.
+  // only counts itself, and notes whether it has stopped a clock.
   claim if succeeds and action is :undo {
     old @phase is :placing
       and old @last_placement is some(last)
@@ -360,6 +374,7 @@ pub fn Ring.act(edit self, id: PlayerId, action: Action, now: MonotonicTime) -> 
         turns: @turns,
         deadline: last.deadline,
         last_placement: none,
+        undo_count: last.undo_count + 1,
         has_stopped_clock: last.has_stopped_clock or old @deadline is not none,
       })
   }
@@ -599,11 +614,13 @@ fn end_turn(
   edit turns: List<PlayerId>,
   edit deadline: MonotonicTime?,
   edit has_stopped_clock: Bool,
+  edit undo_count: Size,
   edit last_placement: Placement?,
 ) {
   _ = turns.remove(0)
   deadline = none
   has_stopped_clock = false
+  undo_count = 0
   last_placement = none
 }
 
@@ -621,17 +638,30 @@ fn Ring.place_decoy(edit self, id: PlayerId, kind: Kind, cell: Cell) -> Text fai
     field: @field,
     deadline: @deadline,
     has_stopped_clock: @has_stopped_clock,
+    undo_count: @undo_count,
   }
 
   @field.add_decoy(kind, cell, name) catch objection { fail refusal(@field.explain(objection)) }
-  end_turn(edit @turns, edit @deadline, edit @has_stopped_clock, edit @last_placement)
+  end_turn(
+    edit @turns,
+    edit @deadline,
+    edit @has_stopped_clock,
+    edit @undo_count,
+    edit @last_placement,
+  )
   if not @turns.is_empty() { @last_placement = placement }
   "{name} sets down the decoy {kind.name} at {cell}.\n{picture.draw(@field)}\n{@move_on()}"
 }
 
 fn Ring.pass(edit self, id: PlayerId) -> Text fails Refusal {
   @expect_turn(id)
-  end_turn(edit @turns, edit @deadline, edit @has_stopped_clock, edit @last_placement)
+  end_turn(
+    edit @turns,
+    edit @deadline,
+    edit @has_stopped_clock,
+    edit @undo_count,
+    edit @last_placement,
+  )
   "{@name_of(id)} passes.\n{@move_on()}"
 }
 
@@ -655,6 +685,13 @@ fn Ring.undo(edit self, id: PlayerId) -> Text fails Refusal {
     )
   }
 
+  if placement.undo_count >= max_undos_per_turn {
+    fail refusal(
+      "You've already taken this turn back {max_undos_per_turn} times, which is the limit."
+    )
+  }
+
+  @undo_count = placement.undo_count + 1
   @has_stopped_clock = placement.has_stopped_clock or @deadline is not none
   @field = placement.field
   @turns.insert(0, id)
