@@ -1079,3 +1079,35 @@ test "a burst of undos is cut short at three, and throws nobody out" with scenar
     expect types("ann", "decoy jump m9\nundo").ends_with(out_of_undos)
   })
 }
+
+const new_minute: Str = "cy starts the clock. In 60 seconds, another hurry moves the game on.\n"
+
+test "a rival's hurry never gets an undo refused" with scenarios {
+  with_server(() => {
+    gather("park", ["ann", "bob", "cy"])
+    _ = types("ann", "start meadow")
+    for square in ["s3", "s2"] {
+      _ = types("ann", "decoy tunnel {square}")
+      expect types("cy", "hurry") == new_minute
+      expect types("ann", "undo").starts_with("ann takes back the decoy tunnel at {square}.")
+    }
+
+    expect types("cy", "hurry") == new_minute
+    _ = types("ann", "decoy jump m9")
+    wait(61s)
+    expect types("ann", "undo").starts_with("ann takes back the decoy jump at m9.")
+    expect types("cy", "hurry") == new_minute
+  })
+}
+
+test "a player who was hurried, and undoes after their minute, gets another" with scenarios {
+  with_server(() => {
+    gather("park", ["ann", "cy"])
+    _ = types("ann", "start meadow")
+    expect types("cy", "hurry") == new_minute
+    _ = types("ann", "decoy jump m9")
+    wait(61s)
+    expect types("ann", "undo").starts_with("ann takes back")
+    expect types("cy", "hurry") == new_minute
+  })
+}
