@@ -352,15 +352,13 @@ pub fn Ring.act(edit self, id: PlayerId, action: Action, now: MonotonicTime) -> 
     @last_placement is some(last) and last.has_stopped_clock == old @has_stopped_clock
   }
 
-  // Only its owner can take it back. They're only refused a fourth time in one turn, or if that
-  // would stop the next player's clock a second time while a third player waits.
+  // Only its owner can take it back, three times a turn. No clock has a say in that.
   claim if action is :undo {
-    succeeds
-      == (old @last_placement is some(last)
-        and last.owner == id
-        and last.undo_count < 3
-        and not (old @deadline is not none and last.has_stopped_clock and old @players.size >= 3))
+    succeeds == (old @last_placement is some(last) and last.owner == id and last.undo_count < 3)
   }
+
+  // Nobody is on a clock after an undo.
+  claim if succeeds and action is :undo { @deadline is none }
 
   // An undo brings back the field, the turn and the clock from before the decoy. Beyond that, it
   // only counts itself, and notes whether it has stopped a clock.

@@ -542,7 +542,13 @@ test "a game goes as if the decoys that were taken back had never been placed" (
         kept.push((current, "pass"))
         may_undo = none
       }
-      2..=6 => {
+      2 | 3 => {
+        _ = tasks.sleep(40s)
+        if not ring.types(id, "hurry").starts_with("Time's up.") { continue }
+        kept.push((current, "pass"))
+        may_undo = none
+      }
+      4..=9 => {
         (line, news) = ring.place_at_random(edit rng, current)
         if news.starts_with("No.") { continue }
         kept.push((current, line))
@@ -554,6 +560,11 @@ test "a game goes as if the decoys that were taken back had never been placed" (
         expect ring.types(id, "undo").starts_with("No.") != is_allowed
         if not is_allowed { continue }
         undone.push(turn)
+        for rival in ring.members().filter(each => each != id) {
+          var hurried = copy ring
+          expect hurried.types(rival, "hurry").contains("starts the clock. In 60 seconds")
+        }
+
         _ = kept.remove(kept.find_last_where(move => move.0 == id) else panic("they placed one"))
         may_undo = none
       }
