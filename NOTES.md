@@ -1,7 +1,7 @@
 # Notes
 
 ## Open questions about the spec
-- **What does `undo` do to a `hurry` clock?** The ticket doesn't say. If it stopped every clock, placing and undoing could hold up a game for good, against rule 7. So my turn comes back with the clock that it had, and only the next player's clock stops. In a ring of three or four, I can only stop theirs once a turn, and after that `undo` is refused while it runs. That's the one refusal that the ticket doesn't give. Without it, I could keep a quiet rival's minute from ever ending, while the others wait.
+None.
 
 ## Rules that must always hold
 1. The same course, decoys and plan always give me the same run, in whatever order the decoys were placed.
@@ -10,7 +10,7 @@
 4. Nobody is told anything about my plan before the runs, except that I'm ready.
 5. Nobody places a decoy out of turn, or gets more decoys or cue cards than I do.
 6. I'm told the reason for every wrong turn, and the lowest score wins.
-7. A rival who leaves, goes quiet or stops reading can't hold up my game for good.
+7. A rival who leaves, goes quiet, stops reading or keeps undoing can't hold up my game for good.
 8. My total in a trial is exactly the sum of my rounds' scores, and the lowest total wins the cup.
 9. Only my key gets my seat, nobody else is ever told it or my unrun plan, and I find my seat as I left it, apart from what `hurry` and the runs have done.
 10. A player who's away, or keeps coming and going, can't hold up my trial for good.
@@ -42,7 +42,7 @@ The game's `rules` command (src/help.stet) gives the numbers for pulls, looks, c
 - A handler with a short path stays at its last spot, and one with no path stays at the start.
 - `ready` locks a plan. Every plan is shown when the collies run, even a leaver's. Equal scores share a place, and lures can take a score below zero.
 - Nobody is on a clock until a waiting rival says `hurry`. After one minute for a decoy, or five for planning, a second `hurry` passes that turn or runs the plans as they stand.
-- A turn that's taken back has the clock that it had before, which has kept running. A clock on the next turn stops, and that player gets a whole minute when they're hurried again. In a ring of three or four, a second `undo` in one turn that would stop a clock is refused.
+- Whether I may undo never depends on a clock. An `undo` stops any clock, even one that has run out, and my turn comes back with none, so the next `hurry` starts a whole minute.
 - A player who leaves, or loses their connection outside a trial, is out of the ring at once, and their decoys stay. Once the field is set, their collie runs as if they'd said `ready`, and has its row in the results. If they go sooner it doesn't run, even if their going sets the field. One who falls 64 KB behind in reading is disconnected.
 
 In a trial:

@@ -54,9 +54,8 @@ pub fn rules() -> Text {
        between two of them. It tempts every collie, including yours.
        To take back the one that you've just placed, and have that turn again,
        type: undo. It's too late once the next turn has ended or the field is set.
-       Each turn can be taken back three times at most.
-       Any clock on your turn keeps running, and one on the next turn stops. With
-       three or four players, you can only stop that clock once a turn.
+       Each turn can be taken back three times at most. An undo stops any clock,
+       and your turn comes back with none.
     2. Plan in secret: a spot to be at for each obstacle, and up to three cues.
     3. The collies run. Your score is seconds plus faults, less {results.time_off_per_lure.seconds()} each time that
        a rival's collie takes your decoy. The lowest score wins. Once the field is

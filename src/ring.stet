@@ -26,7 +26,8 @@ const time_to_plan = 5m
 // How long a player has to be away, without a break, before a rival can move on with no clock.
 const time_to_return = 1m
 
-// Each undo sends the ring a map, so without a limit a player could flood a rival off the server.
+// Each undo sends the ring a map, and stops any clock. Without a limit, a player could flood a
+// rival off the server, or hold up a game.
 const max_undos_per_turn = 3
 
 const how_to_begin: Str = "type: start, or for all three courses: trial"
@@ -58,15 +59,8 @@ fn Player.as_runner(self) -> Runner { Runner { id: @id, name: @name, collie: @co
 
 type Phase = gathering | placing | planning
 
-// A decoy that can still be taken back, with the field and its turn's clock as they were before it.
-type Placement {
-  owner: PlayerId,
-  decoy: Obstacle,
-  field: Field,
-  deadline: MonotonicTime?,
-  has_stopped_clock: Bool,
-  undo_count: Size,
-}
+// A decoy that can still be taken back, with the field and its turn's undos as they were before it.
+type Placement { owner: PlayerId, decoy: Obstacle, field: Field, undo_count: Size }
 
 pub type Ring {
   players: List<Player> = [],
@@ -87,8 +81,6 @@ pub type Ring {
   next_first_seat: Size = 0,
   // If someone has asked for the current turn or the planning to end, when it may be ended.
   deadline: MonotonicTime? = none,
-  // Whether an undo of the current turn has stopped a clock on the next one.
-  has_stopped_clock: Bool = false,
   // How many times the current turn has been taken back.
   undo_count: Size = 0,
   // Each of a trial's rounds is a game, and the ring is gathering between them.
@@ -134,14 +126,13 @@ pub type Ring {
       or is_decoy_in_turn(self, old self)
   }
   // A decoy can only be taken back from when it's placed until the next turn ends. What's kept for
-  // that is the very field and clock that there were before it.
+  // that is the very field and count of undos that there were before it.
   claim every pub method {
     if @last_placement is some(last) {
       (identical(@last_placement, old @last_placement) and is_same_turn(old self, self))
         or (is_decoy_in_turn(old self, self)
           and last.owner == (old @turns)[0]
           and identical(last.field, old @field)
-          and last.deadline == old @deadline
           and last.undo_count == old @undo_count)
     }
   }
@@ -256,13 +247,7 @@ pub fn Ring.leave(edit self, id: PlayerId) -> Text {
   if edit @trial is some(current) { current.withdraw(player.name) }
   if @last_placement?.owner == id { @last_placement = none }
   if @turns.first() == id {
-    end_turn(
-      edit @turns,
-      edit @deadline,
-      edit @has_stopped_clock,
-      edit @undo_count,
-      edit @last_placement,
-    )
+    end_turn(edit @turns, edit @deadline, edit @undo_count, edit @last_placement)
   }
 
   @turns.retain(turn => turn != id)
@@ -349,7 +334,7 @@ pub fn Ring.act(edit self, id: PlayerId, action: Action, now: MonotonicTime) -> 
 
   // Every decoy is kept for an undo, unless it sets the field.
   claim if succeeds and action is :decoy(_, _) and @phase is :placing {
-    @last_placement is some(last) and last.has_stopped_clock == old @has_stopped_clock
+    @last_placement is not none
   }
 
   // Only its owner can take it back, three times a turn. No clock has a say in that.
@@ -357,11 +342,8 @@ pub fn Ring.act(edit self, id: PlayerId, action: Action, now: MonotonicTime) -> 
     succeeds == (old @last_placement is some(last) and last.owner == id and last.undo_count < 3)
   }
 
-  // Nobody is on a clock after an undo.
-  claim if succeeds and action is :undo { @deadline is none }
-
-  // An undo brings back the field, the turn and the clock from before the decoy. Beyond that, it
-  // only counts itself, and notes whether it has stopped a clock.
+  // An undo brings back the field and the turn from before the decoy, with no clock. Beyond that,
+  // it only counts itself.
   claim if succeeds and action is :undo {
     old @phase is :placing
       and old @last_placement is some(last)
@@ -370,10 +352,9 @@ pub fn Ring.act(edit self, id: PlayerId, action: Action, now: MonotonicTime) -> 
         ..old self,
         field: last.field,
         turns: @turns,
-        deadline: last.deadline,
+        deadline: none,
         last_placement: none,
         undo_count: last.undo_count + 1,
-        has_stopped_clock: last.has_stopped_clock or old @deadline is not none,
       })
   }
 
@@ -404,11 +385,9 @@ pub fn Ring.act(edit self, id: PlayerId, action: Action, now: MonotonicTime) -> 
   }
 
   // Only `hurry` starts a clock, with a minute for a turn or five for planning. It ends with that
-  // turn or planning, and nothing else but an undo stops it or moves it.
+  // turn or planning, or with an undo, and nothing else stops it or moves it.
   claim @deadline
-    == if action is :undo and succeeds {
-      (old @last_placement)?.deadline
-    } else if @turns != old @turns or @phase != old @phase {
+    == if @turns != old @turns or @phase != old @phase {
       none
     } else if action is :hurry and succeeds {
       now + if @phase is :placing { 1m } else { 5m }
@@ -611,13 +590,11 @@ fn Ring.expect_turn(self, id: PlayerId) fails Refusal {
 fn end_turn(
   edit turns: List<PlayerId>,
   edit deadline: MonotonicTime?,
-  edit has_stopped_clock: Bool,
   edit undo_count: Size,
   edit last_placement: Placement?,
 ) {
   _ = turns.remove(0)
   deadline = none
-  has_stopped_clock = false
   undo_count = 0
   last_placement = none
 }
@@ -630,40 +607,20 @@ fn Ring.place_decoy(edit self, id: PlayerId, kind: Kind, cell: Cell) -> Text fai
   }
 
   decoy = Obstacle { cell, kind, role: :decoy(name) }
-  placement = Placement {
-    owner: id,
-    decoy,
-    field: @field,
-    deadline: @deadline,
-    has_stopped_clock: @has_stopped_clock,
-    undo_count: @undo_count,
-  }
-
+  placement = Placement { owner: id, decoy, field: @field, undo_count: @undo_count }
   @field.add_decoy(kind, cell, name) catch objection { fail refusal(@field.explain(objection)) }
-  end_turn(
-    edit @turns,
-    edit @deadline,
-    edit @has_stopped_clock,
-    edit @undo_count,
-    edit @last_placement,
-  )
+  end_turn(edit @turns, edit @deadline, edit @undo_count, edit @last_placement)
   if not @turns.is_empty() { @last_placement = placement }
   "{name} sets down the decoy {kind.name} at {cell}.\n{picture.draw(@field)}\n{@move_on()}"
 }
 
 fn Ring.pass(edit self, id: PlayerId) -> Text fails Refusal {
   @expect_turn(id)
-  end_turn(
-    edit @turns,
-    edit @deadline,
-    edit @has_stopped_clock,
-    edit @undo_count,
-    edit @last_placement,
-  )
+  end_turn(edit @turns, edit @deadline, edit @undo_count, edit @last_placement)
   "{@name_of(id)} passes.\n{@move_on()}"
 }
 
-// The turn comes back with its clock, or a player could place and undo to get out of any `hurry`.
+// The turn comes back with no clock, so only the limit on undos keeps it from going on for good.
 fn Ring.undo(edit self, id: PlayerId) -> Text fails Refusal {
   if @phase is :gathering { fail refusal("There's no game under way. {@status()}") }
   if @phase is :planning { fail refusal("It's too late, since the field is set.") }
@@ -675,14 +632,6 @@ fn Ring.undo(edit self, id: PlayerId) -> Text fails Refusal {
     fail refusal("The last decoy is {@name_of(placement.owner)}'s, so you can't take it back.")
   }
 
-  // Otherwise this player and a quiet one could keep a third waiting for good.
-  if @deadline is not none and placement.has_stopped_clock and @players.size > 2 {
-    next = @name_of(@turns[0])
-    fail refusal(
-      "{next} is on the clock, and you've already stopped it once by taking a decoy back."
-    )
-  }
-
   if placement.undo_count >= max_undos_per_turn {
     fail refusal(
       "You've already taken this turn back {max_undos_per_turn} times, which is the limit."
@@ -690,10 +639,9 @@ fn Ring.undo(edit self, id: PlayerId) -> Text fails Refusal {
   }
 
   @undo_count = placement.undo_count + 1
-  @has_stopped_clock = placement.has_stopped_clock or @deadline is not none
   @field = placement.field
   @turns.insert(0, id)
-  @deadline = placement.deadline
+  @deadline = none
   @last_placement = none
   Obstacle { kind, cell, .. } = placement.decoy
   "{@name_of(id)} takes back the decoy {kind.name} at {cell}.\n{picture.draw(@field)}\n{@status()}"

@@ -421,18 +421,19 @@ test "an undo gives no turn back to a player who has left" {
   }
 }
 
-test "placing and undoing doesn't stop or move the clock on my turn" {
+test "each undo gives me a whole new minute, until I've had three" {
   var ring = ring_of(2)
   _ = ring.types(ann, "start")
-  _ = ring.types(bob, "hurry")
-  for left in [40, 20, 0] {
+  for undos in 0..=3 {
+    expect ring.types(bob, "hurry").starts_with("bob starts the clock. In 60 seconds")
+    _ = tasks.sleep(59s)
+    expect ring.types(bob, "hurry") == "No. The clock has 1 second left."
     _ = ring.types(ann, "decoy jump e4")
     _ = tasks.sleep(20s)
-    expect ring.types(ann, "undo").starts_with("ann takes back")
-    expect ring.types(bob, "hurry").starts_with(
-      if left > 0 { "No. The clock has {left} seconds left." } else { "Time's up. ann passes." }
-    )
+    expect ring.types(ann, "undo").starts_with(if undos < 3 { "ann takes back" } else { "No. " })
   }
+
+  expect ring.types(bob, "pass").starts_with("bob passes.")
 }
 
 test "an undo stops the clock on the next turn, and it's never held against either player" {
@@ -452,16 +453,16 @@ test "undoing can't keep a quiet player's clock from running out while a third w
   var ring = ring_of(3)
   _ = ring.types(ann, "start")
 
-  // ann may stop bob's clock once in each of her turns, and undo as often as she likes without one.
-  for kind in ["jump", "tunnel"] {
-    place = "decoy {kind} {if kind == "jump" { "e4" } else { "s2" }}"
-    for line in [place, "undo", place, "hurry", "undo", place, "undo", place] {
-      expect not ring.types(ann, line).starts_with("No.")
+  // ann may stop bob's clock three times in each of her turns.
+  for place in ["decoy jump e4", "decoy tunnel s2"] {
+    for undos in 0..=3 {
+      _ = ring.types(ann, place)
+      expect ring.types(cy, "hurry").starts_with("cy starts the clock. In 60 seconds")
+      expect ring.types(ann, "undo").starts_with(
+        if undos < 3 { "ann takes back" } else { "No. You've already taken this turn back 3 times" }
+      )
     }
 
-    expect ring.types(cy, "hurry").starts_with("cy starts the clock. In 60 seconds")
-    expect ring.types(ann, "undo")
-      == "No. bob is on the clock, and you've already stopped it once by taking a decoy back."
     _ = tasks.sleep(1m)
     expect ring.types(cy, "hurry").starts_with("Time's up. bob passes.")
     _ = ring.types(cy, "pass")
@@ -590,8 +591,9 @@ test "however the others place and undo, ann alone can get the field set" (seed:
   rivals = ring.members().filter(id => id != ann)
   _ = ring.types(ann, "start paddock")
 
-  // She has two passes, and three hurries for each other turn, since one clock may be stopped.
-  for _ in 0..2 + 3 * 2 * rivals.size {
+  // She has two passes, and eight hurries for each other turn: two to end it, and two for each of
+  // its undos, since the decoy may stop one clock and the undo another.
+  for _ in 0..2 + 8 * 2 * rivals.size {
     // Whoever can undo does, and may place again at once. Nobody else takes their turn by choice.
     for id in rivals {
       is_undone = not ring.types(id, "undo").starts_with("No.")
@@ -860,8 +862,8 @@ test "whatever the others do in a trial, the totals add up, and ann alone can fi
     undos += news.count("takes back")
 
     // A round is a start, her two passes and a ready, and two hurries for each of seven waits. An
-    // undo may stop a clock that she has started.
-    expect anns_steps <= 3 * 18 + undos
+    // undo may stop a clock that she has started, and so may the decoy that it takes back.
+    expect anns_steps <= 3 * 18 + 2 * undos
   }
 
   expect rounds == 3
