@@ -93,6 +93,7 @@ pub type Ring {
   }
   claim if @phase is not :placing { @turns.is_empty() }
   claim if @phase is :gathering { @deadline is none }
+  claim @undo_count <= if @turns.is_empty() { 0 } else { 3 }
   claim if @trial is none {
     every player in @players { not player.is_away() }
   }
@@ -134,6 +135,14 @@ pub type Ring {
           and last.owner == (old @turns)[0]
           and identical(last.field, old @field)
           and last.undo_count == old @undo_count)
+    }
+  }
+  // Each turn begins with no undos, and nothing but an undo changes its count.
+  claim every pub method {
+    if is_same_turn(old self, self) {
+      @undo_count == old @undo_count
+    } else {
+      @undo_count == 0 or is_decoy_in_turn(self, old self)
     }
   }
   // Those who are in the ring as the field is set are the ones who run, whatever happens next.
