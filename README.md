@@ -84,7 +84,7 @@ Two rules are checked at run time: a player can't take two seats in a ring, and 
 - **A rival can't flood you out of a game.** In drawn games outside a trial, whatever rivals repeat, all the news fits in the 64 KB that you may fall behind.
 - **Coming back:** what you're shown, and several connections that use one key at once.
 - **A short absence costs nothing.** In drawn trials, every command does just what it would with everyone there, until those that the ring waits for have been away for a minute.
-- **Keeping a ring whose players are all away:** the ten minutes, with drawn comings and goings, and the limit of 1,000.
+- **Keeping a ring whose players are all away:** the ten minutes, with drawn comings and goings, and the limit of 1,000, which is also tried on the built server.
 - **Nobody can hold up a game:** players who act at once, leave, go quiet or stop reading, and 50 full rings at once on the built server, each with a game and then a trial.
 
 ## The code

@@ -2,12 +2,7 @@
 // server, with an undo on the fullest field that allows one. Every ring has the same field and
 // plans, so every player has to hear the same runs. Then every ring holds a trial, in which three
 // players are away for each round's runs, and come back.
-//
-// The program's path is in PROGRAM, and a free port is in PORT.
-import exec
-import net
-import settings
-import tasks
+import ./client { Player, Server }
 
 const ring_count = 50
 const names: List<Text> = ["ann", "bob", "cy", "abcdefghijklmnop"]
@@ -35,32 +30,11 @@ const moves: List<(Int, Text, Text)> = [
   (3, "ready", "abcdefghijklmnop is ready."),
 ]
 
-unique type Player { socket: net.Conn, unread: Text = "" }
-
-// Returns what comes before the marker, and keeps what comes after it.
-fn Player.read_past(edit self, marker: Str) -> Text {
-  loop {
-    (before, after) = @unread.cut_text(marker)
-    if after is some(rest) {
-      heard = copy before
-      @unread = copy rest
-      return heard
-    }
-
-    bytes = tasks.limit_waits(30s, () => @socket.next()) else panic("never heard: {marker}")
-    @unread.add(bytes.utf8_lossy())
-  }
-}
-
 // `players` are one ring's four. Returns the line that gets each of the last three their seat back.
 fn start_trial(edit players: [Player]) -> List<Text> {
-  players[0].socket.add("trial\n".bytes)
+  players[0].types("trial")
   var back_lines = List<Text>()
-  for edit player in players[1..] {
-    _ = player.read_past("If you're cut off, type: ")
-    back_lines.push(player.read_past("\n"))
-  }
-
+  for edit player in players[1..] { back_lines.push(player.read_back_line()) }
   back_lines
 }
 
@@ -69,20 +43,20 @@ fn play_round(edit players: [Player]) {
   for _ in 0..8 {
     _ = players[0].read_past("It's ")
     seat = names.find(players[0].read_past("'s turn.")) else panic("it's a stranger's turn")
-    players[seat].socket.add("pass\n".bytes)
+    players[seat].types("pass")
   }
 
   for seat in 1..4 {
     _ = players[seat].read_past("The field is set.")
-    players[seat].socket.add("ready\nquit\n".bytes)
+    players[seat].types("ready\nquit")
     _ = players[0].read_past("{names[seat]} is away.")
   }
 
-  players[0].socket.add("ready\n".bytes)
+  players[0].types("ready")
   _ = players[0].read_past("The rosette")
 }
 
-fn hold_trials(edit players: [Player], port: net.Port) {
+fn hold_trials(edit players: [Player], server: Server) {
   var back_lines = List<List<Text>>()
   for ring in 0..ring_count {
     back_lines.push(start_trial(edit players[4 * ring..4 * ring + 4]))
@@ -94,7 +68,7 @@ fn hold_trials(edit players: [Player], port: net.Port) {
   for round in 1..=3 {
     for ring, lines in back_lines {
       edit seats = players[4 * ring..4 * ring + 4]
-      if round > 1 { seats[0].socket.add("start\n".bytes) }
+      if round > 1 { seats[0].types("start") }
       play_round(edit seats)
       if round == 3 {
         _ = seats[0].read_past("The cup is shared by ann and bob and cy and abcdefghijklmnop.")
@@ -102,8 +76,8 @@ fn hold_trials(edit players: [Player], port: net.Port) {
       }
 
       for i, line in lines {
-        seats[i + 1] = Player { socket: net.connect("127.0.0.1", port) }
-        seats[i + 1].socket.add("{line}\n".bytes)
+        seats[i + 1] = server.connect()
+        seats[i + 1].types("{line}")
         recap = seats[i + 1].read_past("For the next round")
         if recap.count(" is home for ") != 4 { panic("a player wasn't shown the runs") }
       }
@@ -112,21 +86,13 @@ fn hold_trials(edit players: [Player], port: net.Port) {
 }
 
 fn main() {
-  program = Env.get("PROGRAM") else panic("PROGRAM isn't set")
-  port = settings.port("PORT") else panic("PORT isn't set")
-  command = exec.any_program(program, ["--listen", "127.0.0.1:{port}"])
-  :started(server) = exec.start(command, exec.Start { output: :pipe, error: :inherit })
-    else panic("the server didn't start")
-  if Exec.stream(server, :output)?.next() is none { panic("the server didn't start") }
-
+  server = client.start_server()
   var players = List<Player>()
-  for _ in 0..4 * ring_count {
-    players.push(Player { socket: net.connect("127.0.0.1", port) })
-  }
+  for _ in 0..4 * ring_count { players.push(server.connect()) }
 
   for (seat, line, marker) in moves {
     for ring in 0..ring_count {
-      players[4 * ring + seat].socket.add("{line.replace("RING", "r{ring}")}\n".bytes)
+      players[4 * ring + seat].types("{line.replace("RING", "r{ring}")}")
     }
 
     for ring in 0..ring_count { _ = players[4 * ring + seat].read_past(marker) }
@@ -141,7 +107,7 @@ fn main() {
   }
 
   if stories.size != 1 { panic("the same field and plans gave different runs") }
-  hold_trials(edit players, port)
+  hold_trials(edit players, server)
   players.clear()
-  if exec.stop(server, :term, 10s) is not :exited(0) { panic("the server didn't stop cleanly") }
+  server.stop()
 }
