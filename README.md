@@ -56,7 +56,7 @@ The proofs are about the game's rules, inside one ring. What surrounds them is o
 - **A cue is late only if it's called after the collie commits.** A collie commits after its look, which begins as it clears the obstacle before. A card is called as soon as that look has begun and the handler has run to their spot. That the handler takes the shortest route to the right spot is only tested, and so are the collie's speed and time over each leg.
 - **No decoy blocks the only path.** There's always a path over open grass between any two numbered obstacles, and from the start to each. Nothing is in the way but hedges and obstacles. A square is only ruled out if it's taken, touches the start or a numbered obstacle, or would leave no way round. That a decoy on any other square is accepted, given your turn and a kind that you haven't used, is only tested.
 - **A decoy is only placed in turn.** Everyone starts a game with two turns, and nobody ever has a third decoy. During a game, the field only changes by an undo, or by one decoy from the player whose turn it is, which uses that turn up. Otherwise you only lose a turn if you pass, leave, are cut off outside a trial, or are hurried once your clock has run out or you've been away for a minute. The order of the turns is only tested, and so is that a decoy is of the kind and on the square that you asked for.
-- **An undo only takes back your own decoy, and leaves the field as it was.** It's only accepted from the player who placed the last decoy, and never once the next turn has ended or the field is set. Short of that, it's only refused if that turn has been taken back three times, so no clock has a say. It gives them that turn back, and touches no plan or score. That the runs then go as if the decoy had never been placed is only tested, and so is that you can undo whenever `rules` says that you can.
+- **An undo only takes back your own decoy, and leaves the field as it was.** It's only accepted from the player who placed the last decoy, and never once the next turn has ended or the field is set. Short of that, it's refused just when that turn has already been taken back three times, so no clock has a say. It gives them that turn back, and touches no plan or score. That the runs then go as if the decoy had never been placed is only tested.
 - **A clock gives you a minute for a turn, or five for planning.** Only `hurry` starts one, and it ends with that turn or planning. Only an undo can stop it sooner, and then the turn comes back with no clock. If you're kept waiting, you can always start a clock, and move the game on once it has run out, or at once if the ring is waiting only for players who have been away for a minute. That undoing again and again can't hold up a game is only tested.
 - **A plan has three cue cards at most,** with no card twice and no two for one obstacle. During a game, nothing changes it but your own planning.
 - **Your plan is secret until your collie runs.** Your planning is answered to you alone. Until the runs, whatever a rival is told is the same whatever you've planned, even if you leave. How long a reply takes may depend very slightly on the plans.

@@ -137,6 +137,14 @@ pub type Ring {
           and last.undo_count == old @undo_count)
     }
   }
+  // Nothing takes that chance away sooner, not even a `hurry`, unless the decoy's owner leaves.
+  claim every pub method {
+    if old @last_placement is some(last)
+        and is_same_turn(old self, self)
+        and @players.any(player => player.id == last.owner) {
+      identical(@last_placement, old @last_placement)
+    }
+  }
   // Each turn begins with no undos, and nothing but an undo changes its count.
   claim every pub method {
     if is_same_turn(old self, self) {
