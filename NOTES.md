@@ -1,7 +1,7 @@
 # Notes
 
 ## Open questions about the spec
-None.
+- **Should a ring that has been kept for under a minute be safe from the limit of 1,000?** The ticket says that one more kept ring closes the one kept longest, and also that coming back within a minute costs nothing (rule 14). They clash if 1,000 other trials are left in that minute, which one stranger can do in seconds. The limit wins for now, since it's exact and bounds the server's memory.
 
 ## Rules that must always hold
 1. The same course, decoys and plan always give me the same run, in whatever order the decoys were placed.
@@ -17,7 +17,7 @@ None.
 11. A decoy that I've taken back leaves no trace in the field, the runs or the scores.
 12. I can only take back my own decoy, and never after the next turn has ended or the field is set.
 13. Once the field is set, nobody's leaving changes the runs or the results.
-14. If I come back within a minute, being away has cost me no turn or planning time that `hurry` couldn't have taken anyway.
+14. If I come back within a minute, being away has cost me no turn or planning time that `hurry` couldn't have taken anyway, so long as my ring is still open.
 
 ## Other rules that players notice
 The game's `rules` command (src/help.stet) gives the numbers for pulls, looks, cards, faults and scores. Beyond those:

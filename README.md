@@ -49,6 +49,12 @@ As a trial starts, you alone are told a line such as `back park ann k7m2x9qa`. I
 
 If everyone is away, the ring is kept for ten minutes from when the last of you went, and then closes, trial and all. The server keeps 1,000 such rings at most, and one more closes the one that it has kept longest. A restart loses everything.
 
+## Limits
+- **A stranger can tie up a ring.** Anyone who joins it can start a trial, which keeps your friends out until it ends, and nobody can remove them. Pick another ring.
+- **A second ring can rehearse a run.** The same field and plan always give the same run, so a rival can copy the decoys into a ring of their own, and try their plan against them.
+- **Idle connections can fill the server.** They never time out, and while it's full, even `back` can be turned away with "The server is full."
+- **Comings and goings can flood you.** Someone who keeps joining and leaving between games, or coming back in a trial, can push a slow reader far enough behind to be disconnected.
+
 ## What's proved
 The proofs are about the game's rules, inside one ring. What surrounds them is only tested: reading your line, knowing which player a connection belongs to, wording and printing each reply, and delivering it to the right players. So is that the game never panics.
 
@@ -68,7 +74,7 @@ The proofs are about the game's rules, inside one ring. What surrounds them is o
 - **Only your key gets your seat.** A ring accepts `back` just when the name and key are those of a player in its trial. A ring can check a key but can't read it, since its text is private to src/key.stet. That each player gets a different key, and is the only one told it, is only tested.
 - **In a trial, going away and coming back change nothing else:** no turn, plan, readiness, score or clock. While decoys are placed and plans are made, no rival's command can take your seat or cancel your `ready`. Any player can begin the next round without you. That you keep your seat from one round to the next is only tested.
 
-No proof keeps you connected.
+No proof keeps you connected, or keeps your ring open while everyone is away.
 
 The same field and plan always give the same run, because the compiler checks that a run uses no clock, no random numbers and nothing else from outside. That the order in which the decoys were placed makes no difference is only tested, and so is that each collie is given its own handler's plan.
 
@@ -88,7 +94,7 @@ Two rules are checked at run time: a player can't take two seats in a ring, and 
 - **Nobody can hold up a game:** players who act at once, leave, go quiet or stop reading, and 50 full rings at once on the built server, each with a game and then a trial.
 
 ## The code
-Each module in src/ has its tests beside it.
+Each module in src/ has its tests beside it. The scripts in test/ run the built server. So does slow/away.stet, which takes a minute and is run by hand, as its first lines say.
 
 | Modules | Job |
 |-|-|

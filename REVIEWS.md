@@ -1,5 +1,7 @@
 # Reviews
 
+Of the eight points below, five have since been mended: the undo flood, hurrying a player who has just dropped, the lost trial, the undo that a `hurry` spoiled, and the leaver who changed the winner. The owner has kept the other three, which README.md gives as limits.
+
 ## 2027-01-09, at 9986aa4 (after `undo`)
 **No bug found.** All of this was tried on the built server:
 - **Drawn play against a separate model** of the rules: 2,600 games and rounds for one to four players, with 6,600 runs, 1,900 undos, 2,400 decoys that would block, 6,100 comebacks and 626 cups. What was accepted or refused, the turns, the decoys on the map, and every time, fault, lure, place and total agreed. No rival heard any planning.

@@ -21,7 +21,7 @@ pub const commands: Str = """
   decoy KIND SQUARE on your turn, place a jump, tunnel or poles
   pass              on your turn, place nothing
   undo              take back the decoy that you've just placed, up to three
-                    times a turn
+                    times a turn, and stop any clock
   path SQUARE...    plan where to be as your collie picks each obstacle
   cue CARD NUMBER   plan to call left, right, here, go or steady for an obstacle
   uncue NUMBER      take that card back
@@ -30,11 +30,13 @@ pub const commands: Str = """
   scout             try the decoys without your plan
   ready             lock your plan; the collies run when everyone has
   hurry             put a slow rival on the clock, or move on once it runs out,
-                    or at once if they've been away for a minute
-  leave             leave the ring, and any trial, for good
+                    or at once if they've all been away for a minute
+  leave             leave the ring, and any trial, for good; if the field is
+                    set, your collie still runs
   quit              hang up, which in a trial keeps your seat
   back RING NAME KEY
-                    take your seat in a trial again, after you were cut off
+                    take your seat in a trial again, after you were cut off; if
+                    everyone was, you have ten minutes
   """
 
 pub const planning: Str = """
