@@ -47,13 +47,14 @@ Between games, `trial` or `trial fold` starts a trial for everyone in the ring. 
 
 As a trial starts, you alone are told a line such as `back park ann k7m2x9qa`. If you `quit` or are cut off, you're away: you keep your seat, plan and scores, and your collie still runs. Connect again and type that line to carry on. You're shown the latest round's runs, even if you've seen them, and then the standings and the field. The others can wait for you, or `hurry` you as if you were there. Once everyone that the ring is waiting for has been away for 60 seconds without a break, `hurry` moves on at once. `leave` withdraws you for good.
 
-If everyone is away, the ring is kept for ten minutes from when the last of you went, and then closes, trial and all. The server keeps 1,000 such rings at most, and one more closes the one that it has kept longest. A restart loses everything.
+If everyone is away, the ring is kept for ten minutes from when the last of you went, and then closes, trial and all. A restart loses everything.
 
 ## Limits
 - **A stranger can tie up a ring.** Anyone who joins it can start a trial, which keeps your friends out until it ends, and nobody can remove them. Pick another ring.
 - **A second ring can rehearse a run.** The same field and plan always give the same run, so a rival can copy the decoys into a ring of their own, and try their plan against them.
+- **A kept ring can close early.** The server keeps 1,000 rings at most for players who are all away, and one more closes the one that it has kept longest. That holds even within your first minute away, so a stranger who deserts 1,000 trials can end yours.
 - **Idle connections can fill the server.** They never time out, and while it's full, even `back` can be turned away with "The server is full."
-- **Comings and goings can flood you.** Someone who keeps joining and leaving between games, or coming back in a trial, can push a slow reader far enough behind to be disconnected.
+- **Comings and goings can flood you.** Someone who keeps joining and leaving between games, or coming back in a trial, can push a slow reader 64 KB behind, and the server disconnects anyone who falls that far.
 
 ## What's proved
 The proofs are about the game's rules, inside one ring. What surrounds them is only tested: reading your line, knowing which player a connection belongs to, wording and printing each reply, and delivering it to the right players. So is that the game never panics.
