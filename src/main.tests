@@ -1111,3 +1111,116 @@ test "a player who was hurried, and undoes after their minute, gets another" wit
     expect types("cy", "hurry") == new_minute
   })
 }
+
+test "between rounds, undo, hurry and ready are refused with how to go on" with scenarios {
+  with_server(() => {
+    _ = begin_trial(["ann", "bob"])
+    _ = play_idly(["ann", "bob"])
+    status = "In the ring: ann, bob. For the next round, type: start\n"
+    expect types("ann", "undo") == "No. There's no game under way. {status}"
+    expect types("ann", "hurry") == "No. The ring is waiting for you. {status}"
+    expect types("ann", "ready") == "No. Not now. {status}"
+  })
+}
+
+test "coming back gives me no more undos, and the next turn has its own" with scenarios {
+  with_server(() => {
+    keys = begin_trial(["ann", "bob"])
+    expect types("ann", "decoy tunnel s3\nundo\n".repeat(3)).count("ann takes back") == 3
+    close("ann")
+    expect types("ann", "back park ann {keys[0]}").starts_with("ann is back.")
+    _ = types("ann", "decoy tunnel s3")
+    expect types("ann", "undo") == out_of_undos
+
+    _ = types("bob", "decoy jump m9")
+    news = types("bob", "undo")
+    expect news.starts_with("bob takes back the decoy jump at m9.")
+    expect news.contains("(T)") and not news.contains("(J)") and news.contains("It's bob's turn.")
+  })
+}
+
+test "a player who leaves before the field is set leaves a decoy that scores for nobody"
+    with scenarios {
+  with_server(() => {
+    gather("park", ["ann", "bob", "cy"])
+    _ = types("ann", "start meadow\ndecoy tunnel s2\nleave")
+    pass_in_turn(["bob", "cy", "bob", "cy"])
+    _ = types("bob", clear_meadow)
+    story = get_ready(["bob", "cy"])
+    for collie in ["Moss", "Jess"] {
+      expect story.contains("  4.90  WRONG TURN! {collie} takes ann's tunnel at s2,")
+    }
+
+    expect story.contains("""
+         team                          time  faults   lures   score
+      1. bob and Moss                 18.74       5       0   23.74
+      2. cy and Jess                  19.22       5       0   24.22
+      The rosette goes to bob.
+      """)
+    expect types("dee", "join park dee")
+      == "dee arrives with Fly. In the ring: bob, cy, dee. "
+        + "When everyone's here, type: start, or for all three courses: trial\n"
+  })
+}
+
+test "a player who leaves in round 2 may win its rosette, and doesn't run again" with scenarios {
+  with_server(() => {
+    gather("park", ["ann", "bob"])
+    _ = types("ann", "trial fold")
+    _ = play_idly(["ann", "bob"])
+    _ = types("ann", "start")
+    pass_in_turn(["ann", "bob", "ann", "bob"])
+    _ = types("bob", "{clear_meadow}\nleave")
+    expect types("ann", "ready").contains(
+      """
+        1. bob and Moss                 13.44       0       0   13.44
+        2. ann and Fly                  13.76       0       0   13.76
+        The rosette goes to bob.
+
+           team                          fold  meadow   total
+        1. ann and Fly                  21.10   13.76   34.86
+
+        """
+        + "\nFor the next round"
+    )
+
+    _ = types("ann", "start")
+    story = play_idly(["ann"])
+    expect story.count(" is home for ") == 1 and story.contains("Fly is home for ann.")
+    expect story.contains("65.50\nThe cup goes to ann.")
+  })
+}
+
+test "a player who leaves in round 3 may win its rosette, but not the cup" with scenarios {
+  with_server(() => {
+    gather("park", ["ann", "bob"])
+    _ = types("ann", "trial paddock")
+    for _ in 0..2 {
+      _ = play_idly(["ann", "bob"])
+      _ = types("ann", "start")
+    }
+
+    pass_in_turn(["ann", "bob", "ann", "bob"])
+    _ = types("bob", "{clear_meadow}\nleave")
+    expect types("ann", "ready").contains("""
+      1. bob and Moss                 13.44       0       0   13.44
+      2. ann and Fly                  13.76       0       0   13.76
+      The rosette goes to bob.
+
+         team                       paddock    fold  meadow   total
+      1. ann and Fly                  30.64   21.10   13.76   65.50
+      The cup goes to ann.
+      """)
+  })
+}
+
+test "time away counts while the ring is kept with nobody in it" with scenarios {
+  with_server(() => {
+    keys = begin_trial(["ann", "bob"])
+    pass_in_turn(["ann"])
+    for name in ["ann", "bob"] { close(name) }
+    wait(61s)
+    _ = types("ann", "back park ann {keys[0]}")
+    expect types("ann", "hurry").starts_with("Time's up. bob passes.\nIt's ann's turn.")
+  })
+}
