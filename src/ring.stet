@@ -1,6 +1,6 @@
 // One ring: its players, and the game or trial that they're playing. Nothing here waits or uses a
 // port.
-part ring_proofs
+part ring/seating, ring/away, ring_proofs
 
 import ./command { Action, Name, Planning }
 import ./commentary { Team }
@@ -15,9 +15,6 @@ import ./refusal { Refusal, refusal }
 import ./results
 import ./run
 import ./trial { Trial, round_count }
-
-// Each player gets the first of these that's free, so a ring holds this many players.
-const collies: List<Text> = ["Fly", "Moss", "Jess", "Cap"]
 
 // How long a player has, once a rival asks them to hurry.
 const time_to_place = 1m
@@ -49,8 +46,6 @@ fn Player.is_away(self) -> Bool { @away_since is not none }
 fn Player.is_long_gone(self, now: MonotonicTime) -> Bool {
   @away_since is some(since) and now - since >= time_to_return
 }
-
-fn Player.farewell(self) -> Text { "{@name} leaves with {@collie}." }
 
 // A team that was in the ring as the field was set. Its player may have left since.
 type Runner { id: PlayerId, name: Name, collie: Text }
@@ -223,120 +218,6 @@ pub fn Ring.name_of(self, id: PlayerId) -> Name { @players[@seat_of(id)].name }
 
 fn Ring.plan_of(self, id: PlayerId) -> Plan { @plans.get(id) else plan.empty() }
 
-// Returns the news for the ring.
-pub fn Ring.join(edit self, id: PlayerId, name: Name) -> Text fails Refusal {
-  require @players.all(player => player.id != id)
-  claim identical(@field, old @field) and @turns == old @turns
-  claim if succeeds { old @phase is :gathering }
-
-  if @trial is not none { fail refusal("That ring is in the middle of a trial.") }
-  if @phase is not :gathering { fail refusal("That ring is in the middle of a game.") }
-  if @players.any(player => player.name == name) {
-    fail refusal("Someone in that ring is already called {name}.")
-  }
-
-  collie = collies.first_where(free => @players.all(player => player.collie != free))
-    else fail refusal("That ring is full.")
-  @players.push(Player { id, name, collie })
-  "{name} arrives with {collie}. {@status()}"
-}
-
-// Returns the news for those who are left. The player's decoys stay on the field, and once
-// that's set, their collie still runs.
-pub fn Ring.leave(edit self, id: PlayerId) -> Text {
-  claim identical(@plans, old @plans)
-
-  // Everyone else keeps their seat, unless they're away and this ends the trial.
-  claim every player in old @players {
-    player.id == id or @players.has(player) or (player.is_away() and @trial is none)
-  }
-
-  // Everyone else keeps their turns, in the same order.
-  claim identical(@field, old @field) and @turns == (old @turns).filter(turn => turn != id)
-
-  // A clock ends with the turn or the planning that it was started for, and no sooner.
-  claim @deadline
-    == if (old @turns).first() == id or @phase is :gathering { none } else { old @deadline }
-
-  seat = @seat_of(id)
-  player = @players.remove(seat)
-  if seat < @next_first_seat { @next_first_seat -= 1 }
-  if edit @trial is some(current) { current.withdraw(player.name) }
-  if @last_placement?.owner == id { @last_placement = none }
-  if @turns.first() == id {
-    end_turn(edit @turns, edit @deadline, edit @undo_count, edit @last_placement)
-  }
-
-  @turns.retain(turn => turn != id)
-  news = player.farewell()
-  if @phase is :gathering or @players.is_empty() { news } else { "{news}\n{@move_on()}" }
-}
-
-// The player's connection has ended. Returns the news for the others.
-pub fn Ring.hang_up(edit self, id: PlayerId, now: MonotonicTime) -> Text {
-  // In a trial, nothing changes but that they're away: not a turn, a plan, a score or a clock.
-  claim if old @trial is not none { is_only_presence(old self, self, id, away_since: now) }
-
-  // Otherwise it's a leave.
-  claim identical(@plans, old @plans) and identical(@field, old @field)
-  claim if old @trial is none {
-    @turns == (old @turns).filter(turn => turn != id)
-      and @deadline
-        == if (old @turns).first() == id or @phase is :gathering { none } else { old @deadline }
-  }
-
-  if @trial is none { return @leave(id) }
-
-  @players[@seat_of(id)].away_since = now
-  "{@name_of(id)} is away."
-}
-
-// The two rings are the same, apart from whether this one player is away, and since when.
-spec fn is_only_presence(
-  before: Ring,
-  after: Ring,
-  id: PlayerId,
-  away_since: MonotonicTime?,
-) -> Bool {
-  identical(after, Ring { ..before, players: after.players })
-    and after.players.size == before.players.size
-    and every seat, was in before.players {
-      after.players[seat] == if was.id == id { Player { ..was, away_since } } else { was }
-    }
-}
-
-// The ring hears the news, and only the player is shown the recap.
-pub data Comeback { player: PlayerId, news: Text, recap: Text }
-
-// This doesn't say which part was wrong.
-pub fn no_such_seat() -> Refusal { refusal("No seat has that ring, name and key.") }
-
-// The player needn't be away, since their old connection may still seem open.
-pub fn Ring.come_back(edit self, name: Str, guess: Str) -> Comeback fails Refusal {
-  // The right key always gets its player's seat, and nothing else does.
-  claim succeeds
-    == (old @players.any(player => player.name == name)
-      and old @trial is some(was)
-      and was.admits(name, guess))
-  claim if succeeds {
-    @players.any(player => player.id == result.player and player.name == name)
-  }
-
-  // Nothing changes but that they're back.
-  claim if succeeds {
-    is_only_presence(old self, self, result.player, away_since: none)
-  }
-
-  seat = @players.find_where(player => player.name == name) else fail no_such_seat()
-  current = @trial else fail no_such_seat()
-  if not current.admits(name, guess) { fail no_such_seat() }
-
-  @players[seat].away_since = none
-  id = @players[seat].id
-  own_plan = if @phase is :planning { "\n{@plan_of(id).describe(@field)}" } else { "" }
-  Comeback { player: id, news: "{name} is back.", recap: "{current.recap()}\n{@look()}{own_plan}" }
-}
-
 pub fn Ring.act(edit self, id: PlayerId, action: Action, now: MonotonicTime) -> Said fails Refusal {
   // What a player does to their plan is only told to them.
   claim if succeeds and action is :secret(_) { result is :to_player(_) }
@@ -461,10 +342,6 @@ spec fn Ring.keeps_waiting(self, id: PlayerId) -> Bool {
 }
 
 fn Ring.look(self) -> Text { "{picture.draw(@field)}\n{absences(@players)}{@status()}" }
-
-fn absences(players: [Player]) -> Text {
-  players.filter(player => player.is_away()).map(player => "{player.name} is away.\n").join("")
-}
 
 // What the ring is waiting for.
 fn Ring.status(self) -> Text {

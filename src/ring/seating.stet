@@ -1,0 +1,56 @@
+// Joining a ring and leaving it.
+part of ring
+
+// Each player gets the first of these that's free, so a ring holds this many players.
+const collies: List<Text> = ["Fly", "Moss", "Jess", "Cap"]
+
+// Returns the news for the ring.
+pub fn Ring.join(edit self, id: PlayerId, name: Name) -> Text fails Refusal {
+  require @players.all(player => player.id != id)
+  claim identical(@field, old @field) and @turns == old @turns
+  claim if succeeds { old @phase is :gathering }
+
+  if @trial is not none { fail refusal("That ring is in the middle of a trial.") }
+  if @phase is not :gathering { fail refusal("That ring is in the middle of a game.") }
+  if @players.any(player => player.name == name) {
+    fail refusal("Someone in that ring is already called {name}.")
+  }
+
+  collie = collies.first_where(free => @players.all(player => player.collie != free))
+    else fail refusal("That ring is full.")
+  @players.push(Player { id, name, collie })
+  "{name} arrives with {collie}. {@status()}"
+}
+
+// Returns the news for those who are left. The player's decoys stay on the field, and once
+// that's set, their collie still runs.
+pub fn Ring.leave(edit self, id: PlayerId) -> Text {
+  claim identical(@plans, old @plans)
+
+  // Everyone else keeps their seat, unless they're away and this ends the trial.
+  claim every player in old @players {
+    player.id == id or @players.has(player) or (player.is_away() and @trial is none)
+  }
+
+  // Everyone else keeps their turns, in the same order.
+  claim identical(@field, old @field) and @turns == (old @turns).filter(turn => turn != id)
+
+  // A clock ends with the turn or the planning that it was started for, and no sooner.
+  claim @deadline
+    == if (old @turns).first() == id or @phase is :gathering { none } else { old @deadline }
+
+  seat = @seat_of(id)
+  player = @players.remove(seat)
+  if seat < @next_first_seat { @next_first_seat -= 1 }
+  if edit @trial is some(current) { current.withdraw(player.name) }
+  if @last_placement?.owner == id { @last_placement = none }
+  if @turns.first() == id {
+    end_turn(edit @turns, edit @deadline, edit @undo_count, edit @last_placement)
+  }
+
+  @turns.retain(turn => turn != id)
+  news = player.farewell()
+  if @phase is :gathering or @players.is_empty() { news } else { "{news}\n{@move_on()}" }
+}
+
+fn Player.farewell(self) -> Text { "{@name} leaves with {@collie}." }
