@@ -1,6 +1,6 @@
 // One ring: its players, and the game or trial that they're playing. Nothing here waits or uses a
 // port.
-part ring/seating, ring/away, ring_proofs
+part ring/seating, ring/away, ring/placing, ring/undo, ring/hurry, ring_proofs
 
 import ./command { Action, Name, Planning }
 import ./commentary { Team }
@@ -15,17 +15,6 @@ import ./refusal { Refusal, refusal }
 import ./results
 import ./run
 import ./trial { Trial, round_count }
-
-// How long a player has, once a rival asks them to hurry.
-const time_to_place = 1m
-const time_to_plan = 5m
-
-// How long a player has to be away, without a break, before a rival can move on with no clock.
-const time_to_return = 1m
-
-// Each undo sends the ring a map, and stops any clock. Without a limit, a player could flood a
-// rival off the server, or hold up a game.
-const max_undos_per_turn = 3
 
 const how_to_begin: Str = "type: start, or for all three courses: trial"
 const next_round: Str = "For the next round, type: start"
@@ -43,19 +32,12 @@ type Player {
 
 fn Player.is_away(self) -> Bool { @away_since is not none }
 
-fn Player.is_long_gone(self, now: MonotonicTime) -> Bool {
-  @away_since is some(since) and now - since >= time_to_return
-}
-
 // A team that was in the ring as the field was set. Its player may have left since.
 type Runner { id: PlayerId, name: Name, collie: Text }
 
 fn Player.as_runner(self) -> Runner { Runner { id: @id, name: @name, collie: @collie } }
 
 type Phase = gathering | placing | planning
-
-// A decoy that can still be taken back, with the field and its turn's undos as they were before it.
-type Placement { owner: PlayerId, decoy: Obstacle, field: Field, undo_count: Size }
 
 pub type Ring {
   players: List<Player> = [],
@@ -170,32 +152,6 @@ spec fn follows_on(was: Trial, after: Trial?, has_run: Bool) -> Bool {
   }
 
   now.courses == was.courses and every entry in now.entries { was.entries.has(entry) }
-}
-
-spec fn has_one_more(before: Field, after: Field, decoy: Obstacle) -> Bool {
-  after.stops == before.stops
-    and after.hedges == before.hedges
-    and after.obstacles == before.obstacles + [decoy]
-}
-
-// It's the same player's turn, and they haven't used one up.
-spec fn is_same_turn(before: Ring, after: Ring) -> Bool {
-  before.turns.first() is some(current)
-    and after.turns.first() == current
-    and after.turns.count_of(current) == before.turns.count_of(current)
-}
-
-spec fn is_decoy_in_turn(before: Ring, after: Ring) -> Bool {
-  (was, now) = (before.field.obstacles, after.field.obstacles)
-  before.turns.size > 0
-    and after.turns == before.turns[1..]
-    and after.field.stops == before.field.stops
-    and after.field.hedges == before.field.hedges
-    and now.size == was.size + 1
-    and now[..was.size] == was
-    and any player in before.players {
-      player.id == before.turns[0] and now[was.size].role == :decoy(player.name)
-    }
 }
 
 // What an action has to say, and who may hear it.
@@ -325,20 +281,6 @@ pub fn Ring.act(edit self, id: PlayerId, action: Action, now: MonotonicTime) -> 
     :ready => :to_ring(@declare_ready(id))
     :hurry => :to_ring(@hurry(id, now))
   }
-}
-
-// A clock has run out, or everyone that the ring is waiting for has been away for a minute.
-spec fn Ring.may_call_time(self, now: MonotonicTime) -> Bool {
-  (@deadline is some(deadline) and deadline <= now) or every player in @players {
-    if @turns.first() == player.id or (@phase is :planning and not player.is_ready) {
-      player.away_since is some(since) and now - since >= 60s
-    }
-  }
-}
-
-spec fn Ring.keeps_waiting(self, id: PlayerId) -> Bool {
-  (@phase is :placing and @turns.first() != id)
-    or (@phase is :planning and @players.any(player => player.id == id and player.is_ready))
 }
 
 fn Ring.look(self) -> Text { "{picture.draw(@field)}\n{absences(@players)}{@status()}" }
@@ -474,73 +416,6 @@ fn placing_order(players: [Player], held: Trial?, next_first_seat: Size) -> List
   ids[first..] + ids[..first]
 }
 
-fn Ring.expect_turn(self, id: PlayerId) fails Refusal {
-  @expect_phase(:placing)
-  if @turns[0] != id { fail refusal("It's {@name_of(@turns[0])}'s turn.") }
-}
-
-// This takes just some of a ring's fields, since a ring's claims don't hold between placing a decoy
-// and using up its turn.
-fn end_turn(
-  edit turns: List<PlayerId>,
-  edit deadline: MonotonicTime?,
-  edit undo_count: Size,
-  edit last_placement: Placement?,
-) {
-  _ = turns.remove(0)
-  deadline = none
-  undo_count = 0
-  last_placement = none
-}
-
-fn Ring.place_decoy(edit self, id: PlayerId, kind: Kind, cell: Cell) -> Text fails Refusal {
-  @expect_turn(id)
-  name = @name_of(id)
-  if @field.obstacles.any(other => other.kind == kind and other.role == :decoy(name)) {
-    fail refusal("You've already placed your {kind.name}. Pick another kind.")
-  }
-
-  decoy = Obstacle { cell, kind, role: :decoy(name) }
-  placement = Placement { owner: id, decoy, field: @field, undo_count: @undo_count }
-  @field.add_decoy(kind, cell, name) catch objection { fail refusal(@field.explain(objection)) }
-  end_turn(edit @turns, edit @deadline, edit @undo_count, edit @last_placement)
-  if not @turns.is_empty() { @last_placement = placement }
-  "{name} sets down the decoy {kind.name} at {cell}.\n{picture.draw(@field)}\n{@move_on()}"
-}
-
-fn Ring.pass(edit self, id: PlayerId) -> Text fails Refusal {
-  @expect_turn(id)
-  end_turn(edit @turns, edit @deadline, edit @undo_count, edit @last_placement)
-  "{@name_of(id)} passes.\n{@move_on()}"
-}
-
-// The turn comes back with no clock, so only the limit on undos keeps it from going on for good.
-fn Ring.undo(edit self, id: PlayerId) -> Text fails Refusal {
-  if @phase is :gathering { fail refusal("There's no game under way. {@status()}") }
-  if @phase is :planning { fail refusal("It's too late, since the field is set.") }
-  placement = @last_placement else fail refusal(
-    "You can only take back a decoy that you've just placed, before the next turn ends."
-  )
-
-  if placement.owner != id {
-    fail refusal("The last decoy is {@name_of(placement.owner)}'s, so you can't take it back.")
-  }
-
-  if placement.undo_count >= max_undos_per_turn {
-    fail refusal(
-      "You've already taken this turn back {max_undos_per_turn} times, which is the limit."
-    )
-  }
-
-  @undo_count = placement.undo_count + 1
-  @field = placement.field
-  @turns.insert(0, id)
-  @deadline = none
-  @last_placement = none
-  Obstacle { kind, cell, .. } = placement.decoy
-  "{@name_of(id)} takes back the decoy {kind.name} at {cell}.\n{picture.draw(@field)}\n{@status()}"
-}
-
 // This can't see the other players, so its reply can't give away a plan of theirs.
 fn Player.work_on_plan(self, edit own: Plan, laid_out: Field, step: Planning) -> Text
     fails Refusal {
@@ -576,43 +451,6 @@ fn Ring.declare_ready(edit self, id: PlayerId) -> Text fails Refusal {
   if player.is_ready { fail refusal("You've already said so. {@status()}") }
   player.is_ready = true
   "{@name_of(id)} is ready.\n{@move_on()}"
-}
-
-// The first call starts a clock, and one after it has run out moves the game on. So nobody is on a
-// clock unless a rival is tired of waiting. Those who are long gone don't get one.
-fn Ring.hurry(edit self, id: PlayerId, now: MonotonicTime) -> Text fails Refusal {
-  is_waiting = match @phase {
-    :gathering => false
-    :placing => @turns[0] != id
-    :planning => @players[@seat_of(id)].is_ready
-  }
-
-  if not is_waiting { fail refusal("The ring is waiting for you. {@status()}") }
-
-  if not @waits_only_for_the_long_gone(now) {
-    deadline = @deadline else {
-      allowed = if @phase is :placing { time_to_place } else { time_to_plan }
-      @deadline = now + allowed
-      return "{@name_of(id)} starts the clock. In {allowed.seconds()} seconds, another hurry moves the game on."
-    }
-
-    if now < deadline {
-      left = (deadline - now).micros().ceil_div(1_000_000)
-      fail refusal("The clock has {left.with_noun("second", "seconds")} left.")
-    }
-  }
-
-  if @phase is :placing { return "Time's up. {@pass(@turns[0])}" }
-  @players = @players.map(player => Player { ..player, is_ready: true })
-  "Time's up. Every plan runs as it stands.\n{@move_on()}"
-}
-
-fn Ring.waits_only_for_the_long_gone(self, now: MonotonicTime) -> Bool {
-  match @phase {
-    :gathering => false
-    :placing => @players[@seat_of(@turns[0])].is_long_gone(now)
-    :planning => @players.all(player => player.is_ready or player.is_long_gone(now))
-  }
 }
 
 // Returns the runs, and the story of them.
