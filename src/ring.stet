@@ -1,6 +1,7 @@
 // One ring: its players, and the game or trial that they're playing. Nothing here waits or uses a
 // port.
-part ring/seating, ring/away, ring/placing, ring/undo, ring/hurry, ring_proofs
+part ring/seating, ring/starting, ring/placing, ring/undo, ring/hurry
+part ring/trials, ring/away, ring_proofs
 
 import ./command { Action, Name, Planning }
 import ./commentary { Team }
@@ -144,15 +145,6 @@ pub type Ring {
       follows_on(was, @trial, has_run: old @phase is :planning and @phase is :gathering)
     }
   }
-
-spec fn follows_on(was: Trial, after: Trial?, has_run: Bool) -> Bool {
-  now = after else return has_run and was.courses.size >= 2
-  if has_run {
-    return now.courses.size == was.courses.size + 1 and now.courses.size < 3
-  }
-
-  now.courses == was.courses and every entry in now.entries { was.entries.has(entry) }
-}
 
 // What an action has to say, and who may hear it.
 pub type Said = to_player(Text) | to_ring(Text)
@@ -335,85 +327,6 @@ fn Ring.finish_game(edit self) -> Text {
   farewells = unseat_away_players(edit @players, edit @next_first_seat)
   @trial = none
   "{news}\n{cup}{farewells}\n\n{another_game}"
-}
-
-// Returns a line about each of them.
-fn unseat_away_players(edit players: List<Player>, edit next_first_seat: Size) -> Text {
-  farewells = players.filter(player => player.is_away()).map(player => "\n{player.farewell()}")
-  next_first_seat -= players.first_items(next_first_seat).count(player => player.is_away())
-  players.retain(player => not player.is_away())
-  farewells.join("")
-}
-
-// Begins the first round, and returns the news for the ring. `keys` has one for each member, in the
-// same order.
-pub fn Ring.start_trial(edit self, id: PlayerId, chosen: Course?, keys: [Key]) -> Text
-    fails Refusal {
-  require keys.size == @players.size
-
-  // It begins as any game does.
-  claim if succeeds {
-    old @phase is :gathering
-      and @deadline is none
-      and (every name: Name { @field.decoys_of(name) == 0 })
-      and (every player in @players { @turns.count_of(player.id) == 2 })
-  }
-
-  if @trial is not none { fail refusal("There's already a trial under way.") }
-  @expect_phase(:gathering)
-
-  @trial = trial_for(@players, keys)
-  @begin_game(id, chosen else @next_course)
-}
-
-fn trial_for(players: [Player], keys: [Key]) -> Trial {
-  var entered = trial.new()
-  for i, player in players { entered.enter(player.name, player.collie, keys[i]) }
-  entered
-}
-
-// Each game has the next course unless one is chosen.
-fn Ring.start(edit self, id: PlayerId, chosen: Course?) -> Text fails Refusal {
-  @expect_phase(:gathering)
-  if @trial is not none and chosen is not none {
-    fail refusal("A trial takes the courses in order. {next_round}")
-  }
-
-  @begin_game(id, chosen else @next_course)
-}
-
-fn Ring.begin_game(edit self, id: PlayerId, course: Course) -> Text {
-  proved require @phase is :gathering
-  claim every player in @players { @turns.count_of(player.id) == 2 }
-
-  order = placing_order(@players, @trial, @next_first_seat)
-  @next_first_seat = @seat_of(order[0]) + 1
-  @players = @players.map(player => Player { ..player, is_ready: false })
-  @plans = Map()
-  @turns = order + order
-  @field = field.new(course)
-  @next_course = course.next()
-  @phase = :placing
-  round = @trial.map(current => "Round {current.rounds_run() + 1} of {round_count}. ") else ""
-  "{round}{@name_of(id)} starts a game on the {course.name}: {course.about}.\n{picture.draw(@field)}\n{@status()}"
-}
-
-// The next player places first, except that a trial's later rounds go by the totals.
-fn placing_order(players: [Player], held: Trial?, next_first_seat: Size) -> List<PlayerId> {
-  proved require every i in 0..players.size {
-    every j in 0..i { players[i].id != players[j].id }
-  }
-
-  claim every player in players { result.count_of(player.id) == 1 }
-
-  ids = players.map(player => player.id)
-  prove every id in ids { ids.count_of(id) == 1 }
-  if held is some(current) and current.rounds_run() > 0 {
-    return players.sorted_by(player => current.total_of(player.name)).map(player => player.id)
-  }
-
-  first = next_first_seat % ids.size
-  ids[first..] + ids[..first]
 }
 
 // This can't see the other players, so its reply can't give away a plan of theirs.

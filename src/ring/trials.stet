@@ -1,0 +1,46 @@
+// A trial's start and end in the ring. src/trial.stet keeps its keys and scores.
+part of ring
+
+// Begins the first round, and returns the news for the ring. `keys` has one for each member, in the
+// same order.
+pub fn Ring.start_trial(edit self, id: PlayerId, chosen: Course?, keys: [Key]) -> Text
+    fails Refusal {
+  require keys.size == @players.size
+
+  // It begins as any game does.
+  claim if succeeds {
+    old @phase is :gathering
+      and @deadline is none
+      and (every name: Name { @field.decoys_of(name) == 0 })
+      and (every player in @players { @turns.count_of(player.id) == 2 })
+  }
+
+  if @trial is not none { fail refusal("There's already a trial under way.") }
+  @expect_phase(:gathering)
+
+  @trial = trial_for(@players, keys)
+  @begin_game(id, chosen else @next_course)
+}
+
+fn trial_for(players: [Player], keys: [Key]) -> Trial {
+  var entered = trial.new()
+  for i, player in players { entered.enter(player.name, player.collie, keys[i]) }
+  entered
+}
+
+// Returns a line about each of them.
+fn unseat_away_players(edit players: List<Player>, edit next_first_seat: Size) -> Text {
+  farewells = players.filter(player => player.is_away()).map(player => "\n{player.farewell()}")
+  next_first_seat -= players.first_items(next_first_seat).count(player => player.is_away())
+  players.retain(player => not player.is_away())
+  farewells.join("")
+}
+
+spec fn follows_on(was: Trial, after: Trial?, has_run: Bool) -> Bool {
+  now = after else return has_run and was.courses.size >= 2
+  if has_run {
+    return now.courses.size == was.courses.size + 1 and now.courses.size < 3
+  }
+
+  now.courses == was.courses and every entry in now.entries { was.entries.has(entry) }
+}
