@@ -1,7 +1,7 @@
 // One ring: its players, and the game or trial that they're playing. Nothing here waits or uses a
 // port.
-part ring/seating, ring/starting, ring/placing, ring/undo, ring/hurry
-part ring/trials, ring/away, ring_proofs
+part ring/seating, ring/starting, ring/placing, ring/undo, ring/planning, ring/hurry, ring/runs
+part ring/trials, ring/away, ring/proofs
 
 import ./command { Action, Name, Planning }
 import ./commentary { Team }
@@ -32,11 +32,6 @@ type Player {
 }
 
 fn Player.is_away(self) -> Bool { @away_since is not none }
-
-// A team that was in the ring as the field was set. Its player may have left since.
-type Runner { id: PlayerId, name: Name, collie: Text }
-
-fn Player.as_runner(self) -> Runner { Runner { id: @id, name: @name, collie: @collie } }
 
 type Phase = gathering | placing | planning
 
@@ -164,8 +159,6 @@ fn Ring.seat_of(self, id: PlayerId) -> Size {
 
 pub fn Ring.name_of(self, id: PlayerId) -> Name { @players[@seat_of(id)].name }
 
-fn Ring.plan_of(self, id: PlayerId) -> Plan { @plans.get(id) else plan.empty() }
-
 pub fn Ring.act(edit self, id: PlayerId, action: Action, now: MonotonicTime) -> Said fails Refusal {
   // What a player does to their plan is only told to them.
   claim if succeeds and action is :secret(_) { result is :to_player(_) }
@@ -263,13 +256,7 @@ pub fn Ring.act(edit self, id: PlayerId, action: Action, now: MonotonicTime) -> 
     :decoy(kind, cell) => :to_ring(@place_decoy(id, kind, cell))
     :pass => :to_ring(@pass(id))
     :undo => :to_ring(@undo(id))
-    :secret(step) => {
-      @expect_phase(:planning)
-      var draft = @plan_of(id)
-      reply = @players[@seat_of(id)].work_on_plan(edit draft, @field, step)
-      @plans[id] = draft
-      :to_player(reply)
-    }
+    :secret(step) => :to_player(@make_plan(id, step))
     :ready => :to_ring(@declare_ready(id))
     :hurry => :to_ring(@hurry(id, now))
   }
@@ -307,79 +294,4 @@ fn Ring.move_on(edit self) -> Text {
   if @phase is :planning and @players.all(player => player.is_ready) { return @finish_game() }
 
   @status()
-}
-
-// Runs the collies, and in a trial, adds their scores to the standings.
-fn Ring.finish_game(edit self) -> Text {
-  proved require @phase is :planning
-
-  @phase = :gathering
-  @deadline = none
-  (teams, story) = @runs()
-  another_game = "For another game, {how_to_begin}"
-  edit current = @trial else return "{story}\n\n{another_game}"
-
-  current.record_round(@field.course, teams, story)
-  news = "{story}\n\n{current.standings()}"
-  if current.rounds_run() < round_count { return "{news}\n\n{next_round}" }
-
-  cup = current.award_cup()
-  farewells = unseat_away_players(edit @players, edit @next_first_seat)
-  @trial = none
-  "{news}\n{cup}{farewells}\n\n{another_game}"
-}
-
-// This can't see the other players, so its reply can't give away a plan of theirs.
-fn Player.work_on_plan(self, edit own: Plan, laid_out: Field, step: Planning) -> Text
-    fails Refusal {
-  claim if @is_ready { own == old own }
-
-  if @is_ready and step is :path(_) | :cue(_) | :uncue(_) {
-    fail refusal("You've said that you're ready, so your plan is locked.")
-  }
-
-  match step {
-    :path(spots) => own.set_path(laid_out, spots)
-    :cue(card) => own.add_card(card)
-    :uncue(leg) => own.remove_card(leg)
-    :show_plan => {}
-
-    // Neither rehearsal has both the plan and the decoys. That's left for the run.
-    :walk => {
-      ran = run.simulate_run(field.new(laid_out.course), own)
-      return "Your plan, as it would go WITHOUT the decoys:\n{commentary.analyze(ran)}"
-    }
-    :scout => {
-      ran = run.simulate_run(laid_out, plan.empty())
-      return "The decoys, if you stayed at the start and said nothing:\n{commentary.analyze(ran)}"
-    }
-  }
-
-  own.describe(laid_out)
-}
-
-fn Ring.declare_ready(edit self, id: PlayerId) -> Text fails Refusal {
-  @expect_phase(:planning)
-  edit player = @players[@seat_of(id)]
-  if player.is_ready { fail refusal("You've already said so. {@status()}") }
-  player.is_ready = true
-  "{@name_of(id)} is ready.\n{@move_on()}"
-}
-
-// Returns the runs, and the story of them.
-fn Ring.runs(self) -> (List<Team>, Text) {
-  run_collies(@field, @runners, @runners.map(runner => @plan_of(runner.id)))
-}
-
-// `plans` has one for each runner, in the same order.
-fn run_collies(laid_out: Field, runners: [Runner], plans: [Plan]) -> (List<Team>, Text) {
-  var teams = List<Team>(), entries = List<Text>()
-  for i, runner in runners {
-    ran = run.simulate_run(laid_out, plans[i])
-    teams.push(Team { handler: runner.name, collie: runner.collie, run: ran })
-    entries.push("{runner.name} runs {runner.collie}: {plans[i].summary()}")
-  }
-
-  story = "\n{entries.join("\n")}\n\nThey're off!\n{commentary.narrate(teams)}\n\n{results.announce(teams)}"
-  (teams, story)
 }

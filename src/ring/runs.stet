@@ -1,0 +1,45 @@
+// Running the collies, which ends a game.
+part of ring
+
+// A team that was in the ring as the field was set. Its player may have left since.
+type Runner { id: PlayerId, name: Name, collie: Text }
+
+fn Player.as_runner(self) -> Runner { Runner { id: @id, name: @name, collie: @collie } }
+
+// Runs the collies, and in a trial, adds their scores to the standings.
+fn Ring.finish_game(edit self) -> Text {
+  proved require @phase is :planning
+
+  @phase = :gathering
+  @deadline = none
+  (teams, story) = @runs()
+  another_game = "For another game, {how_to_begin}"
+  edit current = @trial else return "{story}\n\n{another_game}"
+
+  current.record_round(@field.course, teams, story)
+  news = "{story}\n\n{current.standings()}"
+  if current.rounds_run() < round_count { return "{news}\n\n{next_round}" }
+
+  cup = current.award_cup()
+  farewells = unseat_away_players(edit @players, edit @next_first_seat)
+  @trial = none
+  "{news}\n{cup}{farewells}\n\n{another_game}"
+}
+
+// Returns the runs, and the story of them.
+fn Ring.runs(self) -> (List<Team>, Text) {
+  run_collies(@field, @runners, @runners.map(runner => @plan_of(runner.id)))
+}
+
+// `plans` has one for each runner, in the same order.
+fn run_collies(laid_out: Field, runners: [Runner], plans: [Plan]) -> (List<Team>, Text) {
+  var teams = List<Team>(), entries = List<Text>()
+  for i, runner in runners {
+    ran = run.simulate_run(laid_out, plans[i])
+    teams.push(Team { handler: runner.name, collie: runner.collie, run: ran })
+    entries.push("{runner.name} runs {runner.collie}: {plans[i].summary()}")
+  }
+
+  story = "\n{entries.join("\n")}\n\nThey're off!\n{commentary.narrate(teams)}\n\n{results.announce(teams)}"
+  (teams, story)
+}
