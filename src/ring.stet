@@ -1,7 +1,7 @@
 // One ring: its players, and the game or trial that they're playing. Nothing here waits or uses a
 // port.
-part ring/seating, ring/starting, ring/placing, ring/undo, ring/planning, ring/hurry, ring/runs
-part ring/trials, ring/away, ring/proofs
+part ring/seating, ring/starting, ring/turns, ring/placing, ring/undo, ring/planning, ring/hurry
+part ring/runs, ring/trials, ring/away, ring/proofs
 
 import ./command { Action, Name, Planning }
 import ./commentary { Team }
@@ -42,20 +42,13 @@ pub type Ring {
   phase: Phase = :gathering,
   // Between games, this is the last game's field.
   field: Field,
-  // Whose turns are still to come while decoys are placed, beginning with the current one.
-  turns: List<PlayerId> = [],
-  // If the turn before the current one ended with a decoy, and its owner is still in the ring.
-  last_placement: Placement? = none,
+  turns: Turns = Turns {},
   // Whose collies run on this field, in joining order, once it's set.
   runners: List<Runner> = [],
   next_course: Course = Course.all[0],
   // The seat after that of whoever last placed first. One past the end is the next newcomer's seat,
   // or the first seat if nobody comes.
   next_first_seat: Size = 0,
-  // If someone has asked for the current turn or the planning to end, when it may be ended.
-  deadline: MonotonicTime? = none,
-  // How many times the current turn has been taken back.
-  undo_count: Size = 0,
   // Each of a trial's rounds is a game, and the ring is gathering between them.
   trial: Trial? = none,
 }
@@ -64,9 +57,8 @@ pub type Ring {
       @players[i].id != @players[j].id and @players[i].name != @players[j].name
     }
   }
-  claim if @phase is not :placing { @turns.is_empty() }
-  claim if @phase is :gathering { @deadline is none }
-  claim @undo_count <= if @turns.is_empty() { 0 } else { 3 }
+  claim if @phase is not :placing { @turns.order.is_empty() }
+  claim if @phase is :gathering { @turns.deadline is none }
   claim if @trial is none {
     every player in @players { not player.is_away() }
   }
@@ -77,15 +69,13 @@ pub type Ring {
   // Nobody has more than two decoys, or has the turns left to get more.
   claim every name: Name { @field.decoys_of(name) <= 2 }
   claim every player in @players {
-    @field.decoys_of(player.name) + @turns.count_of(player.id) <= 2
+    @field.decoys_of(player.name) + @turns.order.count_of(player.id) <= 2
   }
   // The field that an undo would bring back lacks just the last decoy, which is that player's own.
-  claim if @last_placement is some(last) {
-    not @turns.is_empty()
-      and has_one_more(last.field, @field, last.decoy)
-      and any player in @players {
-        player.id == last.owner and last.decoy.role == :decoy(player.name)
-      }
+  claim if @turns.last_placement is some(last) {
+    has_one_more(last.field, @field, last.decoy) and any player in @players {
+      player.id == last.owner and last.decoy.role == :decoy(player.name)
+    }
   }
   // Whatever is refused changes nothing.
   claim every pub method {
@@ -102,28 +92,28 @@ pub type Ring {
   // A decoy can only be taken back from when it's placed until the next turn ends. What's kept for
   // that is the very field and count of undos that there were before it.
   claim every pub method {
-    if @last_placement is some(last) {
-      (identical(@last_placement, old @last_placement) and is_same_turn(old self, self))
+    if @turns.last_placement is some(last) {
+      (identical(@turns.last_placement, old @turns.last_placement) and is_same_turn(old self, self))
         or (is_decoy_in_turn(old self, self)
-          and last.owner == (old @turns)[0]
+          and last.owner == (old @turns.order)[0]
           and identical(last.field, old @field)
-          and last.undo_count == old @undo_count)
+          and last.undo_count == old @turns.undo_count)
     }
   }
   // Nothing takes that chance away sooner, not even a `hurry`, unless the decoy's owner leaves.
   claim every pub method {
-    if old @last_placement is some(last)
+    if old @turns.last_placement is some(last)
         and is_same_turn(old self, self)
         and @players.any(player => player.id == last.owner) {
-      identical(@last_placement, old @last_placement)
+      identical(@turns.last_placement, old @turns.last_placement)
     }
   }
   // Each turn begins with no undos, and nothing but an undo changes its count.
   claim every pub method {
     if is_same_turn(old self, self) {
-      @undo_count == old @undo_count
+      @turns.undo_count == old @turns.undo_count
     } else {
-      @undo_count == 0 or is_decoy_in_turn(self, old self)
+      @turns.undo_count == 0 or is_decoy_in_turn(self, old self)
     }
   }
   // Those who are in the ring as the field is set are the ones who run, whatever happens next.
@@ -168,33 +158,30 @@ pub fn Ring.act(edit self, id: PlayerId, action: Action, now: MonotonicTime) -> 
 
   // A decoy or a pass is only taken in turn, and it uses that turn up.
   claim if succeeds and action is :decoy(_, _) | :pass {
-    (old @turns).first() == id and @turns == (old @turns)[1..]
+    (old @turns.order).first() == id and @turns.order == (old @turns.order)[1..]
   }
 
   // Every decoy is kept for an undo, unless it sets the field.
   claim if succeeds and action is :decoy(_, _) and @phase is :placing {
-    @last_placement is not none
+    @turns.last_placement is not none
   }
 
   // Only its owner can take it back, three times a turn. No clock has a say in that.
   claim if action is :undo {
-    succeeds == (old @last_placement is some(last) and last.owner == id and last.undo_count < 3)
+    succeeds
+      == (old @turns.last_placement is some(last) and last.owner == id and last.undo_count < 3)
   }
 
   // An undo brings back the field and the turn from before the decoy, with no clock. Beyond that,
   // it only counts itself.
   claim if succeeds and action is :undo {
     old @phase is :placing
-      and old @last_placement is some(last)
-      and @turns == [id] + old @turns
-      and identical(self, Ring {
-        ..old self,
-        field: last.field,
-        turns: @turns,
-        deadline: none,
-        last_placement: none,
-        undo_count: last.undo_count + 1,
-      })
+      and old @turns.last_placement is some(last)
+      and identical(self, Ring { ..old self, field: last.field, turns: @turns })
+      and @turns.order == [id] + old @turns.order
+      and @turns.deadline is none
+      and @turns.last_placement is none
+      and @turns.undo_count == last.undo_count + 1
   }
 
   // Nobody loses their seat or their readiness by what a rival does in the middle of a game, and
@@ -208,30 +195,31 @@ pub fn Ring.act(edit self, id: PlayerId, action: Action, now: MonotonicTime) -> 
   claim if action is :start(none) and old @phase is :gathering { succeeds }
 
   // Whoever's turn it is may always pass.
-  claim if action is :pass and (old @turns).first() == id { succeeds }
+  claim if action is :pass and (old @turns.order).first() == id { succeeds }
 
   // A game only starts between games, with no decoys, and with two turns for everyone.
   claim if succeeds and action is :start(_) {
     old @phase is :gathering
       and (every name: Name { @field.decoys_of(name) == 0 })
-      and (every player in @players { @turns.count_of(player.id) == 2 })
+      and (every player in @players { @turns.order.count_of(player.id) == 2 })
   }
 
   // Nothing else changes the field. Nor the turns, unless time is called on the current one.
   claim if action is not :start(_) | :decoy(_, _) | :undo { identical(@field, old @field) }
-  claim if action is not :start(_) | :decoy(_, _) | :pass | :undo and @turns != old @turns {
-    action is :hurry and (old self).may_call_time(now) and @turns == (old @turns)[1..]
+  claim if action is not :start(_) | :decoy(_, _) | :pass | :undo
+      and @turns.order != old @turns.order {
+    action is :hurry and (old self).may_call_time(now) and @turns.order == (old @turns.order)[1..]
   }
 
   // Only `hurry` starts a clock, with a minute for a turn or five for planning. It ends with that
   // turn or planning, or with an undo, and nothing else stops it or moves it.
-  claim @deadline
-    == if @turns != old @turns or @phase != old @phase {
+  claim @turns.deadline
+    == if @turns.order != old @turns.order or @phase != old @phase {
       none
     } else if action is :hurry and succeeds {
       now + if @phase is :placing { 1m } else { 5m }
     } else {
-      old @deadline
+      old @turns.deadline
     }
 
   // A player who is kept waiting can always start a clock, and move the game on once it runs out.
@@ -241,8 +229,8 @@ pub fn Ring.act(edit self, id: PlayerId, action: Action, now: MonotonicTime) -> 
     if not (old self).keeps_waiting(id) {
       fails
     } else if (old self).may_call_time(now) {
-      succeeds and (@turns.size < old @turns.size or @phase is :gathering)
-    } else if old @deadline is none {
+      succeeds and (@turns.order.size < old @turns.order.size or @phase is :gathering)
+    } else if old @turns.deadline is none {
       succeeds
     } else {
       fails
@@ -271,7 +259,8 @@ fn Ring.status(self) -> Text {
       names = @players.map(player => player.name).join(", ")
       "In the ring: {names}. {if @trial is none { "When everyone's here, {how_to_begin}" } else { next_round }}"
     }
-    :placing => "It's {@name_of(@turns[0])}'s turn. Type: decoy jump|tunnel|poles SQUARE, or: pass"
+    :placing =>
+      "It's {@name_of(@turns.order[0])}'s turn. Type: decoy jump|tunnel|poles SQUARE, or: pass"
     :planning => {
       names = @players.filter(player => not player.is_ready).map(player => player.name)
       "Still planning: {names.join(", ")}."
@@ -285,7 +274,7 @@ fn Ring.expect_phase(self, phase: Phase) fails Refusal {
 
 // Goes on to the next phase if there's nobody left to wait for, and says what happens next.
 fn Ring.move_on(edit self) -> Text {
-  if @phase is :placing and @turns.is_empty() {
+  if @phase is :placing and @turns.order.is_empty() {
     @phase = :planning
     @runners = @players.map(player => player.as_runner())
     return help.planning

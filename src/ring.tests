@@ -72,7 +72,7 @@ test "the turns go round the ring twice, and each game begins one seat further o
 // Starts a game and plays it out with no decoys or plans. Returns the news of its start.
 fn Ring.play_game(edit self, start: Str) -> Text {
   news = @types(@members()[0], start)
-  while @turns.first() is some(id) { _ = @types(id, "pass") }
+  while @turns.order.first() is some(id) { _ = @types(id, "pass") }
   for id in @members() { _ = @types(id, "ready") }
   news
 }
@@ -414,7 +414,7 @@ test "an undo gives no turn back to a player who has left" {
   if each(false, true) {
     _ = ring.leave(cy)
     expect ring.types(ann, "undo").starts_with("ann takes back")
-    expect ring.turns == [ann, bob, ann, bob]
+    expect ring.turns.order == [ann, bob, ann, bob]
   } else {
     _ = ring.leave(ann)
     expect ring.types(bob, "undo") == nothing_to_undo
@@ -527,7 +527,7 @@ test "a game goes as if the decoys that were taken back had never been placed" (
   started = copy ring
   var kept = List<(PlayerId, Text)>(), may_undo: PlayerId? = none
   var undone = List<(PlayerId, Int)>()
-  while ring.turns.first() is some(current) {
+  while ring.turns.order.first() is some(current) {
     // Whoever may undo is the likeliest to speak, so that some turns are taken back many times.
     speakers =
       ring.members().flat_map(each => List.filled(if may_undo == each { 6 } else { 1 }, each))
@@ -576,7 +576,7 @@ test "a game goes as if the decoys that were taken back had never been placed" (
       _ = if line == "leave" { plain.leave(mover) } else { plain.types(mover, line) }
     }
 
-    expect ring.field.obstacles == plain.field.obstacles and ring.turns == plain.turns
+    expect ring.field.obstacles == plain.field.obstacles and ring.turns.order == plain.turns.order
     if plain.phase is :planning {
       for each in ring.members() {
         expect ring.types(each, "undo").starts_with("No.")
@@ -600,7 +600,7 @@ test "however the others place and undo, ann alone can get the field set" (seed:
       if rng.below(10) < (if is_undone { 9 } else { 3 }) { _ = ring.place_at_random(edit rng, id) }
     }
 
-    if ring.turns.first() is some(current) {
+    if ring.turns.order.first() is some(current) {
       _ = ring.types(ann, if current == ann { "pass" } else { "hurry" })
     }
 
@@ -620,7 +620,7 @@ fn trial_ring(count: Int) -> Ring {
 }
 
 fn Ring.pass_all_turns(edit self) {
-  while @turns.first() is some(id) { _ = @types(id, "pass") }
+  while @turns.order.first() is some(id) { _ = @types(id, "pass") }
 }
 
 test "hurry only skips the clock once everyone that the ring waits for has been away a minute" {
@@ -669,7 +669,7 @@ test "being away costs nothing until it has lasted a minute, and after that nobo
       for away in went_at.keys() { _ = attended.come_back(names[away], drawn[away].text) }
 
       awaited = ring.players.filter(player => {
-        ring.turns.first() == player.id or (ring.phase is :planning and not player.is_ready)
+        ring.turns.order.first() == player.id or (ring.phase is :planning and not player.is_ready)
       })
 
       are_long_gone = not awaited.is_empty()
@@ -681,8 +681,8 @@ test "being away costs nothing until it has lasted a minute, and after that nobo
         expect news.starts_with("Time's up.")
       } else {
         expect news.cut('\n').0 == attended.answer(id, action).cut('\n').0
-        expect ring.turns == attended.turns and ring.phase == attended.phase
-        expect ring.deadline == attended.deadline
+        expect ring.turns.order == attended.turns.order and ring.phase == attended.phase
+        expect ring.turns.deadline == attended.turns.deadline
       }
     }
   }
@@ -753,7 +753,7 @@ test "once the field is set, a player's going gives the same runs as their sayin
   var rng = random.new(seed), count = 2 + rng.below(3)
   var ring = if is_trial { trial_ring(count) } else { ring_of(count) }
   _ = ring.types(ann, "start")
-  while ring.turns.first() is some(id) {
+  while ring.turns.order.first() is some(id) {
     square = random_cell_near(edit rng, ring.field.stops[rng.below(7)], 4)
     _ = ring.answer(id, :decoy(Kind.all[rng.below(3)], square))
   }
@@ -814,7 +814,7 @@ fn Ring.expect_totals(self, edit totals: [Int; 4], entered: [PlayerId], news: St
 
   if news.starts_with("Round ") {
     order = entered.sorted_by(id => (totals[id], id))
-    expect @turns == order + order
+    expect @turns.order == order + order
   }
 }
 
@@ -838,7 +838,7 @@ test "whatever the others do in a trial, the totals add up, and ann alone can fi
       if ring.phase is :planning { _ = ring.plan_at_random(edit rng, ann) }
       action: Action = match ring.phase {
         :gathering => :start(none)
-        :placing if ring.turns[0] == ann => :pass
+        :placing if ring.turns.order[0] == ann => :pass
         :planning if not ring.players[0].is_ready => :ready
         :placing | :planning => :hurry
       }

@@ -9,9 +9,13 @@ pub fn Ring.hang_up(edit self, id: PlayerId, now: MonotonicTime) -> Text {
   // Otherwise it's a leave.
   claim identical(@plans, old @plans) and identical(@field, old @field)
   claim if old @trial is none {
-    @turns == (old @turns).filter(turn => turn != id)
-      and @deadline
-        == if (old @turns).first() == id or @phase is :gathering { none } else { old @deadline }
+    @turns.order == (old @turns.order).filter(turn => turn != id)
+      and @turns.deadline
+        == if (old @turns.order).first() == id or @phase is :gathering {
+          none
+        } else {
+          old @turns.deadline
+        }
   }
 
   if @trial is none { return @leave(id) }

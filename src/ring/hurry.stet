@@ -13,16 +13,16 @@ const time_to_return = 1m
 fn Ring.hurry(edit self, id: PlayerId, now: MonotonicTime) -> Text fails Refusal {
   is_waiting = match @phase {
     :gathering => false
-    :placing => @turns[0] != id
+    :placing => @turns.order[0] != id
     :planning => @players[@seat_of(id)].is_ready
   }
 
   if not is_waiting { fail refusal("The ring is waiting for you. {@status()}") }
 
   if not @waits_only_for_the_long_gone(now) {
-    deadline = @deadline else {
+    deadline = @turns.deadline else {
       allowed = if @phase is :placing { time_to_place } else { time_to_plan }
-      @deadline = now + allowed
+      @turns.deadline = now + allowed
       return "{@name_of(id)} starts the clock. In {allowed.seconds()} seconds, another hurry moves the game on."
     }
 
@@ -32,7 +32,7 @@ fn Ring.hurry(edit self, id: PlayerId, now: MonotonicTime) -> Text fails Refusal
     }
   }
 
-  if @phase is :placing { return "Time's up. {@pass(@turns[0])}" }
+  if @phase is :placing { return "Time's up. {@pass(@turns.order[0])}" }
   @players = @players.map(player => Player { ..player, is_ready: true })
   "Time's up. Every plan runs as it stands.\n{@move_on()}"
 }
@@ -40,7 +40,7 @@ fn Ring.hurry(edit self, id: PlayerId, now: MonotonicTime) -> Text fails Refusal
 fn Ring.waits_only_for_the_long_gone(self, now: MonotonicTime) -> Bool {
   match @phase {
     :gathering => false
-    :placing => @players[@seat_of(@turns[0])].is_long_gone(now)
+    :placing => @players[@seat_of(@turns.order[0])].is_long_gone(now)
     :planning => @players.all(player => player.is_ready or player.is_long_gone(now))
   }
 }
@@ -51,14 +51,14 @@ fn Player.is_long_gone(self, now: MonotonicTime) -> Bool {
 
 // A clock has run out, or everyone that the ring is waiting for has been away for a minute.
 spec fn Ring.may_call_time(self, now: MonotonicTime) -> Bool {
-  (@deadline is some(deadline) and deadline <= now) or every player in @players {
-    if @turns.first() == player.id or (@phase is :planning and not player.is_ready) {
+  (@turns.deadline is some(deadline) and deadline <= now) or every player in @players {
+    if @turns.order.first() == player.id or (@phase is :planning and not player.is_ready) {
       player.away_since is some(since) and now - since >= 60s
     }
   }
 }
 
 spec fn Ring.keeps_waiting(self, id: PlayerId) -> Bool {
-  (@phase is :placing and @turns.first() != id)
+  (@phase is :placing and @turns.order.first() != id)
     or (@phase is :planning and @players.any(player => player.id == id and player.is_ready))
 }

@@ -11,7 +11,7 @@ fn Ring.finish_game(edit self) -> Text {
   proved require @phase is :planning
 
   @phase = :gathering
-  @deadline = none
+  @turns = Turns {}
   (teams, story) = @runs()
   another_game = "For another game, {how_to_begin}"
   edit current = @trial else return "{story}\n\n{another_game}"

@@ -7,7 +7,7 @@ const collies: List<Text> = ["Fly", "Moss", "Jess", "Cap"]
 // Returns the news for the ring.
 pub fn Ring.join(edit self, id: PlayerId, name: Name) -> Text fails Refusal {
   require @players.all(player => player.id != id)
-  claim identical(@field, old @field) and @turns == old @turns
+  claim identical(@field, old @field) and @turns.order == old @turns.order
   claim if succeeds { old @phase is :gathering }
 
   if @trial is not none { fail refusal("That ring is in the middle of a trial.") }
@@ -33,22 +33,22 @@ pub fn Ring.leave(edit self, id: PlayerId) -> Text {
   }
 
   // Everyone else keeps their turns, in the same order.
-  claim identical(@field, old @field) and @turns == (old @turns).filter(turn => turn != id)
+  claim identical(@field, old @field)
+    and @turns.order == (old @turns.order).filter(turn => turn != id)
 
   // A clock ends with the turn or the planning that it was started for, and no sooner.
-  claim @deadline
-    == if (old @turns).first() == id or @phase is :gathering { none } else { old @deadline }
+  claim @turns.deadline
+    == if (old @turns.order).first() == id or @phase is :gathering {
+      none
+    } else {
+      old @turns.deadline
+    }
 
   seat = @seat_of(id)
   player = @players.remove(seat)
   if seat < @next_first_seat { @next_first_seat -= 1 }
   if edit @trial is some(current) { current.withdraw(player.name) }
-  if @last_placement?.owner == id { @last_placement = none }
-  if @turns.first() == id {
-    end_turn(edit @turns, edit @deadline, edit @undo_count, edit @last_placement)
-  }
-
-  @turns.retain(turn => turn != id)
+  @turns.withdraw(id)
   news = player.farewell()
   if @phase is :gathering or @players.is_empty() { news } else { "{news}\n{@move_on()}" }
 }

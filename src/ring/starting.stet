@@ -13,13 +13,13 @@ fn Ring.start(edit self, id: PlayerId, chosen: Course?) -> Text fails Refusal {
 
 fn Ring.begin_game(edit self, id: PlayerId, course: Course) -> Text {
   proved require @phase is :gathering
-  claim every player in @players { @turns.count_of(player.id) == 2 }
+  claim every player in @players { @turns.order.count_of(player.id) == 2 }
 
   order = placing_order(@players, @trial, @next_first_seat)
   @next_first_seat = @seat_of(order[0]) + 1
   @players = @players.map(player => Player { ..player, is_ready: false })
   @plans = Map()
-  @turns = order + order
+  @turns = Turns { order: order + order }
   @field = field.new(course)
   @next_course = course.next()
   @phase = :placing

@@ -10,9 +10,9 @@ pub fn Ring.start_trial(edit self, id: PlayerId, chosen: Course?, keys: [Key]) -
   // It begins as any game does.
   claim if succeeds {
     old @phase is :gathering
-      and @deadline is none
+      and @turns.deadline is none
       and (every name: Name { @field.decoys_of(name) == 0 })
-      and (every player in @players { @turns.count_of(player.id) == 2 })
+      and (every player in @players { @turns.order.count_of(player.id) == 2 })
   }
 
   if @trial is not none { fail refusal("There's already a trial under way.") }

@@ -5,14 +5,11 @@ part of ring
 // rival off the server, or hold up a game.
 const max_undos_per_turn = 3
 
-// A decoy that can still be taken back, with the field and its turn's undos as they were before it.
-type Placement { owner: PlayerId, decoy: Obstacle, field: Field, undo_count: Size }
-
 // The turn comes back with no clock, so only the limit on undos keeps it from going on for good.
 fn Ring.undo(edit self, id: PlayerId) -> Text fails Refusal {
   if @phase is :gathering { fail refusal("There's no game under way. {@status()}") }
   if @phase is :planning { fail refusal("It's too late, since the field is set.") }
-  placement = @last_placement else fail refusal(
+  placement = @turns.last_placement else fail refusal(
     "You can only take back a decoy that you've just placed, before the next turn ends."
   )
 
@@ -26,12 +23,9 @@ fn Ring.undo(edit self, id: PlayerId) -> Text fails Refusal {
     )
   }
 
-  @undo_count = placement.undo_count + 1
-  @field = placement.field
-  @turns.insert(0, id)
-  @deadline = none
-  @last_placement = none
-  Obstacle { kind, cell, .. } = placement.decoy
+  taken_back = @turns.take_back()
+  @field = take taken_back.field
+  Obstacle { kind, cell, .. } = taken_back.decoy
   "{@name_of(id)} takes back the decoy {kind.name} at {cell}.\n{picture.draw(@field)}\n{@status()}"
 }
 
