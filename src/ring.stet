@@ -58,6 +58,7 @@ pub type Ring {
     }
   }
   claim if @phase is not :placing { @turns.order.is_empty() }
+  claim every turn in @turns.order { @players.any(player => player.id == turn) }
   claim if @phase is :gathering { @turns.deadline is none }
   claim if @trial is none {
     every player in @players { not player.is_away() }
@@ -252,19 +253,23 @@ pub fn Ring.act(edit self, id: PlayerId, action: Action, now: MonotonicTime) -> 
 
 fn Ring.look(self) -> Text { "{picture.draw(@field)}\n{absences(@players)}{@status()}" }
 
-// What the ring is waiting for.
-fn Ring.status(self) -> Text {
+// Between games it waits for everyone, since any of them may start the next.
+fn Ring.is_waiting_for(self, player: Player) -> Bool {
   match @phase {
-    :gathering => {
-      names = @players.map(player => player.name).join(", ")
-      "In the ring: {names}. {if @trial is none { "When everyone's here, {how_to_begin}" } else { next_round }}"
-    }
-    :placing =>
-      "It's {@name_of(@turns.order[0])}'s turn. Type: decoy jump|tunnel|poles SQUARE, or: pass"
-    :planning => {
-      names = @players.filter(player => not player.is_ready).map(player => player.name)
-      "Still planning: {names.join(", ")}."
-    }
+    :gathering => true
+    :placing => @turns.order.first() == player.id
+    :planning => not player.is_ready
+  }
+}
+
+// Says who the ring is waiting for, and to do what.
+fn Ring.status(self) -> Text {
+  names = @players.filter(player => @is_waiting_for(player)).map(player => player.name).join(", ")
+  match @phase {
+    :gathering if @trial is none => "In the ring: {names}. When everyone's here, {how_to_begin}"
+    :gathering => "In the ring: {names}. {next_round}"
+    :placing => "It's {names}'s turn. Type: decoy jump|tunnel|poles SQUARE, or: pass"
+    :planning => "Still planning: {names}."
   }
 }
 
@@ -274,13 +279,12 @@ fn Ring.expect_phase(self, phase: Phase) fails Refusal {
 
 // Goes on to the next phase if there's nobody left to wait for, and says what happens next.
 fn Ring.move_on(edit self) -> Text {
-  if @phase is :placing and @turns.order.is_empty() {
-    @phase = :planning
-    @runners = @players.map(player => player.as_runner())
-    return help.planning
-  }
+  proved require @phase is not :gathering
 
-  if @phase is :planning and @players.all(player => player.is_ready) { return @finish_game() }
+  if @players.any(player => @is_waiting_for(player)) { return @status() }
+  if @phase is :planning { return @finish_game() }
 
-  @status()
+  @phase = :planning
+  @runners = @players.map(player => player.as_runner())
+  help.planning
 }

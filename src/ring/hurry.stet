@@ -11,15 +11,11 @@ const time_to_return = 1m
 // The first call starts a clock, and one after it has run out moves the game on. So nobody is on a
 // clock unless a rival is tired of waiting. Those who are long gone don't get one.
 fn Ring.hurry(edit self, id: PlayerId, now: MonotonicTime) -> Text fails Refusal {
-  is_waiting = match @phase {
-    :gathering => false
-    :placing => @turns.order[0] != id
-    :planning => @players[@seat_of(id)].is_ready
+  if @is_waiting_for(@players[@seat_of(id)]) {
+    fail refusal("The ring is waiting for you. {@status()}")
   }
 
-  if not is_waiting { fail refusal("The ring is waiting for you. {@status()}") }
-
-  if not @waits_only_for_the_long_gone(now) {
+  if @players.any(player => @is_waiting_for(player) and not player.is_long_gone(now)) {
     deadline = @turns.deadline else {
       allowed = if @phase is :placing { time_to_place } else { time_to_plan }
       @turns.deadline = now + allowed
@@ -35,14 +31,6 @@ fn Ring.hurry(edit self, id: PlayerId, now: MonotonicTime) -> Text fails Refusal
   if @phase is :placing { return "Time's up. {@pass(@turns.order[0])}" }
   @players = @players.map(player => Player { ..player, is_ready: true })
   "Time's up. Every plan runs as it stands.\n{@move_on()}"
-}
-
-fn Ring.waits_only_for_the_long_gone(self, now: MonotonicTime) -> Bool {
-  match @phase {
-    :gathering => false
-    :placing => @players[@seat_of(@turns.order[0])].is_long_gone(now)
-    :planning => @players.all(player => player.is_ready or player.is_long_gone(now))
-  }
 }
 
 fn Player.is_long_gone(self, now: MonotonicTime) -> Bool {
