@@ -43,8 +43,10 @@ pub type Ring {
   // Between games, this is the last game's field.
   field: Field,
   turns: Turns = Turns {},
-  // Whose collies run on this field, in joining order, once it's set.
-  runners: List<Runner> = [],
+  // Whose collies run: the players as they were when the field was set, though some may have left
+  // since. Like the field and the plans, this outlives its game, so that the runs can be compared
+  // before and after the move that ends it, as `only_planning_changes_the_runs` does.
+  runners: List<Player> = [],
   next_course: Course = Course.all[0],
   // The seat after that of whoever last placed first. One past the end is the next newcomer's seat,
   // or the first seat if nobody comes.
@@ -122,7 +124,7 @@ pub type Ring {
     if old @phase is :planning {
       identical(@runners, old @runners)
     } else if @phase is :planning {
-      @runners == @players.map(player => player.as_runner())
+      @runners == @players
     }
   }
   // A trial only ends with the runs of its third round, and only runs change a score.
@@ -285,6 +287,6 @@ fn Ring.move_on(edit self) -> Text {
   if @phase is :planning { return @finish_game() }
 
   @phase = :planning
-  @runners = @players.map(player => player.as_runner())
+  @runners = @players
   help.planning
 }

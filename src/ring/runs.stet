@@ -1,11 +1,6 @@
 // Running the collies, which ends a game.
 part of ring
 
-// A team that was in the ring as the field was set. Its player may have left since.
-type Runner { id: PlayerId, name: Name, collie: Text }
-
-fn Player.as_runner(self) -> Runner { Runner { id: @id, name: @name, collie: @collie } }
-
 // Runs the collies, and in a trial, adds their scores to the standings.
 fn Ring.finish_game(edit self) -> Text {
   proved require @phase is :planning
@@ -32,7 +27,7 @@ fn Ring.runs(self) -> (List<Team>, Text) {
 }
 
 // `plans` has one for each runner, in the same order.
-fn run_collies(laid_out: Field, runners: [Runner], plans: [Plan]) -> (List<Team>, Text) {
+fn run_collies(laid_out: Field, runners: [Player], plans: [Plan]) -> (List<Team>, Text) {
   var teams = List<Team>(), entries = List<Text>()
   for i, runner in runners {
     ran = run.simulate_run(laid_out, plans[i])
