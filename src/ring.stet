@@ -54,84 +54,22 @@ pub type Ring {
   // Each of a trial's rounds is a game, and the ring is gathering between them.
   trial: Trial? = none,
 }
-  claim every i in 0..@players.size {
-    every j in 0..i {
-      @players[i].id != @players[j].id and @players[i].name != @players[j].name
-    }
-  }
-  claim if @phase is not :placing { @turns.order.is_empty() }
-  claim every turn in @turns.order { @players.any(player => player.id == turn) }
-  claim if @phase is :gathering { @turns.deadline is none }
-  claim if @trial is none {
-    every player in @players { not player.is_away() }
-  }
-  // Nobody begins their planning as ready, even if they were in the last game.
-  claim if @phase is :placing {
-    every player in @players { not player.is_ready }
-  }
-  // Nobody has more than two decoys, or has the turns left to get more.
-  claim every name: Name { @field.decoys_of(name) <= 2 }
-  claim every player in @players {
-    @field.decoys_of(player.name) + @turns.order.count_of(player.id) <= 2
-  }
-  // The field that an undo would bring back lacks just the last decoy, which is that player's own.
-  claim if @turns.last_placement is some(last) {
-    has_one_more(last.field, @field, last.decoy) and any player in @players {
-      player.id == last.owner and last.decoy.role == :decoy(player.name)
-    }
-  }
+  // What's true of every ring. Each rule is spelled out in the part that's named beside it.
+  claim @seats_nobody_twice()                                                  // seating
+  claim @has_turns_to_suit_its_phase()                                         // turns
+  claim @allows_two_decoys_each()                                              // placing
+  claim @can_restore_its_field()                                               // undo
+  claim @has_nobody_ready_early()                                              // planning
+  claim @has_nobody_away_outside_a_trial()                                     // away
+  // How any call may change a ring.
+  claim every pub method { changes_field_only_in_turn(old self, self) }        // placing
+  claim every pub method { keeps_decoy_until_next_turn_ends(old self, self) }  // undo
+  claim every pub method { counts_undos_by_turn(old self, self) }              // undo
+  claim every pub method { keeps_its_runners(old self, self) }                 // runs
+  claim every pub method { carries_trial_on(old self, self) }                  // trials
   // Whatever is refused changes nothing.
   claim every pub method {
     if fails { identical(self, old self) }
-  }
-  // During a game, the field only ever changes by one decoy, which belongs to the player whose turn
-  // it was, and uses that turn up. An undo is just the reverse.
-  claim every pub method {
-    old @phase is :gathering
-      or identical(@field, old @field)
-      or is_decoy_in_turn(old self, self)
-      or is_decoy_in_turn(self, old self)
-  }
-  // A decoy can only be taken back from when it's placed until the next turn ends. What's kept for
-  // that is the very field and count of undos that there were before it.
-  claim every pub method {
-    if @turns.last_placement is some(last) {
-      (identical(@turns.last_placement, old @turns.last_placement) and is_same_turn(old self, self))
-        or (is_decoy_in_turn(old self, self)
-          and last.owner == (old @turns.order)[0]
-          and identical(last.field, old @field)
-          and last.undo_count == old @turns.undo_count)
-    }
-  }
-  // Nothing takes that chance away sooner, not even a `hurry`, unless the decoy's owner leaves.
-  claim every pub method {
-    if old @turns.last_placement is some(last)
-        and is_same_turn(old self, self)
-        and @players.any(player => player.id == last.owner) {
-      identical(@turns.last_placement, old @turns.last_placement)
-    }
-  }
-  // Each turn begins with no undos, and nothing but an undo changes its count.
-  claim every pub method {
-    if is_same_turn(old self, self) {
-      @turns.undo_count == old @turns.undo_count
-    } else {
-      @turns.undo_count == 0 or is_decoy_in_turn(self, old self)
-    }
-  }
-  // Those who are in the ring as the field is set are the ones who run, whatever happens next.
-  claim every pub method {
-    if old @phase is :planning {
-      identical(@runners, old @runners)
-    } else if @phase is :planning {
-      @runners == @players
-    }
-  }
-  // A trial only ends with the runs of its third round, and only runs change a score.
-  claim every pub method {
-    if old @trial is some(was) {
-      follows_on(was, @trial, has_run: old @phase is :planning and @phase is :gathering)
-    }
   }
 
 // What an action has to say, and who may hear it.

@@ -73,3 +73,7 @@ spec fn is_only_presence(
       after.players[seat] == if was.id == id { Player { ..was, away_since } } else { was }
     }
 }
+
+spec fn Ring.has_nobody_away_outside_a_trial(self) -> Bool {
+  @trial is not none or every player in @players { not player.is_away() }
+}

@@ -25,11 +25,20 @@ fn Ring.expect_turn(self, id: PlayerId) fails Refusal {
   if @turns.order[0] != id { fail refusal("It's {@name_of(@turns.order[0])}'s turn.") }
 }
 
-// It's the same player's turn, and they haven't used one up.
-spec fn is_same_turn(before: Ring, after: Ring) -> Bool {
-  before.turns.order.first() is some(current)
-    and after.turns.order.first() == current
-    and after.turns.order.count_of(current) == before.turns.order.count_of(current)
+// Nobody has more than two decoys, or has the turns left to get more.
+spec fn Ring.allows_two_decoys_each(self) -> Bool {
+  (every name: Name { @field.decoys_of(name) <= 2 }) and every player in @players {
+    @field.decoys_of(player.name) + @turns.order.count_of(player.id) <= 2
+  }
+}
+
+// During a game, the field only ever changes by one decoy, which belongs to the player whose turn
+// it was, and uses that turn up. An undo is just the reverse.
+spec fn changes_field_only_in_turn(before: Ring, after: Ring) -> Bool {
+  before.phase is :gathering
+    or identical(after.field, before.field)
+    or is_decoy_in_turn(before, after)
+    or is_decoy_in_turn(after, before)
 }
 
 spec fn is_decoy_in_turn(before: Ring, after: Ring) -> Bool {

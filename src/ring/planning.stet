@@ -47,3 +47,8 @@ fn Ring.declare_ready(edit self, id: PlayerId) -> Text fails Refusal {
   player.is_ready = true
   "{@name_of(id)} is ready.\n{@move_on()}"
 }
+
+// Nobody begins their planning as ready, even if they were in the last game.
+spec fn Ring.has_nobody_ready_early(self) -> Bool {
+  @phase is not :placing or every player in @players { not player.is_ready }
+}

@@ -38,3 +38,9 @@ fn run_collies(laid_out: Field, runners: [Player], plans: [Plan]) -> (List<Team>
   story = "\n{entries.join("\n")}\n\nThey're off!\n{commentary.narrate(teams)}\n\n{results.announce(teams)}"
   (teams, story)
 }
+
+// Those who are in the ring as the field is set are the ones who run, whatever happens next.
+spec fn keeps_its_runners(before: Ring, after: Ring) -> Bool {
+  if before.phase is :planning { return identical(after.runners, before.runners) }
+  after.phase is not :planning or after.runners == after.players
+}

@@ -54,3 +54,11 @@ pub fn Ring.leave(edit self, id: PlayerId) -> Text {
 }
 
 fn Player.farewell(self) -> Text { "{@name} leaves with {@collie}." }
+
+spec fn Ring.seats_nobody_twice(self) -> Bool {
+  every i in 0..@players.size {
+    every j in 0..i {
+      @players[i].id != @players[j].id and @players[i].name != @players[j].name
+    }
+  }
+}

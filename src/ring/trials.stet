@@ -36,8 +36,11 @@ fn unseat_away_players(edit players: List<Player>, edit next_first_seat: Size) -
   farewells.join("")
 }
 
-spec fn follows_on(was: Trial, after: Trial?, has_run: Bool) -> Bool {
-  now = after else return has_run and was.courses.size >= 2
+// A trial only ends with the runs of its third round, and only runs change a score.
+spec fn carries_trial_on(before: Ring, after: Ring) -> Bool {
+  was = before.trial else return true
+  has_run = before.phase is :planning and after.phase is :gathering
+  now = after.trial else return has_run and was.courses.size >= 2
   if has_run {
     return now.courses.size == was.courses.size + 1 and now.courses.size < 3
   }

@@ -50,3 +50,12 @@ fn Turns.withdraw(edit self, id: PlayerId) {
   if @order.first() == id { @end() }
   @order.retain(turn => turn != id)
 }
+
+// Members only have turns while decoys are placed, and no clock runs between games.
+spec fn Ring.has_turns_to_suit_its_phase(self) -> Bool {
+  match @phase {
+    :gathering => @turns.order.is_empty() and @turns.deadline is none
+    :placing => every turn in @turns.order { @players.any(player => player.id == turn) }
+    :planning => @turns.order.is_empty()
+  }
+}

@@ -29,8 +29,50 @@ fn Ring.undo(edit self, id: PlayerId) -> Text fails Refusal {
   "{@name_of(id)} takes back the decoy {kind.name} at {cell}.\n{picture.draw(@field)}\n{@status()}"
 }
 
+// The field that an undo would bring back lacks just the last decoy, which is that player's own.
+spec fn Ring.can_restore_its_field(self) -> Bool {
+  last = @turns.last_placement else return true
+  has_one_more(last.field, @field, last.decoy)
+    and @players.any(player => player.id == last.owner and last.decoy.role == :decoy(player.name))
+}
+
 spec fn has_one_more(before: Field, after: Field, decoy: Obstacle) -> Bool {
   after.stops == before.stops
     and after.hedges == before.hedges
     and after.obstacles == before.obstacles + [decoy]
+}
+
+// A decoy can only be taken back from when it's placed until the next turn ends.
+spec fn keeps_decoy_until_next_turn_ends(before: Ring, after: Ring) -> Bool {
+  (was, now) = (before.turns.last_placement, after.turns.last_placement)
+
+  // Nothing takes that chance away sooner, not even a `hurry`, unless the decoy's owner leaves.
+  if was is some(last)
+      and is_same_turn(before, after)
+      and after.players.any(player => player.id == last.owner) {
+    return identical(now, was)
+  }
+
+  // What's kept for a new decoy is the very field and count of undos that there were before it.
+  placed = now else return true
+  is_decoy_in_turn(before, after)
+    and placed.owner == before.turns.order[0]
+    and identical(placed.field, before.field)
+    and placed.undo_count == before.turns.undo_count
+}
+
+// Each turn begins with no undos, and nothing but an undo changes its count.
+spec fn counts_undos_by_turn(before: Ring, after: Ring) -> Bool {
+  if is_same_turn(before, after) {
+    after.turns.undo_count == before.turns.undo_count
+  } else {
+    after.turns.undo_count == 0 or is_decoy_in_turn(after, before)
+  }
+}
+
+// It's the same player's turn, and they haven't used one up.
+spec fn is_same_turn(before: Ring, after: Ring) -> Bool {
+  before.turns.order.first() is some(current)
+    and after.turns.order.first() == current
+    and after.turns.order.count_of(current) == before.turns.order.count_of(current)
 }
