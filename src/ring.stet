@@ -94,89 +94,13 @@ pub fn Ring.act(edit self, id: PlayerId, action: Action, now: MonotonicTime) -> 
   // What a player does to their plan is only told to them.
   claim if succeeds and action is :secret(_) { result is :to_player(_) }
 
-  // During a game, a plan only changes by its owner's planning.
-  claim if action is not :start(_) | :secret(_) { identical(@plans, old @plans) }
-
-  // A decoy or a pass is only taken in turn, and it uses that turn up.
-  claim if succeeds and action is :decoy(_, _) | :pass {
-    (old @turns.order).first() == id and @turns.order == (old @turns.order)[1..]
-  }
-
-  // Every decoy is kept for an undo, unless it sets the field.
-  claim if succeeds and action is :decoy(_, _) and @phase is :placing {
-    @turns.last_placement is not none
-  }
-
-  // Only its owner can take it back, three times a turn. No clock has a say in that.
-  claim if action is :undo {
-    succeeds
-      == (old @turns.last_placement is some(last) and last.owner == id and last.undo_count < 3)
-  }
-
-  // An undo brings back the field and the turn from before the decoy, with no clock. Beyond that,
-  // it only counts itself.
-  claim if succeeds and action is :undo {
-    old @phase is :placing
-      and old @turns.last_placement is some(last)
-      and identical(self, Ring { ..old self, field: last.field, turns: @turns })
-      and @turns.order == [id] + old @turns.order
-      and @turns.deadline is none
-      and @turns.last_placement is none
-      and @turns.undo_count == last.undo_count + 1
-  }
-
-  // Nobody loses their seat or their readiness by what a rival does in the middle of a game, and
-  // only the runs touch a trial.
-  claim if old @phase is not :gathering and @phase is not :gathering {
-    identical(@trial, old @trial)
-      and every player in old @players { player.id == id or @players.has(player) }
-  }
-
-  // Anyone may begin the next game or round, whoever is away.
-  claim if action is :start(none) and old @phase is :gathering { succeeds }
-
-  // Whoever's turn it is may always pass.
-  claim if action is :pass and (old @turns.order).first() == id { succeeds }
-
-  // A game only starts between games, with no decoys, and with two turns for everyone.
-  claim if succeeds and action is :start(_) {
-    old @phase is :gathering
-      and (every name: Name { @field.decoys_of(name) == 0 })
-      and (every player in @players { @turns.order.count_of(player.id) == 2 })
-  }
-
-  // Nothing else changes the field. Nor the turns, unless time is called on the current one.
-  claim if action is not :start(_) | :decoy(_, _) | :undo { identical(@field, old @field) }
-  claim if action is not :start(_) | :decoy(_, _) | :pass | :undo
-      and @turns.order != old @turns.order {
-    action is :hurry and (old self).may_call_time(now) and @turns.order == (old @turns.order)[1..]
-  }
-
-  // Only `hurry` starts a clock, with a minute for a turn or five for planning. It ends with that
-  // turn or planning, or with an undo, and nothing else stops it or moves it.
-  claim @turns.deadline
-    == if @turns.order != old @turns.order or @phase != old @phase {
-      none
-    } else if action is :hurry and succeeds {
-      now + if @phase is :placing { 1m } else { 5m }
-    } else {
-      old @turns.deadline
-    }
-
-  // A player who is kept waiting can always start a clock, and move the game on once it runs out.
-  // If the ring waits only for players who have been away for a minute, they can move it on at
-  // once. Nobody else can say `hurry`, so a slow player can't wind their own clock back.
-  claim if action is :hurry {
-    if not (old self).keeps_waiting(id) {
-      fails
-    } else if (old self).may_call_time(now) {
-      succeeds and (@turns.order.size < old @turns.order.size or @phase is :gathering)
-    } else if old @turns.deadline is none {
-      succeeds
-    } else {
-      fails
-    }
-  }
+  // Each part spells out what an action may do, below its code.
+  claim follows_seating_rules(old self, self, id)
+  claim follows_starting_rules(old self, self, action, succeeds)
+  claim follows_placing_rules(old self, self, id, action, now, succeeds)
+  claim follows_undo_rules(old self, self, id, action, succeeds)
+  claim follows_planning_rules(old self, self, action)
+  claim follows_hurry_rules(old self, self, id, action, now, succeeds)
 
   match action {
     :look => :to_player(@look())

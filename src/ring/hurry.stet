@@ -37,6 +37,39 @@ fn Player.is_long_gone(self, now: MonotonicTime) -> Bool {
   @away_since is some(since) and now - since >= time_to_return
 }
 
+spec fn follows_hurry_rules(
+  before: Ring,
+  after: Ring,
+  id: PlayerId,
+  action: Action,
+  now: MonotonicTime,
+  is_accepted: Bool,
+) -> Bool {
+  // Only `hurry` starts a clock, with a minute for a turn or five for planning. It ends with that
+  // turn or planning, or with an undo, and nothing else stops it or moves it.
+  is_clock_right = after.turns.deadline
+    == if after.turns.order != before.turns.order or after.phase != before.phase {
+      none
+    } else if action is :hurry and is_accepted {
+      now + if after.phase is :placing { 1m } else { 5m }
+    } else {
+      before.turns.deadline
+    }
+
+  // A player who is kept waiting can always start a clock, and move the game on once it runs out.
+  // If the ring waits only for players who have been away for a minute, they can move it on at
+  // once. Nobody else can say `hurry`, so a slow player can't wind their own clock back.
+  is_answer_right = if not before.keeps_waiting(id) {
+    not is_accepted
+  } else if before.may_call_time(now) {
+    is_accepted and (after.turns.order.size < before.turns.order.size or after.phase is :gathering)
+  } else {
+    is_accepted == (before.turns.deadline is none)
+  }
+
+  is_clock_right and (action is not :hurry or is_answer_right)
+}
+
 // A clock has run out, or everyone that the ring is waiting for has been away for a minute.
 spec fn Ring.may_call_time(self, now: MonotonicTime) -> Bool {
   (@turns.deadline is some(deadline) and deadline <= now) or every player in @players {

@@ -25,6 +25,34 @@ fn Ring.expect_turn(self, id: PlayerId) fails Refusal {
   if @turns.order[0] != id { fail refusal("It's {@name_of(@turns.order[0])}'s turn.") }
 }
 
+spec fn follows_placing_rules(
+  before: Ring,
+  after: Ring,
+  id: PlayerId,
+  action: Action,
+  now: MonotonicTime,
+  is_accepted: Bool,
+) -> Bool {
+  is_in_turn = before.turns.order.first() == id
+  is_turn_used_up = before.turns.order.size > 0 and after.turns.order == before.turns.order[1..]
+  is_same_field = identical(after.field, before.field)
+  match action {
+    // A decoy or a pass is only taken in turn, and it uses that turn up.
+    :decoy(_, _) => not is_accepted or (is_in_turn and is_turn_used_up)
+    :pass if is_accepted => is_in_turn and is_turn_used_up and is_same_field
+
+    // Whoever's turn it is may always pass.
+    :pass => not is_in_turn and is_same_field
+
+    // These two have rules of their own.
+    :start(_) | :undo => true
+
+    // Nothing else changes the field. Nor the turns, unless time is called on the current one.
+    :hurry if before.may_call_time(now) and is_turn_used_up => is_same_field
+    else => is_same_field and after.turns.order == before.turns.order
+  }
+}
+
 // Nobody has more than two decoys, or has the turns left to get more.
 spec fn Ring.allows_two_decoys_each(self) -> Bool {
   (every name: Name { @field.decoys_of(name) <= 2 }) and every player in @players {

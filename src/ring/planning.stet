@@ -48,6 +48,11 @@ fn Ring.declare_ready(edit self, id: PlayerId) -> Text fails Refusal {
   "{@name_of(id)} is ready.\n{@move_on()}"
 }
 
+// During a game, a plan only changes by its owner's planning.
+spec fn follows_planning_rules(before: Ring, after: Ring, action: Action) -> Bool {
+  action is :start(_) | :secret(_) or identical(after.plans, before.plans)
+}
+
 // Nobody begins their planning as ready, even if they were in the last game.
 spec fn Ring.has_nobody_ready_early(self) -> Bool {
   @phase is not :placing or every player in @players { not player.is_ready }

@@ -55,6 +55,14 @@ pub fn Ring.leave(edit self, id: PlayerId) -> Text {
 
 fn Player.farewell(self) -> Text { "{@name} leaves with {@collie}." }
 
+// Nobody loses their seat or their readiness by what a rival does in the middle of a game, and only
+// the runs touch a trial.
+spec fn follows_seating_rules(before: Ring, after: Ring, id: PlayerId) -> Bool {
+  if before.phase is :gathering or after.phase is :gathering { return true }
+  identical(after.trial, before.trial)
+    and every player in before.players { player.id == id or after.players.has(player) }
+}
+
 spec fn Ring.seats_nobody_twice(self) -> Bool {
   every i in 0..@players.size {
     every j in 0..i {

@@ -44,3 +44,24 @@ fn placing_order(players: [Player], held: Trial?, next_first_seat: Size) -> List
   first = next_first_seat % ids.size
   ids[first..] + ids[..first]
 }
+
+spec fn follows_starting_rules(
+  before: Ring,
+  after: Ring,
+  action: Action,
+  is_accepted: Bool,
+) -> Bool {
+  :start(chosen) = action else return true
+  if is_accepted { return is_new_game(before, after) }
+
+  // Anyone may begin the next game or round, whoever is away.
+  chosen is not none or before.phase is not :gathering
+}
+
+// A game only starts between games, with no clock, no decoys, and two turns for everyone.
+spec fn is_new_game(before: Ring, after: Ring) -> Bool {
+  before.phase is :gathering
+    and after.turns.deadline is none
+    and (every name: Name { after.field.decoys_of(name) == 0 })
+    and (every player in after.players { after.turns.order.count_of(player.id) == 2 })
+}

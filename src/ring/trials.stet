@@ -6,14 +6,7 @@ part of ring
 pub fn Ring.start_trial(edit self, id: PlayerId, chosen: Course?, keys: [Key]) -> Text
     fails Refusal {
   require keys.size == @players.size
-
-  // It begins as any game does.
-  claim if succeeds {
-    old @phase is :gathering
-      and @turns.deadline is none
-      and (every name: Name { @field.decoys_of(name) == 0 })
-      and (every player in @players { @turns.order.count_of(player.id) == 2 })
-  }
+  claim if succeeds { is_new_game(old self, self) }
 
   if @trial is not none { fail refusal("There's already a trial under way.") }
   @expect_phase(:gathering)

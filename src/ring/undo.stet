@@ -29,6 +29,40 @@ fn Ring.undo(edit self, id: PlayerId) -> Text fails Refusal {
   "{@name_of(id)} takes back the decoy {kind.name} at {cell}.\n{picture.draw(@field)}\n{@status()}"
 }
 
+spec fn follows_undo_rules(
+  before: Ring,
+  after: Ring,
+  id: PlayerId,
+  action: Action,
+  is_accepted: Bool,
+) -> Bool {
+  match action {
+    // Every decoy is kept for an undo, unless it sets the field.
+    :decoy(_, _) if is_accepted and after.phase is :placing =>
+      after.turns.last_placement is not none
+    :undo if is_accepted => before.may_undo(id) and is_undone(before, after)
+    :undo => not before.may_undo(id)
+    else => true
+  }
+}
+
+// Only its owner can take a decoy back, three times a turn. No clock has a say in that.
+spec fn Ring.may_undo(self, id: PlayerId) -> Bool {
+  @turns.last_placement is some(last) and last.owner == id and last.undo_count < 3
+}
+
+// An undo brings back the field and the turn from before the decoy, with no clock. Beyond that, it
+// only counts itself.
+spec fn is_undone(before: Ring, after: Ring) -> Bool {
+  before.phase is :placing
+    and before.turns.last_placement is some(last)
+    and identical(after, Ring { ..before, field: last.field, turns: after.turns })
+    and after.turns.order == [last.owner] + before.turns.order
+    and after.turns.deadline is none
+    and after.turns.last_placement is none
+    and after.turns.undo_count == last.undo_count + 1
+}
+
 // The field that an undo would bring back lacks just the last decoy, which is that player's own.
 spec fn Ring.can_restore_its_field(self) -> Bool {
   last = @turns.last_placement else return true
