@@ -5,18 +5,7 @@ part of ring
 pub fn Ring.hang_up(edit self, id: PlayerId, now: MonotonicTime) -> Text {
   // In a trial, nothing changes but that they're away: not a turn, a plan, a score or a clock.
   claim if old @trial is not none { is_only_presence(old self, self, id, away_since: now) }
-
-  // Otherwise it's a leave.
-  claim identical(@plans, old @plans) and identical(@field, old @field)
-  claim if old @trial is none {
-    @turns.order == (old @turns.order).filter(turn => turn != id)
-      and @turns.deadline
-        == if (old @turns.order).first() == id or @phase is :gathering {
-          none
-        } else {
-          old @turns.deadline
-        }
-  }
+  claim if old @trial is none { is_only_leaving(old self, self, id) }
 
   if @trial is none { return @leave(id) }
 

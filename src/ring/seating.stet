@@ -25,24 +25,7 @@ pub fn Ring.join(edit self, id: PlayerId, name: Name) -> Text fails Refusal {
 // Returns the news for those who are left. The player's decoys stay on the field, and once
 // that's set, their collie still runs.
 pub fn Ring.leave(edit self, id: PlayerId) -> Text {
-  claim identical(@plans, old @plans)
-
-  // Everyone else keeps their seat, unless they're away and this ends the trial.
-  claim every player in old @players {
-    player.id == id or @players.has(player) or (player.is_away() and @trial is none)
-  }
-
-  // Everyone else keeps their turns, in the same order.
-  claim identical(@field, old @field)
-    and @turns.order == (old @turns.order).filter(turn => turn != id)
-
-  // A clock ends with the turn or the planning that it was started for, and no sooner.
-  claim @turns.deadline
-    == if (old @turns.order).first() == id or @phase is :gathering {
-      none
-    } else {
-      old @turns.deadline
-    }
+  claim is_only_leaving(old self, self, id)
 
   seat = @seat_of(id)
   player = @players.remove(seat)
@@ -54,6 +37,22 @@ pub fn Ring.leave(edit self, id: PlayerId) -> Text {
 }
 
 fn Player.farewell(self) -> Text { "{@name} leaves with {@collie}." }
+
+// One player's leaving costs the others nothing, and touches no plan or decoy.
+spec fn is_only_leaving(before: Ring, after: Ring, id: PlayerId) -> Bool {
+  // Everyone else keeps their seat, unless they're away and this ends the trial.
+  keeps_seats = every player in before.players {
+    player.id == id or after.players.has(player) or (player.is_away() and after.trial is none)
+  }
+
+  // A clock ends with the turn or the planning that it was started for, and no sooner.
+  is_turn_over = before.turns.order.first() == id or after.phase is :gathering
+  keeps_seats
+    and after.turns.deadline == (if is_turn_over { none } else { before.turns.deadline })
+    and after.turns.order == before.turns.order.filter(turn => turn != id)
+    and identical(after.plans, before.plans)
+    and identical(after.field, before.field)
+}
 
 // Nobody loses their seat or their readiness by what a rival does in the middle of a game, and only
 // the runs touch a trial.
