@@ -12,8 +12,8 @@ import ./ring { Comeback, PlayerId, Ring }
 pub const max_outbox_size = 64 << 10
 
 // A trial whose players are all away is kept for them, within these limits.
-const time_kept = 10m
-const max_kept_rings = 1000
+pub const time_kept = 10m
+pub const max_kept_rings = 1000
 
 const output_added = tasks.Notify.new()
 

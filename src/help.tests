@@ -12,7 +12,7 @@ test "help gives the limits on undos and on being away" {
 }
 
 test "the rules give the limits on undos, cues, being away and kept rings" {
-  expect unwrapped(rules()).contains(
+  expect unwrapped(rules).contains(
     each(
       "can be taken back three times at most.",
       "and up to three cues.",
@@ -25,4 +25,10 @@ test "the rules give the limits on undos, cues, being away and kept rings" {
 
 test "the help for planning says how many spots and cards a plan has" {
   expect planning.contains(each(" six spots:", "spend up to three of"))
+}
+
+test in_minutes {
+  1m  => "a minute"
+  10m => "ten minutes"
+  15m => "15 minutes"
 }

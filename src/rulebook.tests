@@ -271,7 +271,7 @@ pub fn faults_of(legs: [Leg]) -> Int {
 }
 
 test "the rules that players read give the numbers that this model uses" {
-  rules = help.rules().words().list().join(" ")
+  rules = help.rules.words().list().join(" ")
   expect rules.contains(
     each(
       "it looks for 800ms at a trot, 500ms at a run or 300ms at a sprint.",

@@ -69,7 +69,7 @@ type Next = carry_on | hang_up
 fn run_line(id: ClientId, line: Str) -> Next fails Refusal {
   match command.parse(line) {
     :help => tell(id, help.commands)
-    :rules => tell(id, help.rules())
+    :rules => tell(id, help.rules)
     :courses => tell(id, picture.draw_courses())
     :join(ring_name, name) => {
       shared_state.change(Shared, (state, tx) => state.join(edit tx, id, ring_name, name))

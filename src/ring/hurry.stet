@@ -6,7 +6,7 @@ const time_to_place = 1m
 const time_to_plan = 5m
 
 // How long a player has to be away, without a break, before a rival can move on with no clock.
-const time_to_return = 1m
+pub const time_to_return = 1m
 
 // The first call starts a clock, and one after it has run out moves the game on. So nobody is on a
 // clock unless a rival is tired of waiting. Those who are long gone don't get one.

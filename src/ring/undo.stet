@@ -3,7 +3,7 @@ part of ring
 
 // Each undo sends the ring a map, and stops any clock. Without a limit, a player could flood a
 // rival off the server, or hold up a game.
-const max_undos_per_turn = 3
+pub const max_undos_per_turn = 3
 
 // The turn comes back with no clock, so only the limit on undos keeps it from going on for good.
 fn Ring.undo(edit self, id: PlayerId) -> Text fails Refusal {
