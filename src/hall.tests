@@ -1,5 +1,6 @@
 import random
 import ./grid { Cell }
+import ./helpers { action_in, key_in }
 
 test "nothing is kept of a client or a ring once everyone has gone for good" {
   var hall = Hall {}, tx = Tx.for_test()
@@ -39,7 +40,7 @@ test "a player who comes back is shown the runs, whatever became of them before"
   hall.join(edit tx, ann, "park", "ann")
   hall.join(edit tx, bob, "park", "bob")
   hall.start_trial(edit tx, ann, none)
-  bobs_key = hall.take_outbox(bob).text.trim().last_bytes(8)
+  bobs_key = key_in(hall.take_outbox(bob).text)
   for id in [ann, bob, ann, bob] { hall.act(edit tx, id, :pass) }
   hall.act(edit tx, bob, :ready)
 
@@ -60,13 +61,11 @@ fn Hall.hold_trial(edit self, edit tx: Tx, ring_name: Name, count: Int) -> List<
   ids = List.filled_by(count, _ => @connect())
   for id in ids { @join(edit tx, id, ring_name, "p{id}") }
   @start_trial(edit tx, ids[0], none)
-  ids.map(id => {
-    Entrant {
-      ring_name,
-      name: "p{id}",
-      key: @take_outbox(id).text.trim().last_bytes(8),
-      client: id,
-    }
+  ids.map(id => Entrant {
+    ring_name,
+    name: "p{id}",
+    key: key_in(@take_outbox(id).text),
+    client: id,
   })
 }
 
@@ -159,9 +158,7 @@ const rivals_lines: List<Text> = [
 ]
 
 fn Hall.types(edit self, edit tx: Tx, id: ClientId, line: Str) {
-  :in_ring(action) =
-    (command.parse(line) catch _ { panic("not a command") }) else panic("not a ring's command")
-  @act(edit tx, id, action) catch _ {}
+  @act(edit tx, id, action_in(line)) catch _ {}
 }
 
 test "whatever rivals send in a game, all of its news fits in the outbox of one who isn't reading" (

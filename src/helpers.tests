@@ -1,7 +1,7 @@
 // What several modules' tests share.
 import random
 import ./collie { Cue }
-import ./command { Name }
+import ./command { Action, Name }
 import ./course { Course, Kind }
 import ./field { Field }
 import ./grid { Cell }
@@ -10,6 +10,25 @@ import ./plan { Card, Plan }
 pub fn cell(word: Str) -> Cell { grid.parse_cell(word) else panic("not a cell") }
 
 pub fn cells(words: Str) -> List<Cell> { words.words().map(word => cell(word)) }
+
+// What this line asks a ring to do.
+pub fn action_in(line: Str) -> Action {
+  parsed = command.parse(line) catch _ { panic("not a command") }
+  :in_ring(action) = parsed else panic("not a ring's command")
+  action
+}
+
+// The line that a player is told to type if they're cut off, if these replies give it out.
+pub fn back_line_in(replies: Str) -> Text? {
+  copy (try replies.cut_text("\nIf you're cut off, type: ").1).cut('\n').0
+}
+
+pub fn key_in(replies: Str) -> Text {
+  copy (back_line_in(replies) else panic("no key")).last_bytes(8)
+}
+
+// This works apart from the game's own way of writing a time.
+pub fn in_seconds(hundredths: Int) -> Text { (F64(hundredths) / 100.0).to_fixed(2) }
 
 // A plain model of "there's a path": it spreads sideways and up and down from one end, and stops at
 // covered squares. A diagonal step that cuts no corner can't reach anything more.

@@ -3,6 +3,7 @@ import random
 import tasks
 import server/scenarios { checkpoint, close, send_sigterm, wait, write_bytes }
 import ./help
+import ./helpers { back_line_in, key_in }
 
 fn with_server(scenario: fn()) {
   scenarios.run(main, settings: ["--listen", "127.0.0.1:8090"], scenario)
@@ -163,8 +164,8 @@ const time_per_move = 7020ms
 // key, and so on. A key is only ever heard once, in the line that gives it out.
 fn hide_keys(edit heard: [Text], edit keys: [Text]) {
   for seat, edit text in heard {
-    line = text.lines().first_where(line => line.starts_with("If you're cut off")) else continue
-    keys[seat] = line.last_bytes(8)
+    line = back_line_in(text) else continue
+    keys[seat] = key_in(text)
     text = text.replace(line, line.replace(keys[seat], "KEY{seat}"))
   }
 
@@ -402,9 +403,9 @@ fn begin_trial(names: [Str]) -> List<Text> {
   gather("park", names)
   names.map(name => {
     heard = send(name, if name == names[0] { "trial\n" } else { "" })
-    expect heard.count("back park") == 1
-    copy (heard.cut_text("\nIf you're cut off, type: back park {name} ").1
-      else panic("no key")).trim()
+    key = key_in(heard)
+    expect heard.count("back park") == 1 and heard.ends_with(" back park {name} {key}\n")
+    key
   })
 }
 
@@ -620,7 +621,7 @@ test "1,000 trials are kept, and one more closes the one that was kept longest" 
     back_lines = List.filled_by(1001, i => {
       heard = send("lone", "join r{i} bob\ntrial\nquit\n")
       close("lone")
-      copy (heard.cut_text("If you're cut off, type: ").1 else panic("no key")).cut('\n').0
+      back_line_in(heard) else panic("no key")
     })
 
     expect types("first", back_lines[0]) == wrong_key

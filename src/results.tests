@@ -1,6 +1,6 @@
 import random
 import ./command { Name }
-import ./helpers { cell, cells, field_with, plan_with }
+import ./helpers { cell, cells, field_with, in_seconds, plan_with }
 import ./plan { Card }
 import ./run
 
@@ -53,8 +53,6 @@ fn team_from(handler: Str, sheet: Sheet, sample: run.Leg) -> Team {
 
   Team { handler, collie: "Moss", run: run.Run { legs, time: 10ms * sheet.hundredths } }
 }
-
-fn in_seconds(hundredths: Int) -> Text { (F64(hundredths) / 100.0).to_fixed(2) }
 
 // Works out the table from the sheets, and compares every word of it.
 fn expect_results(sheets: [Sheet]) {

@@ -1,7 +1,7 @@
 import random
 import tasks
 import ./collie { Cue }
-import ./helpers { random_cell_near, random_plan }
+import ./helpers { action_in, random_cell_near, random_plan }
 import ./plan { Card }
 import ./rulebook
 
@@ -27,11 +27,7 @@ fn Ring.answer(edit self, id: PlayerId, action: Action) -> Text {
   }
 }
 
-fn Ring.types(edit self, id: PlayerId, line: Str) -> Text {
-  parsed = command.parse(line) catch _ { panic("not a command") }
-  :in_ring(action) = parsed else panic("not a ring's command")
-  @answer(id, action)
-}
+fn Ring.types(edit self, id: PlayerId, line: Str) -> Text { @answer(id, action_in(line)) }
 
 test "players place two decoys each, in turn" {
   var ring = ring_of(2)

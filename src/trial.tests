@@ -1,3 +1,4 @@
+import ./helpers { in_seconds }
 import ./key
 import ./run
 
@@ -44,8 +45,6 @@ test "a player who withdraws loses their row, and their place goes to the next" 
 
 // Scores are this close together so that totals often tie.
 type Hundredths = Int where -2 <= it <= 2
-
-fn in_seconds(hundredths: Int) -> Text { (F64(hundredths) / 100.0).to_fixed(2) }
 
 test "any trial's standings add up, and the cup goes to the lowest total" (
   drawn: [[Hundredths; 4]; 3],
