@@ -97,17 +97,10 @@ test "of several players who place at once, only the one whose turn it is gets t
   })
 }
 
-// ann and bob are left planning on the meadow, with ann's tunnel straight ahead of jump 2.
-fn lay_out_meadow() {
-  gather("park", ["ann", "bob"])
-  _ = send("ann", "start meadow\ndecoy tunnel s2\n")
-  for name in ["bob", "ann", "bob"] { _ = send(name, "pass\n") }
-  expect receive("ann").contains("The field is set.")
-}
-
 test "a rival hears nothing while a player plans" with scenarios {
   with_server(() => {
-    lay_out_meadow()
+    _ = start_meadow(["ann", "bob"])
+    set_field(["ann", "bob"])
     expect send("ann", "path f2 l2\ncue right 3\nplan\nwalk\nscout\nuncue 3\nuncue 3\n") != ""
     expect receive("bob") == ""
   })
@@ -115,8 +108,9 @@ test "a rival hears nothing while a player plans" with scenarios {
 
 test "players who are ready at the same moment all hear the same runs, once" with scenarios {
   with_server(() => {
-    lay_out_meadow()
     players = ["ann", "bob"]
+    _ = start_meadow(players)
+    set_field(players)
     first = simulate(only: [], () => tasks.map(players, name => send(name, "ready\n")))
     story = first[0] + receive("ann")
     expect story == first[1] + receive("bob")
@@ -126,7 +120,8 @@ test "players who are ready at the same moment all hear the same runs, once" wit
 
 test "a player who goes quiet while planning runs the plan that they had" with scenarios {
   with_server(() => {
-    lay_out_meadow()
+    _ = start_meadow(["ann", "bob"])
+    set_field(["ann", "bob"])
     _ = send("bob", "path f2 l2\n")
     expect send("ann", "ready\nhurry\n").contains("In 300 seconds")
     wait(4m)
@@ -179,7 +174,7 @@ fn play(moves: [Move]) -> List<List<Text>> {
     for name in seats { _ = receive(name) }
     began = Clock.monotonic()
     for i, move in moves {
-      wait(began + time_per_move * (i + 1) - Clock.monotonic())
+      wait_until(began, time_per_move * (i + 1))
       if move.line == hang_up { close(seats[move.seat]) }
       var line = if move.line == hang_up { "" } else { "{move.line}\n" }
       for seat, key in keys { line = line.replace("KEY{seat}", key) }
@@ -388,8 +383,32 @@ fn pass_in_turn(names: [Str]) {
 // Returns what the last player hears, which is the runs and all that follows them.
 fn get_ready(names: [Str]) -> Text {
   var heard = ""
-  for name in names { heard = types(name, "ready") }
+  for name in names {
+    heard = types(name, "ready")
+    expect heard.starts_with("{name} is ready.\n")
+  }
+
   heard
+}
+
+// Seats the players in park, and has the first start a game on the meadow. Returns the news of
+// that.
+fn start_meadow(names: [Str]) -> Text {
+  gather("park", names)
+  types(names[0], "start meadow")
+}
+
+// The first player takes this turn, and all the other turns are passed. On the meadow, a tunnel at
+// s2 is straight ahead of jump 2.
+fn set_field(order: [Str], first_turn: Str = "decoy tunnel s2") {
+  expect types(order[0], first_turn).contains("It's {order[1]}'s turn.")
+  pass_in_turn(order[1..] + order)
+  expect receive(order[0]).contains("The field is set.")
+}
+
+// The runs and the standings, from the news that ends a round. Its first line says what ended it.
+fn round_in(news: Str) -> Text {
+  news.cut('\n').1?.cut_text("\nFor the next round").0 else panic("no round")
 }
 
 // Plays a game in which nobody places or plans anything.
@@ -417,8 +436,7 @@ test "a trial has three rounds, with standings after each, and then a cup" with 
   with_server(() => {
     gather("park", ["ann", "bob"])
     expect types("ann", "trial").starts_with("Round 1 of 3. ann starts a game on the meadow:")
-    _ = types("ann", "decoy tunnel s2")
-    pass_in_turn(["bob", "ann", "bob"])
+    set_field(["ann", "bob"])
     _ = types("ann", clear_meadow)
     standings = """
          team                        meadow   total
@@ -705,7 +723,7 @@ test "coming and going doesn't start, stop or move a clock" with scenarios {
       wait(5s)
     }
 
-    wait(began + 60s - Clock.monotonic())
+    wait_until(began, 60s)
     expect types("ann", "hurry").starts_with("Time's up. bob passes.")
   })
 }
@@ -728,11 +746,12 @@ test "a player who comes back is shown the latest runs, every time" with scenari
     back = "back park bob {cut_bob_off()[1]}"
     wait(1m)
     story = types("ann", "hurry")
+    expect story.starts_with("Time's up. Every plan runs as it stands.\n")
     expect story.contains("13.44\n2. ann and Fly                  13.76   13.76\n")
     expect types("ann", "start").contains("It's bob's turn.")
     expect types("ann", "hurry").starts_with("Time's up. bob passes.")
 
-    runs = story.cut_text("as it stands.\n").1?.cut_text("\nFor the next round").0 else ""
+    runs = round_in(story)
     recap = types("bob", back)
     expect recap == "bob is back.\nThe latest runs:\n{runs}{types("bob", "look")}"
     pass_in_turn(["ann"])
@@ -752,7 +771,7 @@ test "the latest runs are those of the last round alone, and come before the pla
     _ = types("ann", "start")
     pass_in_turn(["ann", "bob", "ann", "bob"])
 
-    runs = story.cut_text("bob is ready.\n").1?.cut_text("\nFor the next round").0 else ""
+    runs = round_in(story)
     recap = types("second", "back park bob {keys[1]}")
     expect recap == "bob is back.\nThe latest runs:\n{runs}{types("second", "look\nplan")}"
   })
@@ -847,33 +866,27 @@ fn slip_and_undo() {
   expect types("bob", "pass") == "No. It's ann's turn.\n"
 }
 
-// Plays the meadow from ann's first turn, and returns the runs and all that follows them.
-fn finish_meadow(first_turn: Str) -> Text {
-  expect types("ann", first_turn).contains("It's bob's turn.")
-  pass_in_turn(["bob", "ann", "bob"])
-  _ = types("ann", clear_meadow)
-  get_ready(["ann", "bob"])
-}
-
 test "a decoy that's taken back leaves no trace in the runs or the scores" with scenarios {
   (first_turn, rows) = each(
     ("decoy tunnel s2", ["ann and Fly 18.74 5 1 21.74", "bob and Moss 19.22 5 0 24.22"]),
     ("pass", ["ann and Fly 13.44 0 0 13.44", "bob and Moss 13.76 0 0 13.76"]),
   )
   with_server(() => {
-    gather("park", ["ann", "bob"])
-    _ = types("ann", "start meadow")
+    _ = start_meadow(["ann", "bob"])
     slip_and_undo()
-    story = finish_meadow(first_turn)
+    set_field(["ann", "bob"], first_turn)
+    _ = types("ann", clear_meadow)
+    story = get_ready(["ann", "bob"])
     expect rows.all(row => story.words().list().join(" ").contains(row))
   })
 }
 
 test "a decoy on the wrong square counts if it isn't taken back" with scenarios {
   with_server(() => {
-    gather("park", ["ann", "bob"])
-    _ = types("ann", "start meadow")
-    story = finish_meadow("decoy tunnel s3")
+    _ = start_meadow(["ann", "bob"])
+    set_field(["ann", "bob"], "decoy tunnel s3")
+    _ = types("ann", clear_meadow)
+    story = get_ready(["ann", "bob"])
     expect story.contains("19.94\n2. bob and Moss") and story.contains("31.28\nThe rosette")
   })
 }
@@ -885,10 +898,12 @@ test "undo is the same in a trial, and back shows runs that were already sent" w
     expect types("bob", back) == "bob is back.\n" + types("bob", "standings\nlook")
 
     slip_and_undo()
-    story = finish_meadow("decoy tunnel s2")
+    set_field(["ann", "bob"])
+    _ = types("ann", clear_meadow)
+    story = get_ready(["ann", "bob"])
     expect story.contains("21.74   21.74\n2. bob and Moss                 24.22   24.22\n")
 
-    runs = story.cut_text("bob is ready.\n").1?.cut_text("\nFor the next round").0 else ""
+    runs = round_in(story)
     expect types("second", back)
       == "bob is back.\nThe latest runs:\n{runs}{types("second", "look")}"
   })
@@ -921,14 +936,6 @@ test "of an undo and the next turn at the same moment, only one is taken" with s
   })
 }
 
-// ann, bob and cy are in the ring. ann begins with this line, and places her tunnel on s2. Everyone
-// passes until it's cy's last turn.
-fn lay_out_for_three(start: Str) {
-  gather("park", ["ann", "bob", "cy"])
-  _ = types("ann", "{start} meadow\ndecoy tunnel s2")
-  pass_in_turn(["bob", "cy", "ann", "bob"])
-}
-
 fn plan_past_the_tunnel() {
   for name in ["ann", "bob"] { _ = types(name, "{clear_meadow}\ncue right 3") }
 }
@@ -943,8 +950,8 @@ const results_for_three: Str = """
 test "a loser who goes once the field is set still runs, and is still lured" with scenarios {
   (is_ready, is_cut_off) = (each(false, true), each(false, true))
   with_server(() => {
-    lay_out_for_three("start")
-    pass_in_turn(["cy"])
+    _ = start_meadow(["ann", "bob", "cy"])
+    set_field(["ann", "bob", "cy"])
     plan_past_the_tunnel()
     if is_ready { _ = types("cy", "ready") }
     if is_cut_off { close("cy") } else { _ = types("cy", "leave") }
@@ -959,8 +966,9 @@ test "a loser who goes once the field is set still runs, and is still lured" wit
 test "a player who leaves a trial is in that round's results, but not the standings"
     with scenarios {
   with_server(() => {
-    lay_out_for_three("trial")
-    pass_in_turn(["cy"])
+    gather("park", ["ann", "bob", "cy"])
+    _ = types("ann", "trial meadow")
+    set_field(["ann", "bob", "cy"])
     plan_past_the_tunnel()
     _ = types("cy", "leave")
     expect get_ready(["ann", "bob"]).contains(results_for_three)
@@ -973,7 +981,9 @@ test "a player who leaves a trial is in that round's results, but not the standi
 
 test "a player whose leaving sets the field doesn't run" with scenarios {
   with_server(() => {
-    lay_out_for_three("start")
+    _ = start_meadow(["ann", "bob", "cy"])
+    _ = types("ann", "decoy tunnel s2")
+    pass_in_turn(["bob", "cy", "ann", "bob"])
     _ = types("cy", "leave")
     plan_past_the_tunnel()
     story = get_ready(["ann", "bob"])
@@ -984,8 +994,7 @@ test "a player whose leaving sets the field doesn't run" with scenarios {
 
 test "a leaver's plan is shown with the runs and no sooner, and may win" with scenarios {
   with_server(() => {
-    gather("park", ["ann", "bob"])
-    _ = types("ann", "start meadow")
+    _ = start_meadow(["ann", "bob"])
     pass_in_turn(["ann", "bob", "ann", "bob"])
     _ = receive("ann")
     expect types("bob", "{clear_meadow}\nleave").ends_with("You leave the ring park.\n")
@@ -1059,8 +1068,7 @@ const out_of_undos: Str = "No. You've already taken this turn back 3 times, whic
 
 test "a burst of undos is cut short at three, and throws nobody out" with scenarios {
   with_server(() => {
-    gather("park", ["ann", "bob"])
-    before = types("ann", "start meadow").cut('\n').1 else ""
+    before = start_meadow(["ann", "bob"]).cut('\n').1 else ""
     _ = receive("bob")
     replies = send("ann", "decoy tunnel s3\nundo\n".repeat(1000))
     heard = receive("bob")
@@ -1085,8 +1093,7 @@ const new_minute: Str = "cy starts the clock. In 60 seconds, another hurry moves
 
 test "a rival's hurry never gets an undo refused" with scenarios {
   with_server(() => {
-    gather("park", ["ann", "bob", "cy"])
-    _ = types("ann", "start meadow")
+    _ = start_meadow(["ann", "bob", "cy"])
     for square in ["s3", "s2"] {
       _ = types("ann", "decoy tunnel {square}")
       expect types("cy", "hurry") == new_minute
@@ -1103,8 +1110,7 @@ test "a rival's hurry never gets an undo refused" with scenarios {
 
 test "a player who was hurried, and undoes after their minute, gets another" with scenarios {
   with_server(() => {
-    gather("park", ["ann", "cy"])
-    _ = types("ann", "start meadow")
+    _ = start_meadow(["ann", "cy"])
     expect types("cy", "hurry") == new_minute
     _ = types("ann", "decoy jump m9")
     wait(61s)
