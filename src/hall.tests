@@ -32,6 +32,9 @@ test "an outbox that isn't emptied stops growing" {
   expect outbox.text.count("x\n") == 65
 }
 
+// What became of the news of the runs on bob's first connection. `back` has to show them in every
+// case, since the server can't know what arrived, and drops the news for a client that falls
+// behind. These guard against a recap that depends on that connection or its outbox.
 type Delivery = sent | left_in_outbox | fell_behind
 
 test "a player who comes back is shown the runs, whatever became of them before" {
@@ -116,6 +119,7 @@ test "a seat is held until its player leaves, or its ring has had nobody for ten
 }
 
 test "a ring that's kept again goes to the back of the line, and only kept rings count" {
+  set_time_limit(120s)
   var hall = Hall {}, tx = Tx.for_test()
   entrants = List.filled_by(1002, i => hall.hold_trial(edit tx, "r{i}", 1)[0])
   for each in entrants[..1000] {

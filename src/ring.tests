@@ -68,7 +68,7 @@ test "the turns go round the ring twice, and each game begins one seat further o
 // Starts a game and plays it out with no decoys or plans. Returns the news of its start.
 fn Ring.play_game(edit self, start: Str) -> Text {
   news = @types(@members()[0], start)
-  while @turns.order.first() is some(id) { _ = @types(id, "pass") }
+  @pass_all_turns()
   for id in @members() { _ = @types(id, "ready") }
   news
 }
@@ -606,13 +606,14 @@ test "however the others place and undo, ann alone can get the field set" (seed:
   expect ring.phase == :planning
 }
 
-fn trial_ring(count: Int) -> Ring {
-  var ring = ring_of(count)
-  _ = ring.start_trial(ann, none, List.filled_by(count, _ => key.draw().key)) catch _ {
+// Has ann start a trial. Returns each player's key.
+fn Ring.begin_trial(edit self) -> List<Text> {
+  drawn = @members().map(_ => key.draw())
+  _ = @start_trial(ann, none, drawn.map(each => each.key)) catch _ {
     panic("the ring is between games")
   }
 
-  ring
+  drawn.map(each => each.text)
 }
 
 fn Ring.pass_all_turns(edit self) {
@@ -620,7 +621,8 @@ fn Ring.pass_all_turns(edit self) {
 }
 
 test "hurry only skips the clock once everyone that the ring waits for has been away a minute" {
-  var ring = trial_ring(3)
+  var ring = ring_of(3)
+  _ = ring.begin_trial()
   _ = ring.hang_up(bob, Clock.monotonic())
   _ = tasks.sleep(1m)
   expect ring.types(cy, "hurry").starts_with("cy starts the clock. In 60 seconds")
@@ -645,15 +647,14 @@ test "being away costs nothing until it has lasted a minute, and after that nobo
 ) {
   var rng = random.new(seed), ring = ring_of(2 + rng.below(3))
   var went_at = Map<PlayerId, MonotonicTime>()
-  drawn = ring.members().map(_ => key.draw())
-  _ = ring.start_trial(ann, none, drawn.map(each => each.key))
+  keys = ring.begin_trial()
   while ring.trial is not none {
     _ = tasks.sleep([0s, 0s, 0s, 1ms, 30s - 1ms, 30s][rng.below(6)])
     now = Clock.monotonic()
     id = ring.members()[rng.below(ring.members().size)]
     if went_at.has(id) {
       if rng.below(4) == 0 {
-        _ = ring.come_back(names[id], drawn[id].text)
+        _ = ring.come_back(names[id], keys[id])
         _ = went_at.swap_remove(id)
       }
     } else if rng.below(5) == 0 {
@@ -662,7 +663,7 @@ test "being away costs nothing until it has lasted a minute, and after that nobo
     } else {
       // This is the same ring with everyone there.
       var attended = copy ring
-      for away in went_at.keys() { _ = attended.come_back(names[away], drawn[away].text) }
+      for away in went_at.keys() { _ = attended.come_back(names[away], keys[away]) }
 
       awaited = ring.players.filter(player => {
         ring.turns.order.first() == player.id or (ring.phase is :planning and not player.is_ready)
@@ -685,7 +686,8 @@ test "being away costs nothing until it has lasted a minute, and after that nobo
 }
 
 test "a player who was ready stays ready while they're away" {
-  var ring = trial_ring(2)
+  var ring = ring_of(2)
+  _ = ring.begin_trial()
   ring.pass_all_turns()
   for line in ["path h2 n3 p5 p10 k10 e8", "ready"] { _ = ring.types(bob, line) }
   _ = ring.hang_up(bob, Clock.monotonic())
@@ -693,7 +695,8 @@ test "a player who was ready stays ready while they're away" {
 }
 
 test "the game after a trial follows on from round 3, whoever was away at its end" {
-  var ring = trial_ring(4)
+  var ring = ring_of(4)
+  _ = ring.begin_trial()
   first = each(0..4)
   for round in 1..=3 {
     if round > 1 { _ = ring.types(ann, "start") }
@@ -721,7 +724,8 @@ test "the game after a trial follows on from round 3, whoever was away at its en
 }
 
 test "a trial can end with a leave, even that of the last player who's connected" {
-  var ring = trial_ring(2)
+  var ring = ring_of(2)
+  _ = ring.begin_trial()
   for _ in 0..2 {
     ring.pass_all_turns()
     for line in ["ready", "start"] {
@@ -747,7 +751,8 @@ test "once the field is set, a player's going gives the same runs as their sayin
   is_trial: Bool,
 ) {
   var rng = random.new(seed), count = 2 + rng.below(3)
-  var ring = if is_trial { trial_ring(count) } else { ring_of(count) }
+  var ring = ring_of(count)
+  if is_trial { _ = ring.begin_trial() }
   _ = ring.types(ann, "start")
   while ring.turns.order.first() is some(id) {
     square = random_cell_near(edit rng, ring.field.stops[rng.below(7)], 4)
@@ -820,15 +825,14 @@ test "whatever the others do in a trial, the totals add up, and ann alone can fi
 ) {
   var rng = random.new(seed), ring = ring_of(4), totals = [0; 4], rounds = 0, anns_steps = 0
   var undos = 0
-  drawn = List.filled_by(4, _ => key.draw())
-  _ = ring.start_trial(ann, none, drawn.map(each => each.key))
+  keys = ring.begin_trial()
   while ring.trial is not none {
     var entered = ring.members(), news = ""
     id = entered[rng.below(entered.size)]
     if id == ann {
       // Everyone's back before ann speaks, so that she always has to wait for a clock.
       for other in entered {
-        if is_flapping { _ = ring.come_back(names[other], drawn[other].text) }
+        if is_flapping { _ = ring.come_back(names[other], keys[other]) }
       }
 
       if ring.phase is :planning { _ = ring.plan_at_random(edit rng, ann) }
@@ -843,7 +847,7 @@ test "whatever the others do in a trial, the totals add up, and ann alone can fi
       anns_steps += 1
       _ = tasks.sleep(5m)
     } else if not ring.listeners().has(id) {
-      if rng.below(3) == 0 { _ = ring.come_back(names[id], drawn[id].text) }
+      if rng.below(3) == 0 { _ = ring.come_back(names[id], keys[id]) }
     } else if rng.below(100) == 0 {
       entered.retain(other => other != id)
       news = ring.leave(id)
