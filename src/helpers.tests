@@ -7,6 +7,9 @@ import ./field { Field }
 import ./grid { Cell }
 import ./plan { Card, Plan }
 
+// With no decoys, this gets a collie round the meadow with no faults.
+pub const clear_meadow: Str = "path h2 n3 p5 p10 k10 e8"
+
 pub fn cell(word: Str) -> Cell { grid.parse_cell(word) else panic("not a cell") }
 
 pub fn cells(words: Str) -> List<Cell> { words.words().map(word => cell(word)) }

@@ -3,26 +3,10 @@ import random
 import tasks
 import server/scenarios { checkpoint, close, send_sigterm, wait, write_bytes }
 import ./help
-import ./helpers { back_line_in, key_in }
-
-fn with_server(scenario: fn()) {
-  scenarios.run(main, settings: ["--listen", "127.0.0.1:8090"], scenario)
-}
-
-// Sends text on the named connection, which stays open, and returns what arrives within a second.
-fn send(connection: Str, text: Str) -> Text {
-  write_bytes(connection, text, 1s).bytes().utf8_lossy()
-}
-
-fn receive(connection: Str) -> Text { send(connection, "") }
-
-// Connects each player, seats them in the ring, and reads all that they've been sent.
-fn gather(ring_name: Str, names: [Str]) {
-  for name in names {
-    expect send(name, "join {ring_name} {name}\n").contains("{name} arrives")
-  }
-
-  for name in names { _ = receive(name) }
+import ./helpers { back_line_in, clear_meadow, key_in }
+import ./scenes {
+  begin_trial, gather, get_ready, pass_in_turn, play_idly, receive, round_in, send, set_field,
+  start_meadow, types, wait_until, with_server, wrong_key,
 }
 
 test "players in a ring hear who comes and goes, and other rings don't" with scenarios {
@@ -369,68 +353,6 @@ test "rivals hear nothing of ann's plan, however the planning ends" with scenari
   expect not before.contains("e6")
   expect runs?.contains("ann runs Fly: path e6 q7, cue go 1") == true
 }
-
-// Returns what the player hears after this line, without any news that came before it.
-fn types(name: Str, line: Str) -> Text {
-  _ = receive(name)
-  send(name, "{line}\n")
-}
-
-fn pass_in_turn(names: [Str]) {
-  for name in names { expect types(name, "pass").starts_with("{name} passes.") }
-}
-
-// Returns what the last player hears, which is the runs and all that follows them.
-fn get_ready(names: [Str]) -> Text {
-  var heard = ""
-  for name in names {
-    heard = types(name, "ready")
-    expect heard.starts_with("{name} is ready.\n")
-  }
-
-  heard
-}
-
-// Seats the players in park, and has the first start a game on the meadow. Returns the news of
-// that.
-fn start_meadow(names: [Str]) -> Text {
-  gather("park", names)
-  types(names[0], "start meadow")
-}
-
-// The first player takes this turn, and all the other turns are passed. On the meadow, a tunnel at
-// s2 is straight ahead of jump 2.
-fn set_field(order: [Str], first_turn: Str = "decoy tunnel s2") {
-  expect types(order[0], first_turn).contains("It's {order[1]}'s turn.")
-  pass_in_turn(order[1..] + order)
-  expect receive(order[0]).contains("The field is set.")
-}
-
-// The runs and the standings, from the news that ends a round. Its first line says what ended it.
-fn round_in(news: Str) -> Text {
-  news.cut('\n').1?.cut_text("\nFor the next round").0 else panic("no round")
-}
-
-// Plays a game in which nobody places or plans anything.
-fn play_idly(order: [Str]) -> Text {
-  for _ in 0..2 { pass_in_turn(order) }
-  get_ready(order)
-}
-
-// Seats the players in park, and has the first start a trial. Returns each player's key.
-fn begin_trial(names: [Str]) -> List<Text> {
-  gather("park", names)
-  names.map(name => {
-    heard = send(name, if name == names[0] { "trial\n" } else { "" })
-    key = key_in(heard)
-    expect heard.count("back park") == 1 and heard.ends_with(" back park {name} {key}\n")
-    key
-  })
-}
-
-const wrong_key: Str = "No. No seat has that ring, name and key.\n"
-
-const clear_meadow: Str = "path h2 n3 p5 p10 k10 e8"
 
 test "a trial has three rounds, with standings after each, and then a cup" with scenarios {
   with_server(() => {
@@ -1009,9 +931,6 @@ test "a leaver's plan is shown with the runs and no sooner, and may win" with sc
     expect receive("bob") == ""
   })
 }
-
-// Waits until this long after a moment, to within the little that the simulation runs late.
-fn wait_until(since: MonotonicTime, passed: Duration) { wait(since + passed - Clock.monotonic()) }
 
 test "a player who's cut off for a moment doesn't lose their turn to hurry" with scenarios {
   with_server(() => {

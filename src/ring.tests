@@ -1,7 +1,7 @@
 import random
 import tasks
 import ./collie { Cue }
-import ./helpers { action_in, random_cell_near, random_plan }
+import ./helpers { action_in, clear_meadow, random_cell_near, random_plan }
 import ./plan { Card }
 import ./rulebook
 
@@ -689,7 +689,7 @@ test "a player who was ready stays ready while they're away" {
   var ring = ring_of(2)
   _ = ring.begin_trial()
   ring.pass_all_turns()
-  for line in ["path h2 n3 p5 p10 k10 e8", "ready"] { _ = ring.types(bob, line) }
+  for line in [clear_meadow, "ready"] { _ = ring.types(bob, line) }
   _ = ring.hang_up(bob, Clock.monotonic())
   expect ring.types(ann, "ready").contains("The rosette goes to bob.")
 }
@@ -701,7 +701,7 @@ test "the game after a trial follows on from round 3, whoever was away at its en
   for round in 1..=3 {
     if round > 1 { _ = ring.types(ann, "start") }
     ring.pass_all_turns()
-    if round == 1 { _ = ring.types(first, "path h2 n3 p5 p10 k10 e8") }
+    if round == 1 { _ = ring.types(first, clear_meadow) }
     if round < 3 {
       for id in 0..4 { _ = ring.types(id, "ready") }
     }
