@@ -1,9 +1,9 @@
 // These tests run the real main on a simulated network and clock.
-import random
 import tasks
 import server/scenarios { checkpoint, close, send_sigterm, wait, write_bytes }
+import ./drawn_games { Move, back_move, hang_up, play, random_moves, seats }
 import ./help
-import ./helpers { back_line_in, clear_meadow, key_in }
+import ./helpers { back_line_in, clear_meadow }
 import ./scenes {
   begin_trial, gather, get_ready, pass_in_turn, play_idly, receive, round_in, send, set_field,
   start_meadow, types, wait_until, with_server, wrong_key,
@@ -125,180 +125,6 @@ test "a player who stops reading is dropped, and holds nobody up" with scenarios
     wait(2m)
     expect (heard.join("") + receive("ann")).contains("bob leaves with Moss.")
   })
-}
-
-const seats: List<Text> = ["ann", "bob", "cy"]
-
-// A line that a player types, unless it's `hang_up`.
-data Move { seat: Int, line: Text }
-
-const hang_up: Str = "(drops the connection)"
-
-// Moves are this far apart, however long their replies take, so that a clock reads the same in two
-// games that are compared. The simulation runs each move a little late, so with a whole number of
-// seconds here, a reading could round either way.
-const time_per_move = 7020ms
-
-// Keys differ from one play to the next, so moves and what's heard have KEY0 for seat 0's latest
-// key, and so on. A key is only ever heard once, in the line that gives it out.
-fn hide_keys(edit heard: [Text], edit keys: [Text]) {
-  for seat, edit text in heard {
-    line = back_line_in(text) else continue
-    keys[seat] = key_in(text)
-    text = text.replace(line, line.replace(keys[seat], "KEY{seat}"))
-  }
-
-  expect not heard.any(text => keys.any(key => text.contains(key)))
-}
-
-// Returns what each seat hears after each move.
-fn play(moves: [Move]) -> List<List<Text>> {
-  var heard = List<List<Text>>(), keys: List<Text> = List.filled(3, "nokeyyet")
-  with_server(() => {
-    for name in seats { _ = receive(name) }
-    began = Clock.monotonic()
-    for i, move in moves {
-      wait_until(began, time_per_move * (i + 1))
-      if move.line == hang_up { close(seats[move.seat]) }
-      var line = if move.line == hang_up { "" } else { "{move.line}\n" }
-      for seat, key in keys { line = line.replace("KEY{seat}", key) }
-      reply = send(seats[move.seat], line)
-      heard.push(List.filled_by(3, seat => if seat == move.seat {
-        reply
-      } else {
-        receive(seats[seat])
-      }))
-
-      hide_keys(edit heard[i], edit keys)
-    }
-  })
-
-  heard
-}
-
-const bad_lines: List<Text> = [
-  "sit",
-  "join",
-  "join park a:b",
-  "start lawn",
-  "decoy",
-  "decoy ramp a1",
-  "decoy jump z9",
-  "path",
-  "path a1 a2 a3 a4 a5 a6 a7",
-  "cue",
-  "cue sit 1",
-  "cue go 7",
-  "uncue",
-  "leave".pad_end(300),
-]
-
-fn one_of(edit rng: random.Rng, words: Str) -> Text {
-  choices = words.split(',').list()
-  choices[rng.below(choices.size)]
-}
-
-// These squares include both of the paddock's gates, a hedge, an obstacle and one that's beside it.
-fn random_square(edit rng: random.Rng) -> Text { one_of(edit rng, "k3,k9,k9,k1,g3,h3,e6,q7,u1,m6") }
-
-fn random_planning(edit rng: random.Rng) -> Text {
-  match rng.below(8) {
-    0 | 1 => "path {random_square(edit rng)} {random_square(edit rng)}"
-    2..=5 => "cue {one_of(edit rng, "left,right,here,go,steady")} {1 + rng.below(6)}"
-    6 => "uncue {1 + rng.below(6)}"
-    else => one_of(edit rng, "plan,walk,scout")
-  }
-}
-
-// The moves come in spells that suit each part of a game, so that games get finished.
-fn random_moves(seed: u32) -> List<Move> {
-  var rng = random.new(seed)
-  moves = List.filled_by(120, i => {
-    seat = if i < 3 { i } else { rng.below(3) }
-    line = match rng.below(20) {
-      _ if i < 3 => "join park {seats[seat]}"
-      0 => bad_lines[rng.below(bad_lines.size)]
-      1 => one_of(edit rng, "join park {seats[seat]},join park ann,join barn ann,start,look,plan")
-      2 if rng.below(3) == 0 => one_of(edit rng, "leave,{hang_up}")
-      2..=4 => "hurry"
-      _ if i < 6 => "start paddock"
-      5..=14 if i < 36 => "decoy {one_of(edit rng, "jump,tunnel")} {random_square(edit rng)}"
-      _ if i < 36 => "pass"
-      5 => one_of(edit rng, "pass,ready")
-      6..=10 if i >= 100 => one_of(edit rng, "ready,start")
-      else => random_planning(edit rng)
-    }
-
-    Move { seat, line }
-  })
-
-  with_undos(edit rng, moves)
-}
-
-// Follows some of the decoys with an undo, by either their owner or a rival.
-fn with_undos(edit rng: random.Rng, moves: [Move]) -> List<Move> {
-  var all = List<Move>()
-  for move in moves {
-    all.push(move)
-    if move.line.starts_with("decoy") and rng.below(4) == 0 {
-      all.push(Move { seat: (move.seat + rng.below(2)) % 3, line: "undo" })
-    }
-  }
-
-  all
-}
-
-// Plays the moves again without the ones that were refused, and returns those refusals.
-fn expect_refusals_change_nothing(moves: [Move]) -> List<Text> {
-  var heard = play(moves), accepted = copy moves, refusals = List<Text>()
-  for i, move in moves {
-    if not heard[i][move.seat].starts_with("No. ") { continue }
-    refusals.push(replace(edit heard[i][move.seat], ""))
-    accepted[i].line = ""
-  }
-
-  for i, again in play(accepted) { expect again == heard[i] }
-  refusals
-}
-
-test "any game goes the same without its refused lines" (seed: u32) with scenarios {
-  set_time_limit(120s)
-  _ = expect_refusals_change_nothing(random_moves(seed))
-}
-
-test "no kind of refusal changes anything, or is heard by anyone else" with scenarios {
-  set_time_limit(120s)
-  var refusals = ""
-  for seed in 0..12 {
-    refusals.add(expect_refusals_change_nothing(random_moves(u32(seed))).join(""))
-  }
-
-  for words in [
-    "isn't a command",
-    "longer than",
-    "Join a ring first",
-    "Leave it first",
-    "middle of a game",
-    "Not now",
-    "'s turn.\n",
-    "already placed",
-    "already on that square",
-    "too close",
-    "would block",
-    "can't stand",
-    "6 at most",
-    "Take it back",
-    "only spend",
-    "no cue",
-    "is locked",
-    "already said so",
-    "waiting for you",
-    "The clock has",
-    "you've just placed",
-    "can't take it back",
-  ] {
-    if not refusals.contains(words) { panic("never refused with: {words}") }
-  }
 }
 
 fn is_planning(line: Str) -> Bool {
@@ -697,64 +523,6 @@ test "the latest runs are those of the last round alone, and come before the pla
     recap = types("second", "back park bob {keys[1]}")
     expect recap == "bob is back.\nThe latest runs:\n{runs}{types("second", "look\nplan")}"
   })
-}
-
-fn back_move(seat: Int) -> Move { Move { seat, line: "back park {seats[seat]} KEY{seat}" } }
-
-// Now and then everyone types the same line, so that trials get finished.
-fn random_trial_moves(seed: u32) -> List<Move> {
-  var rng = random.new(seed)
-  var moves = List.filled_by(3, seat => Move { seat, line: "join park {seats[seat]}" })
-  moves.push(Move { seat: 0, line: "trial" })
-  while moves.size < 180 {
-    seat = rng.below(3)
-    line = match rng.below(24) {
-      0 => hang_up
-      1..=4 => back_move(seat).line
-      5 => one_of(edit rng, "back park {seats[seat]} KEY{(seat + 1) % 3},back lawn ann KEY0,back")
-      6..=8 => one_of(edit rng, "trial,start fold,standings,look,join park {seats[seat]}")
-      9 if rng.below(6) == 0 => "leave"
-      9..=12 => "hurry"
-      13 => "decoy tunnel {random_square(edit rng)}"
-      14..=16 => random_planning(edit rng)
-      else => {
-        for word in one_of(edit rng, "pass pass,ready,start").words() {
-          for each in 0..3 { moves.push(Move { seat: each, line: word }) }
-        }
-
-        continue
-      }
-    }
-
-    moves.push(Move { seat, line })
-  }
-
-  with_undos(edit rng, moves)
-}
-
-test "any trial goes the same without its refused lines" (seed: u32) with scenarios {
-  set_time_limit(120s)
-  _ = expect_refusals_change_nothing(random_trial_moves(seed))
-}
-
-test "no refusal in a trial changes anything, or is heard by anyone else" with scenarios {
-  set_time_limit(120s)
-  var refusals = ""
-  for seed in 0..8 {
-    refusals.add(expect_refusals_change_nothing(random_trial_moves(u32(seed))).join(""))
-  }
-
-  for words in [
-    "middle of a trial",
-    "already a trial",
-    "courses in order",
-    "no trial under way",
-    "No seat has",
-    "Leave it first",
-    "back RING NAME KEY",
-  ] {
-    if not refusals.contains(words) { panic("never refused with: {words}") }
-  }
 }
 
 test "rivals hear nothing of ann's plan in a trial, whoever comes and goes" with scenarios {
