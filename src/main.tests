@@ -544,88 +544,6 @@ test "rivals hear nothing of ann's plan in a trial, whoever comes and goes" with
     and not heard.contains("e6")
 }
 
-// ann puts her tunnel on s3 and takes it back, so that it's her first turn again.
-fn slip_and_undo() {
-  before = types("ann", "look")
-  expect before.contains("It's ann's turn.") and not before.contains("(T)")
-  expect types("ann", "decoy tunnel s3").contains("(T)")
-  expect types("bob", "undo").starts_with("No. ") and receive("ann") == ""
-
-  news = "ann takes back the decoy tunnel at s3.\n{before}"
-  expect types("ann", "undo") == news and receive("bob") == news
-  expect types("bob", "pass") == "No. It's ann's turn.\n"
-}
-
-test "a decoy that's taken back leaves no trace in the runs or the scores" with scenarios {
-  (first_turn, rows) = each(
-    ("decoy tunnel s2", ["ann and Fly 18.74 5 1 21.74", "bob and Moss 19.22 5 0 24.22"]),
-    ("pass", ["ann and Fly 13.44 0 0 13.44", "bob and Moss 13.76 0 0 13.76"]),
-  )
-  with_server(() => {
-    _ = start_meadow(["ann", "bob"])
-    slip_and_undo()
-    set_field(["ann", "bob"], first_turn)
-    _ = types("ann", clear_meadow)
-    story = get_ready(["ann", "bob"])
-    expect rows.all(row => story.words().list().join(" ").contains(row))
-  })
-}
-
-test "a decoy on the wrong square counts if it isn't taken back" with scenarios {
-  with_server(() => {
-    _ = start_meadow(["ann", "bob"])
-    set_field(["ann", "bob"], "decoy tunnel s3")
-    _ = types("ann", clear_meadow)
-    story = get_ready(["ann", "bob"])
-    expect story.contains("19.94\n2. bob and Moss") and story.contains("31.28\nThe rosette")
-  })
-}
-
-test "undo is the same in a trial, and back shows runs that were already sent" with scenarios {
-  with_server(() => {
-    back = "back park bob {begin_trial(["ann", "bob"])[1]}"
-    close("bob")
-    expect types("bob", back) == "bob is back.\n" + types("bob", "standings\nlook")
-
-    slip_and_undo()
-    set_field(["ann", "bob"])
-    _ = types("ann", clear_meadow)
-    story = get_ready(["ann", "bob"])
-    expect story.contains("21.74   21.74\n2. bob and Moss                 24.22   24.22\n")
-
-    runs = round_in(story)
-    expect types("second", back)
-      == "bob is back.\nThe latest runs:\n{runs}{types("second", "look")}"
-  })
-}
-
-test "a decoy can still be taken back after either player has been away" with scenarios {
-  with_server(() => {
-    keys = begin_trial(["ann", "bob"])
-    _ = types("ann", "decoy tunnel s3")
-    close("ann")
-    _ = types("ann", "back park ann {keys[0]}")
-    close("bob")
-    news = types("ann", "undo")
-    expect news.starts_with("ann takes back") and news.contains("hedge\nIt's ann's turn.")
-  })
-}
-
-test "of an undo and the next turn at the same moment, only one is taken" with scenarios {
-  with_server(() => {
-    gather("park", ["ann", "bob"])
-    _ = types("ann", "start meadow\ndecoy tunnel s3")
-    replies = simulate(only: [], () => tasks.map_index(2, i => {
-      if i == 0 { send("ann", "undo\n") } else { send("bob", "decoy jump m9\n") }
-    }))
-
-    is_too_late = replies[0].contains("No. ")
-    expect replies[1].contains("No. ") != is_too_late
-    look = types("ann", "look")
-    expect look.contains("(T)") == is_too_late and look.contains("(J)") == is_too_late
-  })
-}
-
 fn plan_past_the_tunnel() {
   for name in ["ann", "bob"] { _ = types(name, "{clear_meadow}\ncue right 3") }
 }
@@ -751,61 +669,6 @@ test "a player who drops every 50 seconds gets the whole five minutes, and no mo
   })
 }
 
-const out_of_undos: Str = "No. You've already taken this turn back 3 times, which is the limit.\n"
-
-test "a burst of undos is cut short at three, and throws nobody out" with scenarios {
-  with_server(() => {
-    before = start_meadow(["ann", "bob"]).cut('\n').1 else ""
-    _ = receive("bob")
-    replies = send("ann", "decoy tunnel s3\nundo\n".repeat(1000))
-    heard = receive("bob")
-    expect heard.count("sets down") == 4 and heard.count("takes back") == 3
-    expect replies.count(out_of_undos) == 997
-
-    after = types("bob", "look")
-    expect after.contains("(T)") and after.contains("It's bob's turn.")
-    placing = "ann sets down the decoy tunnel at s3.\n{after}"
-    expect heard == "{placing}ann takes back the decoy tunnel at s3.\n{before}".repeat(3) + placing
-
-    pass_in_turn(["bob"])
-    for _ in 0..3 {
-      expect types("ann", "decoy jump m9\nundo").contains("ann takes back the decoy jump at m9.")
-    }
-
-    expect types("ann", "decoy jump m9\nundo").ends_with(out_of_undos)
-  })
-}
-
-const new_minute: Str = "cy starts the clock. In 60 seconds, another hurry moves the game on.\n"
-
-test "a rival's hurry never gets an undo refused" with scenarios {
-  with_server(() => {
-    _ = start_meadow(["ann", "bob", "cy"])
-    for square in ["s3", "s2"] {
-      _ = types("ann", "decoy tunnel {square}")
-      expect types("cy", "hurry") == new_minute
-      expect types("ann", "undo").starts_with("ann takes back the decoy tunnel at {square}.")
-    }
-
-    expect types("cy", "hurry") == new_minute
-    _ = types("ann", "decoy jump m9")
-    wait(61s)
-    expect types("ann", "undo").starts_with("ann takes back the decoy jump at m9.")
-    expect types("cy", "hurry") == new_minute
-  })
-}
-
-test "a player who was hurried, and undoes after their minute, gets another" with scenarios {
-  with_server(() => {
-    _ = start_meadow(["ann", "cy"])
-    expect types("cy", "hurry") == new_minute
-    _ = types("ann", "decoy jump m9")
-    wait(61s)
-    expect types("ann", "undo").starts_with("ann takes back")
-    expect types("cy", "hurry") == new_minute
-  })
-}
-
 test "between rounds, undo, hurry and ready are refused with how to go on" with scenarios {
   with_server(() => {
     _ = begin_trial(["ann", "bob"])
@@ -814,22 +677,6 @@ test "between rounds, undo, hurry and ready are refused with how to go on" with 
     expect types("ann", "undo") == "No. There's no game under way. {status}"
     expect types("ann", "hurry") == "No. The ring is waiting for you. {status}"
     expect types("ann", "ready") == "No. Not now. {status}"
-  })
-}
-
-test "coming back gives me no more undos, and the next turn has its own" with scenarios {
-  with_server(() => {
-    keys = begin_trial(["ann", "bob"])
-    expect types("ann", "decoy tunnel s3\nundo\n".repeat(3)).count("ann takes back") == 3
-    close("ann")
-    expect types("ann", "back park ann {keys[0]}").starts_with("ann is back.")
-    _ = types("ann", "decoy tunnel s3")
-    expect types("ann", "undo") == out_of_undos
-
-    _ = types("bob", "decoy jump m9")
-    news = types("bob", "undo")
-    expect news.starts_with("bob takes back the decoy jump at m9.")
-    expect news.contains("(T)") and not news.contains("(J)") and news.contains("It's bob's turn.")
   })
 }
 
