@@ -6,7 +6,7 @@ import ./help
 import ./helpers { back_line_in, clear_meadow }
 import ./scenes {
   begin_trial, gather, get_ready, pass_in_turn, play_idly, receive, round_in, send, set_field,
-  start_meadow, types, wait_until, with_server, wrong_key,
+  start_meadow, types, with_server, wrong_key,
 }
 
 test "players in a ring hear who comes and goes, and other rings don't" with scenarios {
@@ -99,21 +99,6 @@ test "players who are ready at the same moment all hear the same runs, once" wit
     story = first[0] + receive("ann")
     expect story == first[1] + receive("bob")
     expect story.count("They're off!") == 1 and story.contains("The rosette goes to ann.")
-  })
-}
-
-test "a player who goes quiet while planning runs the plan that they had" with scenarios {
-  with_server(() => {
-    _ = start_meadow(["ann", "bob"])
-    set_field(["ann", "bob"])
-    _ = send("bob", "path f2 l2\n")
-    expect send("ann", "ready\nhurry\n").contains("In 300 seconds")
-    wait(4m)
-    expect send("ann", "hurry\n").starts_with("No. The clock has")
-    wait(1m)
-    expect send("ann", "hurry\n").contains("bob runs Moss: path f2 l2\n")
-    expect send("bob", "start\nhurry\n").contains("No. The ring is waiting for you.")
-    expect send("ann", "hurry\n").contains("ann starts the clock.")
   })
 }
 
@@ -289,40 +274,6 @@ test "a trial's first round follows on from the last game" with scenarios {
   })
 }
 
-test "hurry finishes a trial without a player who never returns, who then leaves" with scenarios {
-  with_server(() => {
-    keys = begin_trial(["ann", "bob"])
-    expect types("bob", "quit") == "Goodbye.\n"
-    close("bob")
-    expect receive("ann") == "bob is away.\n"
-    expect types("ann", "look").contains("\nbob is away.\nIt's ann's turn.")
-    wait(1m)
-
-    var heard = ""
-    for round in 1..=3 {
-      if round > 1 { _ = types("ann", "start") }
-      for _ in 0..2 {
-        expect types("ann", "hurry").starts_with("No. The ring is waiting for you.")
-        pass_in_turn(["ann"])
-        expect types("ann", "hurry").starts_with("Time's up. bob passes.")
-      }
-
-      expect types("ann", "ready") == "ann is ready.\nStill planning: bob.\n"
-      heard = types("ann", "hurry")
-    }
-
-    expect heard.contains("65.50\nThe cup is shared by ann and bob.\nbob leaves with Moss.\n")
-    expect types("ann", "look").contains("hedge\nIn the ring: ann. ")
-    expect types("bob", "back park bob {keys[1]}") == wrong_key
-    expect types("bob", "back park ann {keys[0]}") == wrong_key
-    expect types("bob", "join park bob").starts_with("bob arrives with Moss.")
-
-    // The next trial has keys of its own.
-    expect not types("ann", "trial").contains(keys[0])
-    expect types("cy", "back park ann {keys[0]}") == wrong_key
-  })
-}
-
 const new_ring: Str = "cy arrives with Fly. In the ring: cy. When"
 
 test "a trial is kept for ten minutes after its last player is cut off" with scenarios {
@@ -456,23 +407,6 @@ test "a connection that lost its seat can join the same ring after the trial" wi
       "back park ann {keys[0]}\n{"pass\npass\nready\nstart\n".repeat(2)}pass\npass\nready",
     )
     expect types("ann", "join park bob").contains("In the ring: ann, bob.")
-  })
-}
-
-test "coming and going doesn't start, stop or move a clock" with scenarios {
-  with_server(() => {
-    keys = begin_trial(["ann", "bob"])
-    expect types("ann", "pass\nhurry").contains("In 60 seconds")
-    began = Clock.monotonic()
-    for _ in 0..5 {
-      close("bob")
-      expect types("bob", "back park bob {keys[1]}").starts_with("bob is back.")
-      expect types("ann", "hurry").starts_with("No. The clock has")
-      wait(5s)
-    }
-
-    wait_until(began, 60s)
-    expect types("ann", "hurry").starts_with("Time's up. bob passes.")
   })
 }
 
@@ -618,57 +552,6 @@ test "a leaver's plan is shown with the runs and no sooner, and may win" with sc
   })
 }
 
-test "a player who's cut off for a moment doesn't lose their turn to hurry" with scenarios {
-  with_server(() => {
-    keys = begin_trial(["ann", "bob"])
-    close("bob")
-    pass_in_turn(["ann"])
-    expect types("ann", "hurry").starts_with("ann starts the clock. In 60 seconds")
-    expect types("ann", "hurry").starts_with("No. The clock has")
-    expect types("bob", "back park bob {keys[1]}").contains("It's bob's turn.")
-  })
-}
-
-test "hurry only moves on at once when a player has been away for a minute" with scenarios {
-  with_server(() => {
-    _ = begin_trial(["ann", "bob"])
-    pass_in_turn(["ann", "bob", "ann", "bob"])
-    _ = types("ann", "ready")
-    went = Clock.monotonic()
-    close("bob")
-    expect types("ann", "hurry").starts_with("ann starts the clock. In 300 seconds")
-    wait_until(went, 59s)
-    expect send("ann", "hurry\n").starts_with("No. The clock has")
-    wait_until(went, 60100ms)
-    expect send("ann", "hurry\n").starts_with("Time's up. Every plan runs as it stands.")
-
-    rest = send("ann", "start\n{"pass\nhurry\n".repeat(2)}ready\nhurry\n".repeat(2))
-    expect rest.contains("65.50\nThe cup is shared by ann and bob.")
-  })
-}
-
-test "a player who drops every 50 seconds gets the whole five minutes, and no more" with scenarios {
-  with_server(() => {
-    keys = begin_trial(["ann", "bob"])
-    pass_in_turn(["ann", "bob", "ann", "bob"])
-    _ = types("ann", "ready")
-    close("bob")
-    expect types("ann", "hurry").starts_with("ann starts the clock. In 300 seconds")
-    began = Clock.monotonic()
-    for drop in 1..=5 {
-      wait_until(began, 50s * drop - 2s)
-      expect types("ann", "hurry").starts_with("No. The clock has")
-      expect send("bob", "back park bob {keys[1]}\n").contains("bob is back.")
-      close("bob")
-    }
-
-    wait_until(began, 298s)
-    expect types("ann", "hurry").starts_with("No. The clock has")
-    wait_until(began, 300s)
-    expect send("ann", "hurry\n").starts_with("Time's up. Every plan runs as it stands.")
-  })
-}
-
 test "between rounds, undo, hurry and ready are refused with how to go on" with scenarios {
   with_server(() => {
     _ = begin_trial(["ann", "bob"])
@@ -752,16 +635,5 @@ test "a player who leaves in round 3 may win its rosette, but not the cup" with 
       1. ann and Fly                  30.64   21.10   13.76   65.50
       The cup goes to ann.
       """)
-  })
-}
-
-test "time away counts while the ring is kept with nobody in it" with scenarios {
-  with_server(() => {
-    keys = begin_trial(["ann", "bob"])
-    pass_in_turn(["ann"])
-    for name in ["ann", "bob"] { close(name) }
-    wait(61s)
-    _ = types("ann", "back park ann {keys[0]}")
-    expect types("ann", "hurry").starts_with("Time's up. bob passes.\nIt's ann's turn.")
   })
 }

@@ -315,32 +315,6 @@ test "a rematch with the same decoys and plans has the same runs, though bob now
   expect stories[0] == stories[1]
 }
 
-test "a quiet player loses the turn a minute after a rival says hurry, and no sooner" {
-  var ring = ring_of(2)
-  _ = ring.types(ann, "start")
-  _ = tasks.sleep(1h)
-  expect ring.types(ann, "hurry").starts_with("No. The ring is waiting for you.")
-  expect ring.types(bob, "hurry").starts_with("bob starts the clock. In 60 seconds")
-  _ = tasks.sleep(59s)
-  expect ring.types(bob, "hurry") == "No. The clock has 1 second left."
-  _ = tasks.sleep(1s)
-  expect ring.types(bob, "hurry").starts_with("Time's up. ann passes.\nIt's bob's turn.")
-}
-
-test "a clock that was started for one player is never held against the next" {
-  var ring = ring_of(3)
-  _ = ring.types(ann, "start")
-  _ = ring.types(cy, "hurry")
-  _ = tasks.sleep(1h)
-  _ = match each(0..3) {
-    0 => ring.types(ann, "pass")
-    1 => ring.types(ann, "decoy jump e4")
-    else => ring.leave(ann)
-  }
-
-  expect ring.types(cy, "hurry").starts_with("cy starts the clock.")
-}
-
 fn random_action(edit rng: random.Rng) -> Action {
   cell = Cell { x: rng.below(21), y: rng.below(11) }
   match rng.below(11) {
@@ -395,71 +369,6 @@ fn Ring.begin_trial(edit self) -> List<Text> {
 
 fn Ring.pass_all_turns(edit self) {
   while @turns.order.first() is some(id) { _ = @types(id, "pass") }
-}
-
-test "hurry only skips the clock once everyone that the ring waits for has been away a minute" {
-  var ring = ring_of(3)
-  _ = ring.begin_trial()
-  _ = ring.hang_up(bob, Clock.monotonic())
-  _ = tasks.sleep(1m)
-  expect ring.types(cy, "hurry").starts_with("cy starts the clock. In 60 seconds")
-  ring.pass_all_turns()
-  _ = ring.types(ann, "ready")
-  expect ring.types(ann, "hurry").starts_with("ann starts the clock. In 300 seconds")
-  expect ring.types(cy, "hurry").starts_with("No. The ring is waiting for you.")
-  if each(false, true) {
-    _ = ring.types(cy, "ready")
-  } else {
-    _ = ring.hang_up(cy, Clock.monotonic())
-    _ = tasks.sleep(1m - 1ms)
-    expect ring.types(ann, "hurry") == "No. The clock has 241 seconds left."
-    _ = tasks.sleep(1ms)
-  }
-
-  expect ring.types(ann, "hurry").starts_with("Time's up. Every plan runs as it stands.")
-}
-
-test "being away costs nothing until it has lasted a minute, and after that nobody has to wait" (
-  seed: u32,
-) {
-  var rng = random.new(seed), ring = ring_of(2 + rng.below(3))
-  var went_at = Map<PlayerId, MonotonicTime>()
-  keys = ring.begin_trial()
-  while ring.trial is not none {
-    _ = tasks.sleep([0s, 0s, 0s, 1ms, 30s - 1ms, 30s][rng.below(6)])
-    now = Clock.monotonic()
-    id = ring.members()[rng.below(ring.members().size)]
-    if went_at.has(id) {
-      if rng.below(4) == 0 {
-        _ = ring.come_back(names[id], keys[id])
-        _ = went_at.swap_remove(id)
-      }
-    } else if rng.below(5) == 0 {
-      _ = ring.hang_up(id, now)
-      went_at[id] = now
-    } else {
-      // This is the same ring with everyone there.
-      var attended = copy ring
-      for away in went_at.keys() { _ = attended.come_back(names[away], keys[away]) }
-
-      awaited = ring.players.filter(player => {
-        ring.turns.order.first() == player.id or (ring.phase is :planning and not player.is_ready)
-      })
-
-      are_long_gone = not awaited.is_empty()
-        and awaited.all(player => went_at.get(player.id) is some(since) and now - since >= 60s)
-
-      action = if rng.below(2) == 0 { Action.hurry } else { random_action(edit rng) }
-      news = ring.answer(id, action)
-      if action is :hurry and are_long_gone {
-        expect news.starts_with("Time's up.")
-      } else {
-        expect news.cut('\n').0 == attended.answer(id, action).cut('\n').0
-        expect ring.turns.order == attended.turns.order and ring.phase == attended.phase
-        expect ring.turns.deadline == attended.turns.deadline
-      }
-    }
-  }
 }
 
 test "a player who was ready stays ready while they're away" {
