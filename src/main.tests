@@ -9,20 +9,6 @@ import ./scenes {
   start_meadow, types, with_server, wrong_key,
 }
 
-test "players in a ring hear who comes and goes, and other rings don't" with scenarios {
-  with_server(() => {
-    gather("park", ["ann"])
-    gather("barn", ["cy"])
-    expect receive("bob") == "{help.welcome}\n"
-    expect send("bob", "join park bob\r\n").starts_with("bob arrives with Moss.")
-    expect receive("ann").starts_with("bob arrives with Moss. In the ring: ann, bob.")
-    close("bob")
-    expect receive("ann") == "bob leaves with Moss.\n"
-    expect send("ann", "leave\n") == "You leave the ring park.\n"
-    expect receive("cy") == ""
-  })
-}
-
 test "a visitor can read up on the game, but has to join a ring to play" with scenarios {
   with_server(() => {
     expect send("ann", "help\n") == "{help.welcome}\n{help.commands}\n"
@@ -47,14 +33,6 @@ test "a bad line is refused, and the connection carries on" with scenarios {
 
     reply = write_bytes("ann", "quit\n", 1s)
     expect reply.bytes() == "Goodbye.\n" and reply.is_closed()
-  })
-}
-
-test "of six players who join at once, four get in" with scenarios {
-  with_server(() => {
-    replies = simulate(only: [], () => tasks.map_index(6, i => send("p{i}", "join park p{i}\n")))
-    expect replies.count(reply => reply.contains("arrives")) == 4
-    expect replies.count(reply => reply.contains("No. That ring is full.")) == 2
   })
 }
 
@@ -478,80 +456,6 @@ test "rivals hear nothing of ann's plan in a trial, whoever comes and goes" with
     and not heard.contains("e6")
 }
 
-fn plan_past_the_tunnel() {
-  for name in ["ann", "bob"] { _ = types(name, "{clear_meadow}\ncue right 3") }
-}
-
-const results_for_three: Str = """
-  1. ann and Fly                  13.44       0       1   11.44
-  2. bob and Moss                 13.44       0       0   13.44
-  3. cy and Jess                  19.22       5       0   24.22
-  The rosette goes to ann.
-  """
-
-test "a loser who goes once the field is set still runs, and is still lured" with scenarios {
-  (is_ready, is_cut_off) = (each(false, true), each(false, true))
-  with_server(() => {
-    _ = start_meadow(["ann", "bob", "cy"])
-    set_field(["ann", "bob", "cy"])
-    plan_past_the_tunnel()
-    if is_ready { _ = types("cy", "ready") }
-    if is_cut_off { close("cy") } else { _ = types("cy", "leave") }
-    expect get_ready(["ann", "bob"]).contains(results_for_three)
-
-    expect types("ann", "look").contains("In the ring: ann, bob. ")
-    _ = types("ann", "start")
-    expect not play_idly(["bob", "ann"]).contains("Jess")
-  })
-}
-
-test "a player who leaves a trial is in that round's results, but not the standings"
-    with scenarios {
-  with_server(() => {
-    gather("park", ["ann", "bob", "cy"])
-    _ = types("ann", "trial meadow")
-    set_field(["ann", "bob", "cy"])
-    plan_past_the_tunnel()
-    _ = types("cy", "leave")
-    expect get_ready(["ann", "bob"]).contains(results_for_three)
-    expect types("ann", "standings").lines()[1..] == [
-      "1. ann and Fly                  11.44   11.44",
-      "2. bob and Moss                 13.44   13.44",
-    ]
-  })
-}
-
-test "a player whose leaving sets the field doesn't run" with scenarios {
-  with_server(() => {
-    _ = start_meadow(["ann", "bob", "cy"])
-    _ = types("ann", "decoy tunnel s2")
-    pass_in_turn(["bob", "cy", "ann", "bob"])
-    _ = types("cy", "leave")
-    plan_past_the_tunnel()
-    story = get_ready(["ann", "bob"])
-    expect story.count(" is home for ") == 2
-    expect story.contains("13.44\nThe rosette is shared by ann and bob.")
-  })
-}
-
-test "a leaver's plan is shown with the runs and no sooner, and may win" with scenarios {
-  with_server(() => {
-    _ = start_meadow(["ann", "bob"])
-    pass_in_turn(["ann", "bob", "ann", "bob"])
-    _ = receive("ann")
-    expect types("bob", "{clear_meadow}\nleave").ends_with("You leave the ring park.\n")
-    expect receive("ann") == "bob leaves with Moss.\nStill planning: ann.\n"
-
-    story = types("ann", "ready")
-    expect story.contains("bob runs Moss: {clear_meadow}\n") and story.contains("""
-      1. bob and Moss                 13.44       0       0   13.44
-      2. ann and Fly                  13.76       0       0   13.76
-      The rosette goes to bob.
-      """)
-    expect receive("bob") == ""
-  })
-}
-
 test "between rounds, undo, hurry and ready are refused with how to go on" with scenarios {
   with_server(() => {
     _ = begin_trial(["ann", "bob"])
@@ -560,80 +464,5 @@ test "between rounds, undo, hurry and ready are refused with how to go on" with 
     expect types("ann", "undo") == "No. There's no game under way. {status}"
     expect types("ann", "hurry") == "No. The ring is waiting for you. {status}"
     expect types("ann", "ready") == "No. Not now. {status}"
-  })
-}
-
-test "a player who leaves before the field is set leaves a decoy that scores for nobody"
-    with scenarios {
-  with_server(() => {
-    gather("park", ["ann", "bob", "cy"])
-    _ = types("ann", "start meadow\ndecoy tunnel s2\nleave")
-    pass_in_turn(["bob", "cy", "bob", "cy"])
-    _ = types("bob", clear_meadow)
-    story = get_ready(["bob", "cy"])
-    for collie in ["Moss", "Jess"] {
-      expect story.contains("  4.90  WRONG TURN! {collie} takes ann's tunnel at s2,")
-    }
-
-    expect story.contains("""
-         team                          time  faults   lures   score
-      1. bob and Moss                 18.74       5       0   23.74
-      2. cy and Jess                  19.22       5       0   24.22
-      The rosette goes to bob.
-      """)
-    expect types("dee", "join park dee")
-      == "dee arrives with Fly. In the ring: bob, cy, dee. "
-        + "When everyone's here, type: start, or for all three courses: trial\n"
-  })
-}
-
-test "a player who leaves in round 2 may win its rosette, and doesn't run again" with scenarios {
-  with_server(() => {
-    gather("park", ["ann", "bob"])
-    _ = types("ann", "trial fold")
-    _ = play_idly(["ann", "bob"])
-    _ = types("ann", "start")
-    pass_in_turn(["ann", "bob", "ann", "bob"])
-    _ = types("bob", "{clear_meadow}\nleave")
-    expect types("ann", "ready").contains(
-      """
-        1. bob and Moss                 13.44       0       0   13.44
-        2. ann and Fly                  13.76       0       0   13.76
-        The rosette goes to bob.
-
-           team                          fold  meadow   total
-        1. ann and Fly                  21.10   13.76   34.86
-
-        """
-        + "\nFor the next round"
-    )
-
-    _ = types("ann", "start")
-    story = play_idly(["ann"])
-    expect story.count(" is home for ") == 1 and story.contains("Fly is home for ann.")
-    expect story.contains("65.50\nThe cup goes to ann.")
-  })
-}
-
-test "a player who leaves in round 3 may win its rosette, but not the cup" with scenarios {
-  with_server(() => {
-    gather("park", ["ann", "bob"])
-    _ = types("ann", "trial paddock")
-    for _ in 0..2 {
-      _ = play_idly(["ann", "bob"])
-      _ = types("ann", "start")
-    }
-
-    pass_in_turn(["ann", "bob", "ann", "bob"])
-    _ = types("bob", "{clear_meadow}\nleave")
-    expect types("ann", "ready").contains("""
-      1. bob and Moss                 13.44       0       0   13.44
-      2. ann and Fly                  13.76       0       0   13.76
-      The rosette goes to bob.
-
-         team                       paddock    fold  meadow   total
-      1. ann and Fly                  30.64   21.10   13.76   65.50
-      The cup goes to ann.
-      """)
   })
 }

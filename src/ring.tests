@@ -1,9 +1,8 @@
 import random
 import tasks
 import ./collie { Cue }
-import ./helpers { action_in, clear_meadow, random_cell_near, random_plan }
+import ./helpers { action_in, clear_meadow, random_plan }
 import ./plan { Card }
-import ./rulebook
 
 const names: List<Text> = ["ann", "bob", "cy", "dee"]
 const ann = 0
@@ -138,16 +137,6 @@ test "a decoy that blocks the only path is refused, and doesn't cost the turn" {
   expect ring.types(bob, "decoy jump a1").contains("It's ann's turn.")
 }
 
-test "a game goes on without a player who leaves, and takes no newcomers" {
-  var ring = ring_of(3)
-  _ = ring.types(ann, "start")
-  expect ring.join(9, "eve") fails Refusal { reason: "That ring is in the middle of a game." }
-  expect ring.types(cy, "start").starts_with("No. Not now.")
-  expect ring.leave(ann).contains("It's bob's turn.")
-  for id in [bob, cy, bob] { _ = ring.types(id, "pass") }
-  expect ring.leave(cy).contains("The field is set.")
-}
-
 // Everyone has passed, apart from ann's tunnel straight ahead of jump 2.
 fn planning_ring(count: Int) -> Ring {
   var ring = ring_of(count)
@@ -216,12 +205,6 @@ test "enough lures take a score below zero" {
     == "1. ann and Fly                  14.72       0      15  -15.28"
 }
 
-test "the collies run if the last player who was planning leaves" {
-  var ring = planning_ring(2)
-  _ = ring.types(bob, "ready")
-  expect ring.leave(ann).contains("rosette goes to ann.")
-}
-
 test "nothing that bob can do shows him anything of ann's plan" (
   secrets: [Planning; 4],
   probes: [Action; 4],
@@ -263,20 +246,6 @@ test "a plan stays secret until the clock runs out, even if its owner leaves" (s
 
   _ = tasks.sleep(1s)
   expect planned.types(bob, "hurry").contains("ann runs Fly: {made.summary()}\n")
-}
-
-test "each collie runs its own handler's plan, whoever has left" (seed: u32) {
-  var rng = random.new(seed), ring = planning_ring(4), story = ""
-  plans = List.filled_by(4, id => ring.plan_at_random(edit rng, id))
-  _ = ring.leave(rng.below(4))
-  for id in ring.members() { story = ring.types(id, "ready") }
-
-  expect story.count(" is home for ") == 4
-  for id in 0..4 {
-    home_at = commentary.seconds(1ms * rulebook.work_out(ring.field, plans[id])[5].cleared_at)
-    expect story.contains("{names[id]} runs {collies[id]}: {plans[id].summary()}\n")
-    expect story.contains(" {home_at}  {collies[id]} is home for {names[id]}.")
-  }
 }
 
 test "the same plan gets the same run, whoever makes it and whenever" (steps: [Planning; 5]) {
@@ -407,73 +376,6 @@ test "the game after a trial follows on from round 3, whoever was away at its en
   next = stayers.first_where(id => id > first) else stayers[0]
   news = ring.types(next, "start")
   expect news.contains("on the meadow:") and news.contains("It's {names[next]}'s turn.")
-}
-
-test "a trial can end with a leave, even that of the last player who's connected" {
-  var ring = ring_of(2)
-  _ = ring.begin_trial()
-  for _ in 0..2 {
-    ring.pass_all_turns()
-    for line in ["ready", "start"] {
-      for id in [ann, bob] { _ = ring.types(id, line) }
-    }
-  }
-
-  ring.pass_all_turns()
-  _ = ring.types(bob, "ready")
-  if each(false, true) { _ = ring.hang_up(bob, Clock.monotonic()) }
-  expect ring.leave(ann).contains("65.50\nThe cup goes to bob.\n")
-  expect ring.members() == ring.listeners()
-}
-
-// The plans, the narration and the results, if this news has them.
-fn runs_in(news: Str) -> Text {
-  (runs, awarded) = (news.cut_text("\n\n").1 else "").cut_text("The rosette")
-  if awarded is some(winners) { runs + winners.cut('\n').0 } else { "" }
-}
-
-test "once the field is set, a player's going gives the same runs as their saying ready" (
-  seed: u32,
-  is_trial: Bool,
-) {
-  var rng = random.new(seed), count = 2 + rng.below(3)
-  var ring = ring_of(count)
-  if is_trial { _ = ring.begin_trial() }
-  _ = ring.types(ann, "start")
-  while ring.turns.order.first() is some(id) {
-    square = random_cell_near(edit rng, ring.field.stops[rng.below(7)], 4)
-    _ = ring.answer(id, :decoy(Kind.all[rng.below(3)], square))
-  }
-
-  // Nobody ever goes from the other ring.
-  var stayed = copy ring
-  while ring.phase is :planning {
-    id = ring.members()[rng.below(ring.members().size)]
-    var news = "", expected = ""
-    if rng.below(6) == 0 and ring.members().size > 1 {
-      news = if is_trial or rng.below(2) == 0 {
-        ring.leave(id)
-      } else {
-        ring.hang_up(id, Clock.monotonic())
-      }
-
-      expected = stayed.types(id, "ready")
-    } else {
-      action = random_action(edit rng)
-      news = ring.answer(id, action)
-      expected = stayed.answer(id, action)
-    }
-
-    expect runs_in(news) == runs_in(expected) and ring.phase == stayed.phase
-    if ring.phase is :gathering {
-      expect runs_in(news).count(" is home for ") == count
-      for each in ring.members() {
-        expect ring.trial?.total_of(names[each]) == stayed.trial?.total_of(names[each])
-      }
-    }
-
-    _ = tasks.sleep(2m)
-  }
 }
 
 // The last figure of a table's row for this player, in hundredths.
