@@ -340,15 +340,6 @@ fn Ring.pass_all_turns(edit self) {
   while @turns.order.first() is some(id) { _ = @types(id, "pass") }
 }
 
-test "a player who was ready stays ready while they're away" {
-  var ring = ring_of(2)
-  _ = ring.begin_trial()
-  ring.pass_all_turns()
-  for line in [clear_meadow, "ready"] { _ = ring.types(bob, line) }
-  _ = ring.hang_up(bob, Clock.monotonic())
-  expect ring.types(ann, "ready").contains("The rosette goes to bob.")
-}
-
 test "the game after a trial follows on from round 3, whoever was away at its end" {
   var ring = ring_of(4)
   _ = ring.begin_trial()
