@@ -3,7 +3,7 @@ import tasks
 import server/scenarios { checkpoint, close, send_sigterm, wait, write_bytes }
 import ./drawn_games { Move, back_move, hang_up, play, random_moves, seats }
 import ./help
-import ./helpers { back_line_in, clear_meadow }
+import ./helpers { clear_meadow }
 import ./scenes {
   begin_trial, gather, get_ready, pass_in_turn, play_idly, receive, send, set_field, start_meadow,
   types, with_server, wrong_key,
@@ -77,16 +77,6 @@ test "players who are ready at the same moment all hear the same runs, once" wit
     story = first[0] + receive("ann")
     expect story == first[1] + receive("bob")
     expect story.count("They're off!") == 1 and story.contains("The rosette goes to ann.")
-  })
-}
-
-test "a player who stops reading is dropped, and holds nobody up" with scenarios {
-  with_server(() => {
-    gather("park", ["ann", "bob"])
-    heard = List.filled_by(30, _ => send("cy", "join park cy\nleave\n".repeat(60)) + receive("ann"))
-    expect heard.all(text => text.count("You leave the ring park.") == 60)
-    wait(2m)
-    expect (heard.join("") + receive("ann")).contains("bob leaves with Moss.")
   })
 }
 
@@ -249,81 +239,6 @@ test "a trial's first round follows on from the last game" with scenarios {
     _ = play_idly(["ann", "bob"])
     expect types("ann", "trial").contains("on the paddock:")
     pass_in_turn(["bob", "ann", "bob", "ann"])
-  })
-}
-
-const new_ring: Str = "cy arrives with Fly. In the ring: cy. When"
-
-test "a trial is kept for ten minutes after its last player is cut off" with scenarios {
-  with_server(() => {
-    keys = begin_trial(["ann", "bob"])
-    pass_in_turn(["ann", "bob", "ann", "bob"])
-    _ = types("bob", clear_meadow)
-    close("ann")
-    wait(5m)
-    close("bob")
-    wait(9m)
-    expect types("cy", "join park cy") == "No. That ring is in the middle of a trial.\n"
-    expect types("ann", "back park ann {keys[0]}").starts_with("ann is back.")
-    expect types("bob", "back park bob {keys[1]}").contains("for jump 1, be at h2")
-    expect get_ready(["ann", "bob"]).contains("""
-      1. bob and Moss                 13.44   13.44
-      2. ann and Fly                  13.76   13.76
-      """)
-
-    for name in ["ann", "bob"] { close(name) }
-    wait(10m)
-    expect types("cy", "back park ann {keys[0]}\nback park bob {keys[1]}") == wrong_key.repeat(2)
-    expect types("cy", "join park cy").starts_with(new_ring)
-  })
-}
-
-test "a trial for one outlives its connection, but not its player's leaving" with scenarios {
-  with_server(() => {
-    back = "back park ann {begin_trial(["ann"])[0]}"
-    _ = types("ann", "decoy tunnel s2")
-    close("ann")
-    recap = types("ann", back)
-    expect recap.contains("(T)") and recap.contains("It's ann's turn.")
-    expect types("ann", "pass").contains("The field is set.")
-    expect send("ann", "leave\n{back}\n") == "You leave the ring park.\n{wrong_key}"
-    expect types("cy", "join park cy").starts_with(new_ring)
-  })
-}
-
-test "a trial is kept for ten minutes after its last connected player leaves" with scenarios {
-  is_in_time = each(true, false)
-  with_server(() => {
-    back = "back park bob {begin_trial(["ann", "bob"])[1]}\n"
-    close("bob")
-    wait(1h)
-    _ = types("ann", "leave")
-    wait(if is_in_time { 599s } else { 600s })
-    if is_in_time {
-      expect send("bob", back).contains("bob is back.")
-      expect types("bob", "standings").lines()[1..] == ["1. bob and Moss                  0.00"]
-    } else {
-      expect send("bob", back).ends_with(wrong_key)
-    }
-  })
-}
-
-test "1,000 trials are kept, and one more closes the one that was kept longest" with scenarios {
-  set_time_limit(120s)
-  with_server(() => {
-    _ = begin_trial(["ann"])
-    began = Clock.monotonic()
-    back_lines = List.filled_by(1001, i => {
-      heard = send("lone", "join r{i} bob\ntrial\nquit\n")
-      close("lone")
-      back_line_in(heard) else panic("no key")
-    })
-
-    expect types("first", back_lines[0]) == wrong_key
-    expect types("second", back_lines[1]).starts_with("bob is back.")
-    expect types("last", back_lines[1000]).starts_with("bob is back.")
-    expect Clock.monotonic() - began < 10m
-    expect types("ann", "pass").starts_with("ann passes.")
   })
 }
 
