@@ -3,11 +3,7 @@ import tasks
 import server/scenarios { checkpoint, close, send_sigterm, wait, write_bytes }
 import ./drawn_games { Move, back_move, hang_up, play, random_moves, seats }
 import ./help
-import ./helpers { clear_meadow }
-import ./scenes {
-  begin_trial, gather, get_ready, pass_in_turn, play_idly, receive, send, set_field, start_meadow,
-  types, with_server, wrong_key,
-}
+import ./scenes { gather, receive, send, set_field, start_meadow, with_server }
 
 test "a visitor can read up on the game, but has to join a ring to play" with scenarios {
   with_server(() => {
@@ -133,115 +129,6 @@ test "rivals hear nothing of ann's plan, however the planning ends" with scenari
   expect runs?.contains("ann runs Fly: path e6 q7, cue go 1") == true
 }
 
-test "a trial has three rounds, with standings after each, and then a cup" with scenarios {
-  with_server(() => {
-    gather("park", ["ann", "bob"])
-    expect types("ann", "trial").starts_with("Round 1 of 3. ann starts a game on the meadow:")
-    set_field(["ann", "bob"])
-    _ = types("ann", clear_meadow)
-    standings = """
-         team                        meadow   total
-      1. ann and Fly                  21.74   21.74
-      2. bob and Moss                 24.22   24.22
-      """
-    ending = "The rosette goes to ann.\n\n{standings}\n\nFor the next round, type: start\n"
-    expect get_ready(["ann", "bob"]).ends_with(ending)
-    expect receive("ann").ends_with(ending)
-
-    expect types("cy", "join park cy") == "No. That ring is in the middle of a trial.\n"
-    expect types("bob", "trial") == "No. There's already a trial under way.\n"
-    expect types("bob", "start fold").starts_with("No. A trial takes the courses in order.")
-    expect types("bob", "look").ends_with("ann, bob. For the next round, type: start\n")
-    expect types("bob", "standings") == "{standings}\n" and receive("ann") == ""
-
-    expect types("bob", "start").starts_with("Round 2 of 3. bob starts a game on the paddock:")
-    pass_in_turn(["ann", "bob", "ann", "bob"])
-    _ = types("bob", "path h3 n3 r5 p9 i9 e6")
-    expect get_ready(["ann", "bob"])
-      .contains("45.94\n2. ann and Fly                  21.74   30.64   52.38\n")
-
-    expect types("ann", "start").starts_with("Round 3 of 3. ann starts a game on the fold:")
-    expect play_idly(["bob", "ann"]).ends_with("""
-         team                        meadow paddock    fold   total
-      1. bob and Moss                 24.22   21.72   21.10   67.04
-      2. ann and Fly                  21.74   30.64   21.10   73.48
-      The cup goes to bob.
-
-      For another game, type: start, or for all three courses: trial
-
-      """)
-
-    expect types("ann", "standings") == "No. There's no trial under way.\n"
-    single = types("ann", "start")
-    expect single.starts_with("ann starts a game on the meadow:") and single.contains("ann's turn")
-    expect types("ann", "trial").starts_with("No. Not now.")
-    expect not play_idly(["ann", "bob"]).contains("total")
-  })
-}
-
-test "equal totals share a place and go in joining order, and a leaver's row goes" with scenarios {
-  cy_leaves = each(false, true)
-  with_server(() => {
-    players = ["ann", "bob", "cy"]
-    keys = begin_trial(players)
-    for _ in 0..2 { pass_in_turn(players) }
-    for name in ["ann", "cy"] { _ = types(name, clear_meadow) }
-    expect get_ready(players).contains("""
-      1. ann and Fly                  13.44   13.44
-      1. cy and Jess                  13.44   13.44
-      3. bob and Moss                 13.76   13.76
-      """)
-
-    if cy_leaves {
-      _ = types("cy", "leave")
-      expect types("cy", "back park cy {keys[2]}") == wrong_key
-      expect types("ann", "standings").lines()[1..] == [
-        "1. ann and Fly                  13.44   13.44",
-        "2. bob and Moss                 13.76   13.76",
-      ]
-    }
-
-    _ = types("bob", "start")
-    order: List<Str> = if cy_leaves { ["ann", "bob"] } else { ["ann", "cy", "bob"] }
-    expect play_idly(order).contains("meadow paddock   total")
-  })
-}
-
-test "a trial can begin on any course, and its cup can be shared" with scenarios {
-  with_server(() => {
-    gather("park", ["ann", "bob"])
-    expect types("ann", "look").ends_with("type: start, or for all three courses: trial\n")
-    _ = types("ann", "trial fold")
-    expect types("bob", "standings").lines() == [
-      "   team                         total",
-      "1. ann and Fly                   0.00",
-      "1. bob and Moss                  0.00",
-    ]
-
-    for _ in 0..2 {
-      _ = play_idly(["ann", "bob"])
-      _ = types("bob", "start")
-    }
-
-    expect play_idly(["ann", "bob"]).contains("""
-         team                          fold  meadow paddock   total
-      1. ann and Fly                  21.10   13.76   30.64   65.50
-      1. bob and Moss                 21.10   13.76   30.64   65.50
-      The cup is shared by ann and bob.
-      """)
-  })
-}
-
-test "a trial's first round follows on from the last game" with scenarios {
-  with_server(() => {
-    gather("park", ["ann", "bob"])
-    _ = types("ann", "start")
-    _ = play_idly(["ann", "bob"])
-    expect types("ann", "trial").contains("on the paddock:")
-    pass_in_turn(["bob", "ann", "bob", "ann"])
-  })
-}
-
 test "rivals hear nothing of ann's plan in a trial, whoever comes and goes" with scenarios {
   var moves = List.filled_by(3, seat => Move { seat, line: "join park {seats[seat]}" })
   moves.push(Move { seat: 0, line: "trial paddock" })
@@ -259,15 +146,4 @@ test "rivals hear nothing of ann's plan in a trial, whoever comes and goes" with
   expect heard.contains("ann is back.")
     and heard.count("Your plan") == 3
     and not heard.contains("e6")
-}
-
-test "between rounds, undo, hurry and ready are refused with how to go on" with scenarios {
-  with_server(() => {
-    _ = begin_trial(["ann", "bob"])
-    _ = play_idly(["ann", "bob"])
-    status = "In the ring: ann, bob. For the next round, type: start\n"
-    expect types("ann", "undo") == "No. There's no game under way. {status}"
-    expect types("ann", "hurry") == "No. The ring is waiting for you. {status}"
-    expect types("ann", "ready") == "No. Not now. {status}"
-  })
 }

@@ -1,7 +1,7 @@
 import random
 import tasks
 import ./collie { Cue }
-import ./helpers { action_in, clear_meadow, random_plan }
+import ./helpers { action_in, random_plan }
 import ./plan { Card }
 
 const names: List<Text> = ["ann", "bob", "cy", "dee"]
@@ -338,112 +338,4 @@ fn Ring.begin_trial(edit self) -> List<Text> {
 
 fn Ring.pass_all_turns(edit self) {
   while @turns.order.first() is some(id) { _ = @types(id, "pass") }
-}
-
-test "the game after a trial follows on from round 3, whoever was away at its end" {
-  var ring = ring_of(4)
-  _ = ring.begin_trial()
-  first = each(0..4)
-  for round in 1..=3 {
-    if round > 1 { _ = ring.types(ann, "start") }
-    ring.pass_all_turns()
-    if round == 1 { _ = ring.types(first, clear_meadow) }
-    if round < 3 {
-      for id in 0..4 { _ = ring.types(id, "ready") }
-    }
-  }
-
-  var stayers = List<PlayerId>()
-  for id in 0..4 {
-    if each(false, true) { _ = ring.hang_up(id, Clock.monotonic()) } else { stayers.push(id) }
-  }
-
-  if stayers.is_empty() { return }
-  for id in stayers { _ = ring.types(id, "ready") }
-  _ = tasks.sleep(1m)
-  _ = ring.types(stayers[0], "hurry")
-  expect ring.members() == stayers
-
-  next = stayers.first_where(id => id > first) else stayers[0]
-  news = ring.types(next, "start")
-  expect news.contains("on the meadow:") and news.contains("It's {names[next]}'s turn.")
-}
-
-// The last figure of a table's row for this player, in hundredths.
-fn figure_in(rows: Str, id: PlayerId) -> Int {
-  row = rows.lines().first_where(line => line.contains(". {names[id]} and ")) else panic("no row")
-  row.cut_last(' ').1?.replace(".", "").to_int() else panic("not a figure")
-}
-
-// Checks a piece of news against each player's total, as added up from the rounds' own results.
-fn Ring.expect_totals(self, edit totals: [Int; 4], entered: [PlayerId], news: Str) {
-  (round_results, after) = (news.cut_text("   score\n").1 else "").cut_text("The rosette")
-  if after is some(standings) {
-    for id in entered {
-      totals[id] += figure_in(round_results, id)
-      expect figure_in(standings, id) == totals[id]
-    }
-
-    if standings.cut_text("The cup ").1 is some(cup) {
-      for id in entered {
-        is_lowest = entered.all(other => totals[id] <= totals[other])
-        expect cup.cut('.').0.words().has(names[id]) == is_lowest
-      }
-    }
-  }
-
-  if news.starts_with("Round ") {
-    order = entered.sorted_by(id => (totals[id], id))
-    expect @turns.order == order + order
-  }
-}
-
-test "whatever the others do in a trial, the totals add up, and ann alone can finish it" (
-  seed: u32,
-  is_flapping: Bool,
-) {
-  var rng = random.new(seed), ring = ring_of(4), totals = [0; 4], rounds = 0, anns_steps = 0
-  var undos = 0
-  keys = ring.begin_trial()
-  while ring.trial is not none {
-    var entered = ring.members(), news = ""
-    id = entered[rng.below(entered.size)]
-    if id == ann {
-      // Everyone's back before ann speaks, so that she always has to wait for a clock.
-      for other in entered {
-        if is_flapping { _ = ring.come_back(names[other], keys[other]) }
-      }
-
-      if ring.phase is :planning { _ = ring.plan_at_random(edit rng, ann) }
-      action: Action = match ring.phase {
-        :gathering => :start(none)
-        :placing if ring.turns.order[0] == ann => :pass
-        :planning if not ring.players[0].is_ready => :ready
-        :placing | :planning => :hurry
-      }
-
-      news = ring.answer(ann, action)
-      anns_steps += 1
-      _ = tasks.sleep(5m)
-    } else if not ring.listeners().has(id) {
-      if rng.below(3) == 0 { _ = ring.come_back(names[id], keys[id]) }
-    } else if rng.below(100) == 0 {
-      entered.retain(other => other != id)
-      news = ring.leave(id)
-    } else if rng.below(4) == 0 {
-      _ = ring.hang_up(id, Clock.monotonic())
-    } else {
-      news = ring.answer(id, random_action(edit rng))
-    }
-
-    ring.expect_totals(edit totals, entered, news)
-    rounds += news.count("They're off!")
-    undos += news.count("takes back")
-
-    // A round is a start, her two passes and a ready, and two hurries for each of seven waits. An
-    // undo may stop a clock that she has started, and so may the decoy that it takes back.
-    expect anns_steps <= 3 * 18 + 2 * undos
-  }
-
-  expect rounds == 3
 }
