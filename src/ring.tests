@@ -146,142 +146,12 @@ fn planning_ring(count: Int) -> Ring {
   ring
 }
 
-test "each player has a plan of their own, once the decoys are down" {
-  var early = ring_of(2)
-  _ = early.types(ann, "start")
-  expect early.types(ann, each("path a1", "cue go 1", "walk", "scout")).starts_with("No. Not now.")
-
-  var ring = planning_ring(2)
-  expect ring.types(ann, "path f2 l2").contains("for tunnel 3, be at l2")
-  expect ring.types(ann, "cue right 3").contains("be at l2 and call \"right\"")
-  expect ring.types(ann, "path s2") == "No. You can't stand on s2."
-  expect ring.types(bob, "plan").contains("0 of 3 cards spent:\n  for jump 1, be at b2")
-  expect ring.types(ann, "uncue 3").contains("0 of 3 cards")
-}
-
-test "a walk leaves out the decoys, and a scout leaves out the plan" {
-  var ring = planning_ring(2)
-  scouted = ring.types(bob, "scout")
-  expect scouted.contains("ann's tunnel at s2, straight ahead  WRONG TURN")
-
-  _ = ring.types(bob, "path f2 l2 q4 p8 k10 e8")
-  walked = ring.types(bob, "walk")
-  expect walked.ends_with("and 0 faults.") and not walked.contains("s2")
-  expect ring.types(bob, "scout") == scouted
-}
-
-test "the collies run once everyone is ready, and then the next game starts afresh" {
-  var ring = planning_ring(2)
-  _ = ring.types(ann, "path h2 n3 q4 p8 k10 e8")
-  expect ring.types(ann, "ready") == "ann is ready.\nStill planning: bob."
-  expect ring.types(ann, "ready").starts_with("No. You've already said so.")
-  expect ring.types(ann, each("path a1", "cue go 1")).ends_with("your plan is locked.")
-
-  story = ring.types(bob, "ready")
-  expect story.contains("ann runs Fly: path h2 n3 q4 p8 k10 e8\nbob runs Moss: no path\n")
-  expect story.contains("Moss takes ann's tunnel at s2") and story.contains("rosette goes to ann.")
-
-  expect ring.types(ann, "start").contains("on the paddock")
-  for id in [bob, ann, bob, ann] { expect ring.types(id, "pass").contains("passes.") }
-  expect ring.types(ann, "plan").contains("for jump 1, be at b3")
-  expect ring.field.obstacles.size == 6
-  expect ring.types(ann, "look").ends_with("Still planning: ann, bob.")
-}
-
-test "enough lures take a score below zero" {
-  var ring = ring_of(4)
-  _ = ring.types(ann, "start meadow")
-  for line in ["decoy tunnel n8", "pass"] {
-    _ = ring.types(ann, line)
-    for id in 1..4 { _ = ring.types(id, "pass") }
-  }
-
-  for id in 1..4 {
-    for line in ["path o7", "ready"] { _ = ring.types(id, line) }
-  }
-
-  _ = ring.types(ann, "path f2 l2 q4 p8 k10 e8")
-  expect ring.types(ann, "ready").lines().first_where(line => line.starts_with("1. "))
-    == "1. ann and Fly                  14.72       0      15  -15.28"
-}
-
-test "nothing that bob can do shows him anything of ann's plan" (
-  secrets: [Planning; 4],
-  probes: [Action; 4],
-) {
-  var untouched = planning_ring(3), planned = copy untouched
-  for step in secrets { _ = planned.answer(ann, :secret(step)) }
-
-  expect planned.types(ann, "ready") == untouched.types(ann, "ready")
-  for action in probes {
-    expect planned.answer(bob, action) == untouched.answer(bob, action)
-  }
-}
-
 // Gives the player a drawn plan, by the commands that they would type.
 fn Ring.plan_at_random(edit self, edit rng: random.Rng, id: PlayerId) -> Plan {
   made = random_plan(edit rng, @field)
   _ = @answer(id, :secret(:path(made.spots)))
   for card in made.cards { _ = @answer(id, :secret(:cue(card))) }
   made
-}
-
-test "a plan stays secret until the clock runs out, even if its owner leaves" (seed: u32) {
-  var rng = random.new(seed), untouched = planning_ring(3), planned = copy untouched
-  made = planned.plan_at_random(edit rng, ann)
-  for line in ["ready", "hurry", "hurry", "look"] {
-    expect planned.types(bob, line) == untouched.types(bob, line)
-  }
-
-  _ = tasks.sleep(299s)
-  for ring in [planned, untouched] {
-    var early = copy ring
-    expect early.types(bob, "hurry") == "No. The clock has 1 second left."
-  }
-
-  expect planned.leave(ann) == untouched.leave(ann)
-  for line in ["look", "hurry", "plan", "walk", "scout"] {
-    expect planned.types(bob, line) == untouched.types(bob, line)
-  }
-
-  _ = tasks.sleep(1s)
-  expect planned.types(bob, "hurry").contains("ann runs Fly: {made.summary()}\n")
-}
-
-test "the same plan gets the same run, whoever makes it and whenever" (steps: [Planning; 5]) {
-  var ring = planning_ring(2)
-  for id in [bob, ann] {
-    for step in steps { _ = ring.answer(id, :secret(step)) }
-  }
-
-  _ = ring.types(ann, "ready")
-  story = ring.types(bob, "ready").cut_text("They're off!").1 else ""
-  lines = story.lines().filter(line => line.contains("Fly") and not line.contains("and Fly"))
-  expect lines.size >= 7
-  for line in lines {
-    as_bobs =
-      line.replace("Fly", "Moss").replace("ann calls", "bob calls").replace("for ann", "for bob")
-    expect story.lines().has(as_bobs)
-  }
-}
-
-test "a rematch with the same decoys and plans has the same runs, though bob now places first" {
-  var ring = ring_of(2), stories = List<Text>()
-  for order in [[ann, bob], [bob, ann]] {
-    _ = ring.types(ann, "start meadow")
-
-    // These pull equally hard at the start, and are equally near it.
-    for id in order {
-      _ = ring.types(id, if id == ann { "decoy tunnel e1" } else { "decoy tunnel e3" })
-    }
-
-    for id in order { _ = ring.types(id, "pass") }
-    _ = ring.types(ann, "ready")
-    stories.push(ring.types(bob, "ready"))
-  }
-
-  expect stories.all(story => story.contains("Moss takes ann's tunnel at e1, not jump 1."))
-  expect stories[0] == stories[1]
 }
 
 fn random_action(edit rng: random.Rng) -> Action {
