@@ -1,5 +1,4 @@
-// These tests run the real main on a simulated network and clock.
-import tasks
+// Scenes about a connection: what a visitor can read, bad lines, and shutting down.
 import server/scenarios { checkpoint, close, send_sigterm, wait, write_bytes }
 import ./help
 import ./scenes { gather, receive, send, with_server }
@@ -40,16 +39,5 @@ test "a player can wait for hours, and a shutdown doesn't wait for them" with sc
     expect receive("ann") == "The server is shutting down. Goodbye.\n"
     close("ann")
     expect since.exit_codes() == [0]
-  })
-}
-
-test "of several players who place at once, only the one whose turn it is gets to" with scenarios {
-  with_server(() => {
-    players = ["ann", "bob", "cy"]
-    gather("park", players)
-    _ = send("ann", "start\n")
-    _ = simulate(only: [], () => tasks.map(players, name => send(name, "decoy jump e4\n")))
-    look = send("ann", "look\n")
-    expect look.count("(J)") == 1 and look.contains("It's bob's turn.")
   })
 }
