@@ -110,9 +110,9 @@ fn tell_clearing(team: Team, leg: Leg) -> Text {
 }
 
 // The numbers behind each of a run's choices, for a player who is making a plan.
-pub fn analyze(trial: Run) -> Text {
+pub fn analyze(ran: Run) -> Text {
   var text = "Each pull is appeal + nearness + line + handler + cue."
-  for leg in trial.legs {
+  for leg in ran.legs {
     text.add("\n{analyze_choice(leg)}")
     text.add("\n{analyze_option(leg.choice.right)}")
     if leg.spill is some(spill) { text.add("  TOO FAST: {spill.name.replace("_", " ")}") }
@@ -120,7 +120,7 @@ pub fn analyze(trial: Run) -> Text {
     if leg.choice.is_wrong { text.add("  WRONG TURN") }
   }
 
-  "{text}\nThat's {seconds(trial.time)} seconds and {trial.faults()} faults."
+  "{text}\nThat's {seconds(ran.time)} seconds and {ran.faults()} faults."
 }
 
 fn analyze_choice(leg: Leg) -> Text {

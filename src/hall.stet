@@ -116,7 +116,7 @@ fn Hall.expect_no_seat(self, id: ClientId) fails Refusal {
 
 pub fn Hall.join(edit self, edit tx: Tx, id: ClientId, ring_name: Name, name: Name) fails Refusal {
   @expect_no_seat(id)
-  @close_overdue_rings()
+  @enforce_kept_ring_limits()
   if not @rings.has(ring_name) { @rings.put(ring_name, ring.new()) }
   player = @new_id()
   news = @rings.at_to_edit(ring_name).join(player, name)
@@ -149,7 +149,7 @@ pub fn Hall.start_trial(edit self, edit tx: Tx, id: ClientId, chosen: Course?) f
 pub fn Hall.come_back(edit self, edit tx: Tx, id: ClientId, ring_word: Str, name: Str, guess: Str)
     fails Refusal {
   @expect_no_seat(id)
-  @close_overdue_rings()
+  @enforce_kept_ring_limits()
   ring_name = Name.of(ring_word) else fail ring.no_such_seat()
   edit held_in = @rings.get_to_edit(ring_name) else fail ring.no_such_seat()
   was_kept = held_in.listeners().is_empty()
@@ -186,12 +186,13 @@ fn Hall.see_off(edit self, edit tx: Tx, seat: Seat, news: Str) {
     @rings.remove(ring_name)
   } else if @rings.at(ring_name).listeners().is_empty() {
     @kept.push_back(KeptRing { ring_name, closes_at: Clock.monotonic() + time_kept })
-    @close_overdue_rings()
+    @enforce_kept_ring_limits()
   }
 }
 
+// Closes the kept rings whose time is up, and then the longest kept while there are too many.
 // This needs no timer, since only `join` and `back` can reach a kept ring, and both call it first.
-fn Hall.close_overdue_rings(edit self) {
+fn Hall.enforce_kept_ring_limits(edit self) {
   now = Clock.monotonic()
   while @kept.first() is some(oldest)
       and (oldest.closes_at <= now or @kept.size() > max_kept_rings) {

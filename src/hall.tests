@@ -277,7 +277,7 @@ test "nothing is kept of a client or a ring once everyone has gone for good" {
   for id in ids { hall.disconnect(edit tx, id) }
   if is_trial {
     _ = tasks.sleep(10m)
-    hall.close_overdue_rings()
+    hall.enforce_kept_ring_limits()
   }
 
   expect hall.clients.is_empty() and hall.client_of.is_empty() and hall.rings.is_empty()

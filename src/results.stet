@@ -6,7 +6,8 @@ const time_per_fault = 1s
 // A handler earns this each time that a rival's collie takes one of their decoys.
 pub const time_off_per_lure = 2s
 
-data Standing { team: Team, lures: Int, score: Duration }
+// One row of a game's results.
+data TeamResult { team: Team, lures: Int, score: Duration }
 
 fn lures_by(owner: Str, teams: [Team]) -> Int {
   teams.filter(team => team.handler != owner).sum(team => team.run.legs.count(leg => {
@@ -14,10 +15,10 @@ fn lures_by(owner: Str, teams: [Team]) -> Int {
   }))
 }
 
-fn standing_of(team: Team, teams: [Team]) -> Standing {
+fn result_of(team: Team, teams: [Team]) -> TeamResult {
   lures = lures_by(team.handler, teams)
   score = team.run.time + time_per_fault * team.run.faults() - time_off_per_lure * lures
-  Standing { team, lures, score }
+  TeamResult { team, lures, score }
 }
 
 pub fn score_of(handler: Str, teams: [Team]) -> Duration {
@@ -28,21 +29,21 @@ pub fn score_of(handler: Str, teams: [Team]) -> Duration {
   }
 
   team = teams.first_where(team => team.handler == handler) else panic("every handler has run")
-  standing_of(team, teams).score
+  result_of(team, teams).score
 }
 
 // Teams with the same score share a place.
-fn place_of(standing: Standing, standings: [Standing]) -> Int {
-  claim (result == 1) == every other in standings { standing.score <= other.score }
-  claim result == standings.size + 1 - standings.count(other => standing.score <= other.score)
+fn place_of(own: TeamResult, all: [TeamResult]) -> Int {
+  claim (result == 1) == every other in all { own.score <= other.score }
+  claim result == all.size + 1 - all.count(other => own.score <= other.score)
 
-  1 + standings.count(other => other.score < standing.score)
+  1 + all.count(other => other.score < own.score)
 }
 
 // Of any two teams, the one with the lower score has the better place.
-pub proof fn places_follow_scores(standings: [Standing], a: Standing, b: Standing) {
-  require standings.has(a), standings.has(b)
-  claim (place_of(a, standings) < place_of(b, standings)) == (a.score < b.score)
+pub proof fn places_follow_scores(all: [TeamResult], a: TeamResult, b: TeamResult) {
+  require all.has(a), all.has(b)
+  claim (place_of(a, all) < place_of(b, all)) == (a.score < b.score)
 }
 
 // How often the other teams' collies took one of this handler's decoys.
@@ -58,36 +59,33 @@ spec fn mistakes(team: Team) -> Int {
 }
 
 // The best score comes first.
-fn rank(teams: [Team]) -> List<Standing> {
+fn rank(teams: [Team]) -> List<TeamResult> {
   claim result.size == teams.size
   claim every team in teams {
-    any standing in result { standing.team == team }
+    any each in result { each.team == team }
   }
 
   claim every i in 1..result.size { result[i - 1].score <= result[i].score }
 
   // A score is the time, plus five seconds for each mistake, less two for each lure.
-  claim every standing in result {
-    standing.lures == rivals_lured(standing.team.handler, teams)
-      and standing.score
-        == standing.team.run.time + 5s * mistakes(standing.team) - 2s * standing.lures
+  claim every each in result {
+    each.lures == rivals_lured(each.team.handler, teams)
+      and each.score == each.team.run.time + 5s * mistakes(each.team) - 2s * each.lures
   }
 
-  teams.map(team => standing_of(team, teams)).sorted_by(standing => standing.score)
+  teams.map(team => result_of(team, teams)).sorted_by(each => each.score)
 }
 
 pub fn announce(teams: [Team]) -> Text {
-  standings = rank(teams)
+  ranked = rank(teams)
   var text = row("", "team", ["time", "faults", "lures", "score"])
-  for standing in standings {
-    Standing { team, lures, score } = standing
+  for each in ranked {
+    TeamResult { team, lures, score } = each
     figures: List<Text> = [seconds(team.run.time), "{team.run.faults()}", "{lures}", seconds(score)]
-    text.add(row("{place_of(standing, standings)}.", "{team.handler} and {team.collie}", figures))
+    text.add(row("{place_of(each, ranked)}.", "{team.handler} and {team.collie}", figures))
   }
 
-  winners = standings
-    .filter(standing => place_of(standing, standings) == 1)
-    .map(standing => standing.team.handler)
+  winners = ranked.filter(each => place_of(each, ranked) == 1).map(each => each.team.handler)
   text + award("rosette", winners)
 }
 

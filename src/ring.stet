@@ -48,9 +48,9 @@ pub type Ring {
   // before and after the move that ends it, as `only_planning_changes_the_runs` does.
   runners: List<Player> = [],
   next_course: Course = Course.all[0],
-  // The seat after that of whoever last placed first. One past the end is the next newcomer's seat,
-  // or the first seat if nobody comes.
-  next_first_seat: Size = 0,
+  // The position in `players` after that of whoever last placed first. One past the end is the next
+  // newcomer's, or the first if nobody comes.
+  next_first_position: Size = 0,
   // Each of a trial's rounds is a game, and the ring is gathering between them.
   trial: Trial? = none,
 }
@@ -84,11 +84,11 @@ pub fn Ring.listeners(self) -> List<PlayerId> {
   @players.filter(player => not player.is_away()).map(player => player.id)
 }
 
-fn Ring.seat_of(self, id: PlayerId) -> Size {
+fn Ring.position_of(self, id: PlayerId) -> Size {
   @players.find_where(player => player.id == id) else panic("only members act in a ring")
 }
 
-pub fn Ring.name_of(self, id: PlayerId) -> Name { @players[@seat_of(id)].name }
+pub fn Ring.name_of(self, id: PlayerId) -> Name { @players[@position_of(id)].name }
 
 pub fn Ring.act(edit self, id: PlayerId, action: Action, now: MonotonicTime) -> Said fails Refusal {
   // What a player does to their plan is only told to them.

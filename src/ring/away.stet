@@ -9,7 +9,7 @@ pub fn Ring.hang_up(edit self, id: PlayerId, now: MonotonicTime) -> Text {
 
   if @trial is none { return @leave(id) }
 
-  @players[@seat_of(id)].away_since = now
+  @players[@position_of(id)].away_since = now
   "{@name_of(id)} is away."
 }
 
@@ -35,12 +35,12 @@ pub fn Ring.come_back(edit self, name: Str, guess: Str) -> Comeback fails Refusa
     is_only_presence(old self, self, result.player, away_since: none)
   }
 
-  seat = @players.find_where(player => player.name == name) else fail no_such_seat()
+  position = @players.find_where(player => player.name == name) else fail no_such_seat()
   current = @trial else fail no_such_seat()
   if not current.admits(name, guess) { fail no_such_seat() }
 
-  @players[seat].away_since = none
-  id = @players[seat].id
+  @players[position].away_since = none
+  id = @players[position].id
   own_plan = if @phase is :planning { "\n{@plan_of(id).describe(@field)}" } else { "" }
   Comeback { player: id, news: "{name} is back.", recap: "{current.recap()}\n{@look()}{own_plan}" }
 }
@@ -58,8 +58,8 @@ spec fn is_only_presence(
 ) -> Bool {
   identical(after, Ring { ..before, players: after.players })
     and after.players.size == before.players.size
-    and every seat, was in before.players {
-      after.players[seat] == if was.id == id { Player { ..was, away_since } } else { was }
+    and every position, was in before.players {
+      after.players[position] == if was.id == id { Player { ..was, away_since } } else { was }
     }
 }
 

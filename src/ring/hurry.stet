@@ -11,7 +11,7 @@ pub const time_to_return = 1m
 // The first call starts a clock, and one after it has run out moves the game on. So nobody is on a
 // clock unless a rival is tired of waiting. Those who are long gone don't get one.
 fn Ring.hurry(edit self, id: PlayerId, now: MonotonicTime) -> Text fails Refusal {
-  if @is_waiting_for(@players[@seat_of(id)]) {
+  if @is_waiting_for(@players[@position_of(id)]) {
     fail refusal("The ring is waiting for you. {@status()}")
   }
 

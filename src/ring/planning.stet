@@ -4,7 +4,7 @@ part of ring
 fn Ring.make_plan(edit self, id: PlayerId, step: Planning) -> Text fails Refusal {
   @expect_phase(:planning)
   var draft = @plan_of(id)
-  reply = @players[@seat_of(id)].work_on_plan(edit draft, @field, step)
+  reply = @players[@position_of(id)].work_on_plan(edit draft, @field, step)
   @plans[id] = draft
   reply
 }
@@ -42,7 +42,7 @@ fn Player.work_on_plan(self, edit own: Plan, laid_out: Field, step: Planning) ->
 
 fn Ring.declare_ready(edit self, id: PlayerId) -> Text fails Refusal {
   @expect_phase(:planning)
-  edit player = @players[@seat_of(id)]
+  edit player = @players[@position_of(id)]
   if player.is_ready { fail refusal("You've already said so. {@status()}") }
   player.is_ready = true
   "{@name_of(id)} is ready.\n{@move_on()}"

@@ -16,7 +16,7 @@ fn Ring.finish_game(edit self) -> Text {
   if current.rounds_run() < round_count { return "{news}\n\n{next_round}" }
 
   cup = current.award_cup()
-  farewells = unseat_away_players(edit @players, edit @next_first_seat)
+  farewells = unseat_away_players(edit @players, edit @next_first_position)
   @trial = none
   "{news}\n{cup}{farewells}\n\n{another_game}"
 }

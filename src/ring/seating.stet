@@ -27,9 +27,9 @@ pub fn Ring.join(edit self, id: PlayerId, name: Name) -> Text fails Refusal {
 pub fn Ring.leave(edit self, id: PlayerId) -> Text {
   claim is_only_leaving(old self, self, id)
 
-  seat = @seat_of(id)
-  player = @players.remove(seat)
-  if seat < @next_first_seat { @next_first_seat -= 1 }
+  position = @position_of(id)
+  player = @players.remove(position)
+  if position < @next_first_position { @next_first_position -= 1 }
   if edit @trial is some(current) { current.withdraw(player.name) }
   @turns.withdraw(id)
   news = player.farewell()

@@ -15,8 +15,8 @@ fn Ring.begin_game(edit self, id: PlayerId, course: Course) -> Text {
   proved require @phase is :gathering
   claim every player in @players { @turns.order.count_of(player.id) == 2 }
 
-  order = placing_order(@players, @trial, @next_first_seat)
-  @next_first_seat = @seat_of(order[0]) + 1
+  order = placing_order(@players, @trial, @next_first_position)
+  @next_first_position = @position_of(order[0]) + 1
   @players = @players.map(player => Player { ..player, is_ready: false })
   @plans = Map()
   @turns = Turns { order: order + order }
@@ -28,7 +28,7 @@ fn Ring.begin_game(edit self, id: PlayerId, course: Course) -> Text {
 }
 
 // The next player places first, except that a trial's later rounds go by the totals.
-fn placing_order(players: [Player], held: Trial?, next_first_seat: Size) -> List<PlayerId> {
+fn placing_order(players: [Player], held: Trial?, next_first_position: Size) -> List<PlayerId> {
   proved require every i in 0..players.size {
     every j in 0..i { players[i].id != players[j].id }
   }
@@ -41,7 +41,7 @@ fn placing_order(players: [Player], held: Trial?, next_first_seat: Size) -> List
     return players.sorted_by(player => current.total_of(player.name)).map(player => player.id)
   }
 
-  first = next_first_seat % ids.size
+  first = next_first_position % ids.size
   ids[first..] + ids[..first]
 }
 

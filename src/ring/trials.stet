@@ -22,9 +22,9 @@ fn trial_for(players: [Player], keys: [Key]) -> Trial {
 }
 
 // Returns a line about each of them.
-fn unseat_away_players(edit players: List<Player>, edit next_first_seat: Size) -> Text {
+fn unseat_away_players(edit players: List<Player>, edit next_first_position: Size) -> Text {
   farewells = players.filter(player => player.is_away()).map(player => "\n{player.farewell()}")
-  next_first_seat -= players.first_items(next_first_seat).count(player => player.is_away())
+  next_first_position -= players.first_items(next_first_position).count(player => player.is_away())
   players.retain(player => not player.is_away())
   farewells.join("")
 }
