@@ -119,6 +119,8 @@ pub fn Hall.join(edit self, edit tx: Tx, id: ClientId, ring_name: Name, name: Na
   @enforce_kept_ring_limits()
   if not @rings.has(ring_name) { @rings.put(ring_name, ring.new()) }
   player = @new_id()
+
+  // allow(slow-guard): the check that this id is new to the ring looks at four players at most.
   news = @rings.at_to_edit(ring_name).join(player, name)
   @attach(id, Seat { ring_name, player })
   @announce(edit tx, ring_name, news)
