@@ -62,30 +62,31 @@ spec fn mistakes(team: Team) -> Int {
 fn rank(teams: [Team]) -> List<TeamResult> {
   claim result.size == teams.size
   claim every team in teams {
-    any each in result { each.team == team }
+    any scored in result { scored.team == team }
   }
 
   claim every i in 1..result.size { result[i - 1].score <= result[i].score }
 
   // A score is the time, plus five seconds for each mistake, less two for each lure.
-  claim every each in result {
-    each.lures == rivals_lured(each.team.handler, teams)
-      and each.score == each.team.run.time + 5s * mistakes(each.team) - 2s * each.lures
+  claim every scored in result {
+    scored.lures == rivals_lured(scored.team.handler, teams)
+      and scored.score == scored.team.run.time + 5s * mistakes(scored.team) - 2s * scored.lures
   }
 
-  teams.map(team => result_of(team, teams)).sorted_by(each => each.score)
+  teams.map(team => result_of(team, teams)).sorted_by(scored => scored.score)
 }
 
 pub fn announce(teams: [Team]) -> Text {
   ranked = rank(teams)
   var text = row("", "team", ["time", "faults", "lures", "score"])
-  for each in ranked {
-    TeamResult { team, lures, score } = each
+  for scored in ranked {
+    TeamResult { team, lures, score } = scored
     figures: List<Text> = [seconds(team.run.time), "{team.run.faults()}", "{lures}", seconds(score)]
-    text.add(row("{place_of(each, ranked)}.", "{team.handler} and {team.collie}", figures))
+    text.add(row("{place_of(scored, ranked)}.", "{team.handler} and {team.collie}", figures))
   }
 
-  winners = ranked.filter(each => place_of(each, ranked) == 1).map(each => each.team.handler)
+  winners =
+    ranked.filter(scored => place_of(scored, ranked) == 1).map(scored => scored.team.handler)
   text + award("rosette", winners)
 }
 
