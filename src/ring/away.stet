@@ -41,7 +41,7 @@ pub fn Ring.come_back(edit self, name: Str, guess: Str) -> Comeback fails Refusa
 
   @players[position].away_since = none
   id = @players[position].id
-  own_plan = if @phase is :planning { "\n{@plan_of(id).describe(@field)}" } else { "" }
+  own_plan = if @phase is :planning { "\n{plan_of(id, @plans).describe(@field)}" } else { "" }
   Comeback { player: id, news: "{name} is back.", recap: "{current.recap()}\n{@look()}{own_plan}" }
 }
 

@@ -3,13 +3,13 @@ part of ring
 
 fn Ring.make_plan(edit self, id: PlayerId, step: Planning) -> Text fails Refusal {
   @expect_phase(:planning)
-  var draft = @plan_of(id)
+  var draft = plan_of(id, @plans)
   reply = @players[@position_of(id)].work_on_plan(edit draft, @field, step)
   @plans[id] = draft
   reply
 }
 
-fn Ring.plan_of(self, id: PlayerId) -> Plan { @plans.get(id) else plan.empty() }
+fn plan_of(id: PlayerId, plans: Map<PlayerId, Plan>) -> Plan { plans.get(id) else plan.empty() }
 
 // This can't see the other players, so its reply can't give away a plan of theirs.
 fn Player.work_on_plan(self, edit own: Plan, laid_out: Field, step: Planning) -> Text

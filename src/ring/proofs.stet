@@ -62,77 +62,68 @@ pub fn planning_leaves_no_trace(
 pub type Twins { a: Ring, b: Ring, owner: PlayerId, id: PlayerId, now: MonotonicTime }
   claim are_alike(@a, @b, @owner)
 
-inline fn Twins.agree_on(self, event: Event) -> ProofOnly<Bool> fails nothing {
-  var a = copy @a, b = copy @b
-  in_a = outcome_of(edit a, @id, event, @now)
-  in_b = outcome_of(edit b, @id, event, @now)
-  spec has_run = @a.phase is :planning
-    and a.phase is :gathering
-    and @a.runners.any(runner => runner.id == @owner)
-
-  // A trial keeps the runs and their scores, which are public by then.
-  spec is_recorded = has_run and @a.trial is not none
-  prove if event is :comes_back(_, _) {
-    (in_a is :came_back(_)) == (in_b is :came_back(_))
-      and identical(a.players, b.players)
-      and are_alike(a, b, @owner)
-  }
-
-  prove if in_a is :came_back(x) and in_b is :came_back(y) {
-    x.player == y.player and x.news == y.news
-  }
-
-  // Each phase has a recap of its own, and the search has to take them one at a time.
-  spec recaps_agree = if in_a is :came_back(x) and in_b is :came_back(y) {
-    x.player == @owner or x.recap == y.recap
-  } else {
-    true
-  }
-
-  prove if a.phase is :gathering { recaps_agree }
-  prove if a.phase is :placing { recaps_agree }
-  prove if a.phase is :planning { recaps_agree }
-  proof_only(
-    (is_recorded or are_alike(a, b, @owner)) and (has_run or is_same_for_rivals(in_a, in_b, @owner))
-  )
-}
-
 // Anything else that happens gets the same reply or refusal, whatever the owner's plan is, until
 // the owner's collie runs. The rings stay alike, so this goes for any series of events too.
 pub fn plan_changes_no_reply(twins: Twins, event: Event) -> ProofOnly<Bool> fails nothing {
   proved require not (twins.id == twins.owner and event is :acts(:secret(_)))
   claim result
 
-  // The search is too long unless each kind of event has a function of its own.
+  // This is just `twins.agree_on(event)`, but the search is too long unless each kind of event is
+  // written out, so that it only follows that kind's code.
   match event {
-    :joins(name) => twins.agree_on_join(name)
-    :starts_trial(chosen, keys) => twins.agree_on_trial(chosen, keys)
+    :joins(name) => twins.agree_on(:joins(name))
+    :starts_trial(chosen, keys) => twins.agree_on(:starts_trial(chosen, keys))
+    :acts(:look) => twins.agree_on(:acts(:look))
+    :acts(:standings) => twins.agree_on(:acts(:standings))
+    :acts(:start(chosen)) => twins.agree_on(:acts(:start(chosen)))
+    :acts(:decoy(kind, cell)) => twins.agree_on(:acts(:decoy(kind, cell)))
+    :acts(:pass) => twins.agree_on(:acts(:pass))
+    :acts(:undo) => twins.agree_on(:acts(:undo))
+    :acts(:secret(step)) => twins.agree_on(:acts(:secret(step)))
+
+    // These five can show a plan: `back` in its recap, and the others by setting off the runs. Each
+    // needs a whole search to itself, and gets one by having a function and a claim of its own.
+    :comes_back(name, guess) => twins.agree_on_back(name, guess)
     :leaves => twins.agree_on_leave()
     :hangs_up => twins.agree_on_hang_up()
-    :comes_back(name, guess) => twins.agree_on_back(name, guess)
-    :acts(:look) => twins.agree_on_look()
-    :acts(:standings) => twins.agree_on_standings()
-    :acts(:start(chosen)) => twins.agree_on_start(chosen)
-    :acts(:decoy(kind, cell)) => twins.agree_on_decoy(kind, cell)
-    :acts(:pass) => twins.agree_on_pass()
-    :acts(:undo) => twins.agree_on_undo()
-    :acts(:secret(step)) => twins.agree_on_planning(step)
     :acts(:ready) => twins.agree_on_ready()
-    :acts(:hurry) if twins.a.phase is :planning => twins.agree_on_hurrying_plans()
     :acts(:hurry) => twins.agree_on_hurry()
   }
 }
 
-fn Twins.agree_on_join(self, name: Name) -> ProofOnly<Bool> {
-  claim result
+// Plays the event in both rings, and compares them and their replies.
+inline fn Twins.agree_on(self, event: Event) -> ProofOnly<Bool> fails nothing {
+  var a = copy @a, b = copy @b
+  in_a = outcome_of(edit a, @id, event, @now)
+  in_b = outcome_of(edit b, @id, event, @now)
+  spec is_runner = @a.runners.any(runner => runner.id == @owner)
+  spec has_run = is_runner and @a.phase is :planning and a.phase is :gathering
 
-  @agree_on(:joins(name))
+  // A trial keeps the runs and their scores, which are public by then.
+  spec is_recorded = has_run and @a.trial is not none
+
+  // This is why runs that the owner isn't in are the same in both rings.
+  prove if not is_runner {
+    plans_for(@a.runners, @a.plans) == plans_for(@b.runners, @b.plans)
+  }
+
+  proof_only(
+    (is_recorded or are_alike(a, b, @owner)) and (has_run or is_same_for_rivals(in_a, in_b, @owner))
+  )
 }
 
-fn Twins.agree_on_trial(self, chosen: Course?, keys: List<Key>) -> ProofOnly<Bool> {
+// Coming back never sets off the runs, so this needs none of the exceptions in `agree_on`.
+fn Twins.agree_on_back(self, name: Text, guess: Text) -> ProofOnly<Bool> {
   claim result
 
-  @agree_on(:starts_trial(chosen, keys))
+  var a = copy @a, b = copy @b
+  in_a = outcome_of(edit a, @id, :comes_back(name, guess), @now)
+  in_b = outcome_of(edit b, @id, :comes_back(name, guess), @now)
+
+  // A recap has no plan in it but its own player's. The search is slow to see that for the part
+  // that `look` shows, unless it takes that by itself.
+  prove are_alike(a, b, @owner) and a.look() == b.look()
+  proof_only(are_alike(a, b, @owner) and is_same_for_rivals(in_a, in_b, @owner))
 }
 
 fn Twins.agree_on_leave(self) -> ProofOnly<Bool> {
@@ -147,70 +138,13 @@ fn Twins.agree_on_hang_up(self) -> ProofOnly<Bool> {
   @agree_on(:hangs_up)
 }
 
-fn Twins.agree_on_back(self, name: Text, guess: Text) -> ProofOnly<Bool> {
-  claim result
-
-  @agree_on(:comes_back(name, guess))
-}
-
-fn Twins.agree_on_look(self) -> ProofOnly<Bool> {
-  claim result
-
-  @agree_on(:acts(:look))
-}
-
-fn Twins.agree_on_standings(self) -> ProofOnly<Bool> {
-  claim result
-
-  @agree_on(:acts(:standings))
-}
-
-fn Twins.agree_on_start(self, chosen: Course?) -> ProofOnly<Bool> {
-  claim result
-
-  @agree_on(:acts(:start(chosen)))
-}
-
-fn Twins.agree_on_decoy(self, kind: Kind, cell: Cell) -> ProofOnly<Bool> {
-  claim result
-
-  @agree_on(:acts(:decoy(kind, cell)))
-}
-
-fn Twins.agree_on_pass(self) -> ProofOnly<Bool> {
-  claim result
-
-  @agree_on(:acts(:pass))
-}
-
-fn Twins.agree_on_undo(self) -> ProofOnly<Bool> {
-  claim result
-
-  @agree_on(:acts(:undo))
-}
-
-fn Twins.agree_on_planning(self, step: Planning) -> ProofOnly<Bool> {
-  proved require @id != @owner
-  claim result
-
-  @agree_on(:acts(:secret(step)))
-}
-
 fn Twins.agree_on_ready(self) -> ProofOnly<Bool> {
   claim result
 
   @agree_on(:acts(:ready))
 }
 
-fn Twins.agree_on_hurrying_plans(self) -> ProofOnly<Bool> {
-  proved require @a.phase is :planning
-  claim result
-
-  @agree_on(:acts(:hurry))
-}
-
 fn Twins.agree_on_hurry(self) -> ProofOnly<Bool> {
-  proved require @a.phase is not :planning
   claim result
 
   @agree_on(:acts(:hurry))

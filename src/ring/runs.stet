@@ -23,7 +23,12 @@ fn Ring.finish_game(edit self) -> Text {
 
 // Returns the runs, and the story of them.
 fn Ring.runs(self) -> (List<Team>, Text) {
-  run_collies(@field, @runners, @runners.map(runner => @plan_of(runner.id)))
+  run_collies(@field, @runners, plans_for(@runners, @plans))
+}
+
+// This doesn't take the ring, so that a proof can compare the plans that run in two rings.
+fn plans_for(runners: [Player], plans: Map<PlayerId, Plan>) -> List<Plan> {
+  runners.map(runner => plan_of(runner.id, plans))
 }
 
 // `plans` has one for each runner, in the same order.
