@@ -18,6 +18,7 @@ import ./run
 import ./trial { Trial, round_count }
 
 const how_to_begin: Str = "type: start, or for all three courses: trial"
+const another_game: Text = "For another game, {how_to_begin}"
 const next_round: Str = "For the next round, type: start"
 
 pub type PlayerId = Int

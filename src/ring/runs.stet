@@ -1,24 +1,14 @@
 // Running the collies, which ends a game.
 part of ring
 
-// Runs the collies, and in a trial, adds their scores to the standings.
 fn Ring.finish_game(edit self) -> Text {
   proved require @phase is :planning
 
   @phase = :gathering
   @turns = Turns {}
   (teams, story) = @runs()
-  another_game = "For another game, {how_to_begin}"
-  edit current = @trial else return "{story}\n\n{another_game}"
-
-  current.record_round(@field.course, teams, story)
-  news = "{story}\n\n{current.standings()}"
-  if current.rounds_run() < round_count { return "{news}\n\n{next_round}" }
-
-  cup = current.award_cup()
-  farewells = unseat_away_players(edit @players, edit @next_first_position)
-  @trial = none
-  "{news}\n{cup}{farewells}\n\n{another_game}"
+  sequel = if @trial is none { another_game } else { @finish_round(teams, story) }
+  "{story}\n\n{sequel}"
 }
 
 // Returns the runs, and the story of them.

@@ -21,6 +21,22 @@ fn trial_for(players: [Player], keys: [Key]) -> Trial {
   entered
 }
 
+// Adds the runs to the standings, and after the last round, awards the cup and ends the trial.
+// Returns the news that follows the runs.
+fn Ring.finish_round(edit self, teams: [Team], story: Str) -> Text {
+  proved require @phase is :gathering
+
+  edit current = @trial else panic("only a trial has rounds")
+  current.record_round(@field.course, teams, story)
+  standings = current.standings()
+  if current.rounds_run() < round_count { return "{standings}\n\n{next_round}" }
+
+  cup = current.award_cup()
+  farewells = unseat_away_players(edit @players, edit @next_first_position)
+  @trial = none
+  "{standings}\n{cup}{farewells}\n\n{another_game}"
+}
+
 // Returns a line about each of them.
 fn unseat_away_players(edit players: List<Player>, edit next_first_position: Size) -> Text {
   farewells = players.filter(player => player.is_away()).map(player => "\n{player.farewell()}")
