@@ -129,7 +129,9 @@ fn Ring.is_waiting_for(self, player: Player) -> Bool {
 
 // Says who the ring is waiting for, and to do what.
 fn Ring.status(self) -> Text {
-  names = @players.filter(player => @is_waiting_for(player)).map(player => player.name).join(", ")
+  names = @players
+    .filter_map(player => if @is_waiting_for(player) { player.name[..] } else { none })
+    .join(", ")
   match @phase {
     :gathering if @trial is none => "In the ring: {names}. When everyone's here, {how_to_begin}"
     :gathering => "In the ring: {names}. {next_round}"
