@@ -22,12 +22,12 @@ SPEC.md and README.md give the main rules, and the game's `rules` command (src/h
 - A bad line gets a reply that begins with "No.", and changes nothing, so a refused decoy doesn't cost the turn.
 
 ### Starting and leaving
-- Any player can start a game or a trial, and nobody can join during either.
+- Any player can start a trial, and nobody can join during a game or a trial.
 - Unless a course is named, each game is on the one after the last game's. Placing first passes round the ring, in the order that the players joined.
 - A player who leaves, or loses their connection outside a trial, is out of the ring at once, and their decoys stay. If they go before the field is set, their collie doesn't run, even if their going sets it. A ring with no players left closes at once.
 
 ### Decoys and undos
-- A decoy tempts its owner's collie too. It scores every time that a rival's collie takes it, even in one run.
+- A decoy tempts its owner's collie too. A rival's collie can take it several times in one run, and each counts.
 - After an `undo`, the other turns follow mine as before.
 - The next turn ends, and so it's too late to undo, with a decoy (even one that's taken back), a pass, a `hurry` that passes it, or its player leaving. Anyone else's leaving doesn't end it.
 - Refused undos don't count toward the three, and my second turn has three of its own.

@@ -1,7 +1,7 @@
-// Scenes about a connection: what a visitor can read, bad lines, and shutting down.
+// Scenes about a connection: what a visitor can read, bad lines, shutting down, and a first game.
 import server/scenarios { checkpoint, close, send_sigterm, wait, write_bytes }
 import ./help
-import ./scenes { gather, receive, send, with_server }
+import ./scenes { gather, receive, send, types, with_server }
 
 test "a visitor can read up on the game, but has to join a ring to play" with scenarios {
   with_server(() => {
@@ -39,5 +39,33 @@ test "a player can wait for hours, and a shutdown doesn't wait for them" with sc
     expect receive("ann") == "The server is shutting down. Goodbye.\n"
     close("ann")
     expect since.exit_codes() == [0]
+  })
+}
+
+test "the game in README.md runs as shown" with scenarios {
+  with_server(() => {
+    lines = """
+      start meadow
+      decoy tunnel s2
+      pass
+      scout
+      path h2 n3 p5 p10 k10 e8
+      cue go 1
+      cue right 3
+      walk
+      ready
+      """
+    expect types("ann", "join park ann\n{lines}").contains("""
+      They're off!
+        0.00  ann calls "go!"
+        2.10  Fly sails over jump 1.
+        3.90  Fly sails over jump 2.
+        4.20  WRONG TURN! Fly takes ann's tunnel at s2, not tunnel 3. 5 faults.
+                Pull 66 to 64: it was the straighter line at a sprint.
+        4.48  ann calls "right!" Too late for tunnel 3: Fly committed at 4.20.
+      """)
+
+    again = types("ann", lines.replace("cue go 1\n", ""))
+    expect again.contains("13.44  Fly is home for ann. CLEAR ROUND!")
   })
 }
