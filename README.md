@@ -81,7 +81,7 @@ While you're away, the others can wait for you, or `hurry` you as if you were th
 - **A clock gives you a minute for a turn, or five for planning.** Only `hurry` starts one, and it ends with that turn or planning. Only an undo can stop it sooner, and then the turn comes back with no clock. If you're kept waiting, you can always start a clock, and move the game on once it has run out, or at once if the ring is waiting only for players who have been away for a minute.
 - **A plan has three cue cards at most,** with no card twice and no two for one obstacle. During a game, nothing changes it but your own planning.
 - **Your plan is secret until your collie runs.** Your planning is answered to you alone. Until the runs, whatever a rival is told is the same whatever you've planned, even if you leave.
-- **The runs wait for everyone who's connected to say `ready`,** and in a trial's first two rounds, for those who are away too. Only a `hurry` can cut that short, once the clock has run out or all who aren't ready have been away for a minute.
+- **Everyone who's still in the ring after the runs had said `ready`.** Only a `hurry` can set off the runs sooner, once the clock has run out or all who aren't ready have been away for a minute.
 - **Once the field is set, nobody's leaving changes how the runs work out.** The teams that run are those in the ring as it's set, and after that only planning changes their runs and scores.
 - **A command that a ring refuses changes nothing in it.**
 - **The lowest score wins.** A score is the run's time, plus five seconds for each mistake, less two for each time that a rival's collie takes your decoy. Every team is ranked, a lower score always has a better place, and equal scores share one.
@@ -96,7 +96,7 @@ Nothing in this list is proved. `stet test` tries it on examples, and on games t
 - **Pulls, speeds, times and faults.** Drawn runs on all three courses are compared, leg by leg, with a separate model of `rules` and NOTES.md. That includes the handler's taking the shortest route to the right spot. The reason given for each wrong turn has to be true in that model, and be the part of the pull that counted most.
 - **Turns and decoys.** Tests cover the order of the turns, and that a decoy on any fair square is accepted, given your turn and a kind that you haven't used. It has to be of the kind and on the square that you asked for. The order in which the decoys were placed must make no difference to a run.
 - **Undos.** Drawn games have the same field, turns and runs as when they're played without the decoys that were taken back.
-- **The runs that you're told.** Each collie has to run its own handler's plan. If a player leaves once the field is set, you have to be told the same runs, at the same moment, as if they'd said `ready`. In a trial's last round, the runs have to wait for a player who's away.
+- **The runs that you're told.** Each collie has to run its own handler's plan. If a player leaves once the field is set, you have to be told the same runs, at the same moment, as if they'd said `ready`. In a trial's last round, the runs have to wait for a player who's away, though the trial's end then takes their seat.
 - **The results and the standings.** The results table is worked out word for word, for one to four teams, up to 18 lures, ties and scores below zero. Drawn trials have their totals, cup and order of placing worked out from the results that were narrated, and each player has to have a row in the standings.
 - **Keys and coming back.** Each player has to get a different key, be the only one told it, and keep their seat from one round to the next. Tests cover what you're shown on your return, and several connections that use one key at once.
 - **Short absences.** In drawn trials, every command does just what it would with everyone there, until those that the ring waits for have been away for a minute.
